@@ -1,0 +1,92 @@
+// The part of the week that the reader decides, and the rule that nothing in it overlaps.
+import ./roster { buses, earliest_flight, shifts, trip_length }
+import ./week { Span, at, hour, week_end }
+
+pub const shortest_sleep = 15
+
+pub table Activity | label: Str {
+  sleep            | "Sleep"
+  work             | "Work"
+  travel           | "Travel"
+  free             | "Free time"
+}
+
+// `flight` is when the trip home starts. The sleeps are in no particular order, so that each keeps
+// its index while it's moved.
+pub type Plan { pub readonly sleeps: List<Span>, pub readonly flight: Int }
+  claim is_possible(@sleeps, @flight)
+
+fn is_possible(sleeps: [Span], flight: Int) -> Bool {
+  earliest_flight <= flight <= week_end - trip_length
+    and sleeps.all(sleep => is_in_time_off(sleep, flight))
+    and are_all_apart(sleeps)
+}
+
+fn is_in_time_off(sleep: Span, flight: Int) -> Bool {
+  0 <= sleep.from < sleep.to <= week_end
+    and sleep.length() >= shortest_sleep
+    and shifts.all(shift => shift.is_apart_from(sleep))
+    and buses.all(bus => bus.is_apart_from(sleep))
+    and (sleep.to <= flight or flight + trip_length <= sleep.from)
+}
+
+fn are_all_apart(spans: [Span]) -> Bool {
+  claim result == every i in 0..spans.size {
+    every j in 0..i { spans[i].is_apart_from(spans[j]) }
+  }
+
+  for i, span in spans {
+    if not spans[..i].all(earlier => span.is_apart_from(earlier)) { return false }
+  }
+
+  true
+}
+
+// The only way to make a plan. It's none if anything would overlap or leave the week.
+pub fn Plan.checked(take sleeps: List<Span>, flight: Int) -> Plan? {
+  claim (result is not none) == is_possible(sleeps, flight)
+  claim if result is some(plan) { plan.sleeps == sleeps and plan.flight == flight }
+
+  if is_possible(sleeps, flight) { Plan { sleeps, flight } } else { none }
+}
+
+pub const sample = Plan.checked(
+  [
+    Span(at(:sunday, 21, minutes: 30), 7 * hour),
+    Span(at(:monday, 21, minutes: 30), 7 * hour),
+    Span(at(:tuesday, 21, minutes: 30), 8 * hour + 30),
+    Span(at(:thursday, 7, minutes: 30), 5 * hour + 30),
+    Span(at(:friday, 7, minutes: 30), 5 * hour + 30),
+    Span(at(:saturday, 20), 11 * hour),
+  ],
+  at(:saturday, 8),
+) else panic("the sample plan overlaps itself")
+
+pub fn Plan.trip(self) -> Span { Span(@flight, trip_length) }
+
+pub fn Plan.drive(self) -> Span { Span(@flight + roster.flight_length, roster.drive_length) }
+
+pub fn Plan.activity_at(self, minute: Int) -> Activity {
+  // Each of these goes both ways, so no minute can be in two of them, or in none.
+  spec is_asleep = @sleeps.any(sleep => sleep.from <= minute < sleep.to)
+  spec is_working = shifts.any(shift => shift.from <= minute < shift.to)
+  spec is_on_bus = buses.any(bus => bus.from <= minute < bus.to)
+  spec is_traveling = is_on_bus or @flight <= minute < @flight + trip_length
+  claim (result == :sleep) == is_asleep
+  claim (result == :work) == is_working
+  claim (result == :travel) == is_traveling
+  claim (result == :free) == not (is_asleep or is_working or is_traveling)
+
+  if @sleeps.any(sleep => sleep.has(minute)) { return :sleep }
+  if shifts.any(shift => shift.has(minute)) { return :work }
+  if buses.any(bus => bus.has(minute)) or @trip().has(minute) { return :travel }
+  :free
+}
+
+// What each minute of the week is spent on.
+pub fn Plan.activities(self) -> List<Activity> {
+  claim result.size == week_end
+  claim every minute in 0..week_end { result[minute] == @activity_at(minute) }
+
+  List.filled_by(week_end, minute => @activity_at(minute))
+}

@@ -1,0 +1,48 @@
+// Time on the sample roster. A moment is a count of minutes since the week began, at 18:00 on
+// Sunday. Starting in the evening keeps each night in one piece.
+
+pub const hour = 60
+pub const day = 24 * hour
+pub const nights_in_week = 7
+pub const week_end = nights_in_week * day
+
+const starting_time = 18 * hour
+
+pub table Weekday | short: Str | full: Str {
+  sunday          | "Sun"      | "Sunday"
+  monday          | "Mon"      | "Monday"
+  tuesday         | "Tue"      | "Tuesday"
+  wednesday       | "Wed"      | "Wednesday"
+  thursday        | "Thu"      | "Thursday"
+  friday          | "Fri"      | "Friday"
+  saturday        | "Sat"      | "Saturday"
+}
+
+// The week has a Sunday at each end: its evening comes first, and the rest of it last.
+pub fn at(weekday: Weekday, hours: Int, minutes: Int = 0) -> Int {
+  (Int(weekday) * day + hours * hour + minutes - starting_time).floor_mod(week_end)
+}
+
+// Minutes since midnight.
+pub fn time_of_day(minute: Int) -> Int { (minute + starting_time).floor_mod(day) }
+
+pub fn weekday_of(minute: Int) -> Weekday {
+  Weekday.all[(minute + starting_time).floor_div(day).floor_mod(7)]
+}
+
+// The minutes from `from` up to `to`, which is left out. So spans that touch share no minute.
+pub data Span { from: Int, to: Int }
+
+pub const whole_week = Span { from: 0, to: week_end }
+
+pub fn Span.new(from: Int, length: Int) -> Span { Span { from, to: from + length } }
+
+pub fn Span.length(self) -> Int { @to - @from }
+
+pub fn Span.middle(self) -> Int { @from + @length() / 2 }
+
+pub fn Span.has(self, minute: Int) -> Bool { @from <= minute < @to }
+
+pub fn Span.covers(self, other: Span) -> Bool { @from <= other.from and other.to <= @to }
+
+pub fn Span.is_apart_from(self, other: Span) -> Bool { @to <= other.from or other.to <= @from }
