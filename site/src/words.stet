@@ -1,0 +1,28 @@
+// How times and levels are written.
+import ./body { point }
+import ./week { Span, hour, time_of_day, weekday_of }
+
+pub fn clock_face(minutes_since_midnight: Int) -> Text {
+  "{(minutes_since_midnight / hour).zero_pad(2)}:{(minutes_since_midnight % hour).zero_pad(2)}"
+}
+
+pub fn time(minute: Int) -> Text { clock_face(time_of_day(minute)) }
+
+pub fn day_and_time(minute: Int) -> Text { "{weekday_of(minute).short} {time(minute)}" }
+
+pub fn times(span: Span) -> Text { "{time(span.from)}–{time(span.to)}" }
+
+pub fn day_and_times(span: Span) -> Text { "{weekday_of(span.from).short} {times(span)}" }
+
+pub fn duration(minutes: Int) -> Text {
+  if minutes % hour == 0 { return "{minutes / hour} h" }
+  if minutes < hour { return "{minutes} min" }
+  "{minutes / hour} h {minutes % hour} min"
+}
+
+// A level in whole points, which is as exact as an illustration should look.
+pub fn points(level: Int) -> Int { (level + point / 2) / point }
+
+expect day_and_times(Span(week.at(:monday, 23, minutes: 5), hour)) == "Mon 23:05–00:05"
+expect duration(45) == "45 min" and duration(120) == "2 h" and duration(1505) == "25 h 5 min"
+expect points(194_999) == 19 and points(195_000) == 20
