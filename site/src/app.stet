@@ -1,5 +1,6 @@
 import ./hero { Hero }
 import ./pressure_section { PressureSection }
+import ./rhythm_section { RhythmSection }
 
 view Page() {
   <div>
@@ -7,6 +8,7 @@ view Page() {
     <main class="essay">
       <Opening/>
       <PressureSection/>
+      <RhythmSection/>
     </main>
   </div>
 }

@@ -13,3 +13,17 @@ test "staying up past midnight goes on building pressure" {
     == ["Up at 06:00 and in bed at 07:00: after 25 hours awake, the pressure has reached 77."]
   expect (tab.attribute(css("#pressure polyline"), "points") else "").contains(" 2220,230 ")
 }
+
+// By hand: 330 minutes of sleep a day, at eight seconds each, is 44 minutes a day. The first
+// falls a few seconds short, as the pull fades toward the middle of the body's day.
+test "the clock's low creeps later with each day of sleeping by day" {
+  tab = open_tab("/")
+  expect tab.texts(css("#rhythm .pin")) == ["04:00"]
+
+  tab.type("Days of sleeping by day", "3")
+  expect tab.texts(css("#rhythm .finding"))
+    == ["Bedtime has moved by 10 h. After 3 days, the low has moved by 2 h 11 min, to 06:11."]
+  expect (tab.attribute(css("#rhythm polyline.line-rhythm"), "points") else "").contains(
+    " 735,1000 "
+  )
+}
