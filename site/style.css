@@ -49,6 +49,19 @@ body { background: var(--paper); }
 
 .panel {
   --inset: clamp(0.875rem, 3vw, 1.75rem);
+  --background: var(--night);
+  --card: var(--night-raised);
+  --foreground: var(--night-text);
+  --muted: var(--night-raised);
+  --muted-foreground: var(--night-muted);
+  --accent: var(--night-line);
+  --border: var(--night-line);
+  --input: #66719f;
+  --primary: var(--sleep);
+  --primary-text: var(--sleep);
+  --primary-foreground: var(--night);
+  --ring: white;
+
   display: grid;
   grid-template-columns: minmax(0, 1fr);
   gap: 1rem;
@@ -62,9 +75,9 @@ body { background: var(--paper); }
   overflow: clip;
 }
 
-.panel h3 { font: 600 1.05rem/1.3 var(--font-sans); }
+.panel h3 { margin: 0; font: 600 1.05rem/1.3 var(--font-sans); }
 .panel p { margin: 0; }
-.panel input[type="range"] { width: 100%; accent-color: var(--sleep); }
+.panel mark { padding: 0; background: none; color: var(--lowest); font-weight: 700; }
 .panel .finding { font: 1.2rem/1.45 var(--serif); }
 .panel .note { color: var(--night-muted); font-size: 0.8125rem; }
 .panel > header { display: flex; flex-wrap: wrap; align-items: center; justify-content: space-between; gap: 0.5rem 1.5rem; }

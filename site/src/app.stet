@@ -1,3 +1,4 @@
+import ./guess_section { GuessSection }
 import ./hero { Hero }
 import ./pressure_section { PressureSection }
 import ./rhythm_section { RhythmSection }
@@ -9,6 +10,7 @@ view Page() {
       <Opening/>
       <PressureSection/>
       <RhythmSection/>
+      <GuessSection/>
     </main>
   </div>
 }

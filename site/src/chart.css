@@ -1,4 +1,4 @@
-svg { display: block; width: 100%; height: 100%; background: var(--night-raised); border-radius: 6px; }
+svg { display: block; width: 100%; height: 100%; background: var(--night-raised); overflow: visible; }
 .darkness { fill: #0a0e20; }
 .midnight { stroke: var(--night-line); stroke-dasharray: 2 4; }
 line, polyline { vector-effect: non-scaling-stroke; }
@@ -24,13 +24,16 @@ polyline.line-before { stroke-width: 1.5; stroke-dasharray: 4 4; }
 
 .pin span {
   position: absolute;
-  bottom: 18px;
+  bottom: 20px;
+  text-shadow: 0 0 4px var(--night), 0 0 4px var(--night);
   left: 50%;
   translate: -50%;
   font-size: 0.875rem;
   font-weight: 600;
   white-space: nowrap;
 }
+
+.lowest-band { inset-block: 0; background: linear-gradient(#ff8aa51f, #ff8aa580); pointer-events: none; }
 
 .axis { position: relative; height: 1.5rem; color: var(--night-muted); font-size: 0.75rem; }
 .axis span { position: absolute; top: 0.3rem; translate: -50%; white-space: nowrap; }

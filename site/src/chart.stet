@@ -1,6 +1,7 @@
 // The parts of a chart. Lines are SVG, stretched to fit, and words are HTML, which keeps them
 // readable at any width. In the SVG, x is the minute of the week.
 import ./body { full }
+import ./outlook { Reading }
 import ./plan { Activity }
 import ./runs { runs_in }
 import ./week { Span, hour, time_of_day, weekday_of }
@@ -49,7 +50,12 @@ pub view Plot(span: Span, label: Str, children: view()) {
   >
     for minute in hours_in(span) {
       if time_of_day(minute) == sunset {
-        <rect class="darkness" x={minute} width={night_length} height={plot_height}/>
+        <rect
+          class="darkness"
+          x={minute}
+          width={min(night_length, span.to - minute)}
+          height={plot_height}
+        />
       } else if time_of_day(minute) == 0 {
         <line class="midnight" x1={minute} x2={minute} y2={plot_height}/>
       }
@@ -83,6 +89,10 @@ pub view Over(span: Span, part: Span, children: view(), ...div) {
   >
     children()
   </div>
+}
+
+pub view LowestBand(span: Span, lowest: Reading) {
+  <Over span={span} part={lowest.span} class="lowest-band"/>
 }
 
 pub view Axis(span: Span, hours_apart: Int = 6, names_days: Bool = false) {

@@ -1,0 +1,33 @@
+import test_tabs { css, open_blank_tab, open_tab }
+import ./week
+
+with test_tabs
+
+test "the combined curve is held back until the reader has guessed" {
+  tab = open_tab("/")
+  tab.type("Your guess", "{week.at(:thursday, 3)}")
+  expect tab.texts(css(".marker")) == ["Your guess: 03:00"]
+  expect tab.count(css("#guess polyline.line-alertness")) == 0
+
+  tab.click("Combine the curves")
+  expect tab.count(css("#guess polyline.line-alertness")) == 1 and tab.is_disabled("Your guess")
+  expect tab.texts(css("#answer"))
+    == ["The lowest waking hour is 04:48–05:48. Your guess, 03:00, is 1 h 48 min before it."]
+}
+
+test "the answer outlasts a reload, and the reader can guess again" {
+  tab = open_tab("/")
+  tab.click("Combine the curves")
+  tab.reload()
+  tab.click("Guess again")
+  tab.type("Your guess", "{week.at(:thursday, 5)}")
+  tab.click("Combine the curves")
+  expect tab.has_text(css("#answer"), "Your guess, 05:00, is right in it.")
+}
+
+test "a saved guess that's off the chart is set aside" {
+  tab = open_blank_tab()
+  tab.store(:local, "guess", `{"minute":-5,"is_revealed":true}`)
+  tab.visit("/")
+  expect tab.texts(css(".marker")) == ["Your guess: 18:00"]
+}
