@@ -1,5 +1,6 @@
 import ./guess_section { GuessSection }
 import ./hero { Hero }
+import ./planner_section { PlannerSection }
 import ./pressure_section { PressureSection }
 import ./rhythm_section { RhythmSection }
 
@@ -11,6 +12,14 @@ view Page() {
       <PressureSection/>
       <RhythmSection/>
       <GuessSection/>
+      // The roster would give the answer away, so it waits for the guess.
+      if guess_section.is_revealed {
+        <PlannerSection/>
+      } else {
+        <p class="prose muted">
+          "Combine the curves, and the whole roster opens here for you to rearrange."
+        </p>
+      }
     </main>
   </div>
 }

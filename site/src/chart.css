@@ -3,7 +3,7 @@ svg { display: block; width: 100%; height: 100%; background: var(--night-raised)
 .midnight { stroke: var(--night-line); stroke-dasharray: 2 4; }
 line, polyline { vector-effect: non-scaling-stroke; }
 polyline { fill: none; stroke: currentColor; stroke-width: 3; stroke-linejoin: round; }
-polyline.faint { stroke-width: 1.5; opacity: 0.7; }
+polyline.faint { stroke-width: 1.5; opacity: 0.6; }
 polyline.line-before { stroke-width: 1.5; stroke-dasharray: 4 4; }
 
 .line-pressure { color: var(--pressure); }
@@ -34,13 +34,14 @@ polyline.line-before { stroke-width: 1.5; stroke-dasharray: 4 4; }
 }
 
 .lowest-band { inset-block: 0; background: linear-gradient(#ff8aa51f, #ff8aa580); pointer-events: none; }
+.lowest-band span { position: absolute; bottom: calc(100% + 2px); left: 50%; translate: -50%; color: var(--lowest); font-size: 0.8125rem; font-weight: 600; white-space: nowrap; }
 
 .axis { position: relative; height: 1.5rem; color: var(--night-muted); font-size: 0.75rem; }
 .axis span { position: absolute; top: 0.3rem; translate: -50%; white-space: nowrap; }
 .axis .first { translate: none; }
 .axis b { color: var(--night-text); }
 
-.lane { position: relative; height: 1.75rem; margin-top: 4px; border-radius: 6px; overflow: clip; }
+.lane { position: relative; height: var(--lane-height, 1.75rem); margin-top: 4px; border-radius: 6px; overflow: clip; }
 .run { container-type: inline-size; height: 100%; font-size: 0.75rem; line-height: 1.75rem; text-align: center; }
 @container (width < 3.6rem) { .run span { display: none; } }
 

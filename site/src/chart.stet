@@ -91,8 +91,8 @@ pub view Over(span: Span, part: Span, children: view(), ...div) {
   </div>
 }
 
-pub view LowestBand(span: Span, lowest: Reading) {
-  <Over span={span} part={lowest.span} class="lowest-band"/>
+pub view LowestBand(span: Span, lowest: Reading, label: Str = "") {
+  <Over span={span} part={lowest.span} class="lowest-band"><span>{label}</span></Over>
 }
 
 pub view Axis(span: Span, hours_apart: Int = 6, names_days: Bool = false) {
@@ -110,11 +110,11 @@ pub view Axis(span: Span, hours_apart: Int = 6, names_days: Bool = false) {
 }
 
 // A strip that shows what each minute is spent on.
-pub view Lane(span: Span, activities: [Activity]) {
+pub view Lane(span: Span, activities: [Activity], has_labels: Bool = true) {
   <div class="lane" aria-hidden="true">
     for run in runs_in(activities, span) key run.span.from {
       <Over span={span} part={run.span} class="run doing-{run.activity.name}">
-        <span>{run.activity.label}</span>
+        if has_labels { <span>{run.activity.label}</span> }
       </Over>
     }
   </div>

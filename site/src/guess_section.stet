@@ -1,18 +1,17 @@
 // Asks for a guess, and only then draws the combined curve.
 import storage
 import ./chart { Axis, Curve, Lane, LineKey, LowestBand, Plot, line_points, percent_along }
+import ./editor
 import ./guess { Guess, long_day, verdict }
 import ./moves { step }
-import ./outlook { Outlook }
-import ./plan { sample }
 import ./words
 
 live saved = storage.slot("guess", Guess {})
 live guessed = @saved.value.minute
 pub live is_revealed = @saved.value.is_revealed
 
-live usual = Outlook(sample)
-live lowest = @usual.lowest()
+live usual = editor.usual
+live lowest = editor.usual_lowest
 
 pub view GuessSection() {
   <section id="guess">

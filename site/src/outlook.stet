@@ -2,7 +2,7 @@
 import ./body { Body, Level, follow }
 import ./dip { is_waking_stretch, lowest_stretch, stretch_length, stretch_total }
 import ./plan { Activity, Plan }
-import ./week { Span, week_end, whole_week }
+import ./week { Span, day, week_end, whole_week }
 
 // There's an activity for each minute. The body and its alertness are also given as the week ends.
 pub type Outlook {
@@ -49,4 +49,9 @@ pub fn Outlook.lowest(self) -> Reading {
   }
 
   @lowest_in(whole_week) else panic("a shift was spent asleep")
+}
+
+// The lowest waking stretch in the 24 hours from a shift's start. It may come after the shift ends.
+pub fn Outlook.lowest_from(self, shift: Span) -> Reading {
+  @lowest_in(Span(shift.from, day)) else panic("a shift was spent asleep")
 }

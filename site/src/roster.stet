@@ -12,13 +12,18 @@ pub const trip_length = flight_length + drive_length
 pub const first_night = Span(at(:wednesday, 18), shift_length)
 pub const last_night = Span(at(:friday, 18), shift_length)
 
-pub const shifts: List<Span> = [
+const day_shifts: List<Span> = [
   Span(at(:monday, 6), shift_length),
   Span(at(:tuesday, 6), shift_length),
+]
+
+pub const night_shifts: List<Span> = [
   first_night,
   Span(at(:thursday, 18), shift_length),
   last_night,
 ]
+
+pub const shifts: List<Span> = day_shifts + night_shifts
 
 // A bus runs between the camp and the pit at each end of each shift.
 pub const buses: List<Span> = shifts.flat_map(buses_for)

@@ -23,6 +23,16 @@ pub fn duration(minutes: Int) -> Text {
 // A level in whole points, which is as exact as an illustration should look.
 pub fn points(level: Int) -> Int { (level + point / 2) / point }
 
+// This compares the rounded figures, so that the difference agrees with what's on the page.
+pub fn against_sample(level: Int, sample_level: Int) -> Text {
+  change = points(level) - points(sample_level)
+  if change == 0 { return "as in the sample" }
+  "{change.abs()} {if change > 0 { "above" } else { "below" }} the sample"
+}
+
+expect against_sample(204_000, 196_000) == "as in the sample"
+expect against_sample(206_000, 204_000) == "1 above the sample"
+expect against_sample(100_000, 200_000) == "10 below the sample"
 expect day_and_times(Span(week.at(:monday, 23, minutes: 5), hour)) == "Mon 23:05–00:05"
 expect duration(45) == "45 min" and duration(120) == "2 h" and duration(1505) == "25 h 5 min"
 expect points(194_999) == 19 and points(195_000) == 20

@@ -1,0 +1,33 @@
+// The roster that the reader rearranges.
+import ./chart { LineKey }
+import ./overview { Overview }
+import ./readouts { Readouts }
+import ./timeline { Timeline }
+
+pub view PlannerSection() {
+  <section id="planner">
+    <div class="prose">
+      <h2>"Now move the sleep"</h2>
+      <p>
+        "Here’s the whole swing. The shifts and buses are fixed, and the rest is yours. Drag a sleep "
+        "to move it, or pull its ends to change bedtime and the alarm. Press any free time to add "
+        "a nap. The flight home moves too."
+      </p>
+    </div>
+    <figure class="panel dark">
+      <div class="keys">
+        <LineKey line={:alertness}/>
+        <LineKey line={:before} label="The sample plan"/>
+        <LineKey line={:pressure}/>
+        <LineKey line={:rhythm}/>
+      </div>
+      <Timeline/>
+      <Overview/>
+      <Readouts/>
+      <p class="note">
+        "A simplified illustration on a made-up scale. There’s no pass mark: a higher curve is "
+        "no reason to work or drive."
+      </p>
+    </figure>
+  </section>
+}

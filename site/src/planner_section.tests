@@ -1,0 +1,42 @@
+// The figures expected here came from a separate floating-point version of the model.
+import test_tabs { css, open_tab, wait }
+import ./helpers { drawn_span, open_planner, readout }
+import ./week { Span, at }
+
+with test_tabs
+
+test "the roster waits for the guess" {
+  tab = open_tab("/")
+  expect not tab.is_visible("Now move the sleep")
+  tab.click("Combine the curves")
+  expect tab.is_visible("Now move the sleep")
+}
+
+test "the sample plan's figures" {
+  tab = open_planner()
+  first_night: List<Text> = [
+    "Thu 04:48–05:48",
+    "Curve at 20, as in the sample",
+    "Awake 23 h 48 min by the end",
+  ]
+  expect readout(tab, "week-low") == first_night and readout(tab, "first-night-low") == first_night
+  expect readout(tab, "drive-home")
+    == ["Sat 10:30–11:30", "Curve at 29, as in the sample", "Awake 22 h 30 min by the end"]
+  expect tab.texts(css("#week .pin")) == ["20", "24", "23"]
+}
+
+test "the timeline opens on the first night, with its lowest hour marked" {
+  tab = open_planner()
+  band = drawn_span(tab, css("#week .lowest-band"))
+  expect band == Span(at(:thursday, 4, minutes: 48), 60)
+  expect drawn_span(tab, css("#timeline")).covers(band)
+}
+
+test "pressing the overview scrolls the timeline there" {
+  tab = open_planner()
+  tab.point_at(css("#overview"), 5.0, 10.0)
+  tab.pointer_down()
+  tab.pointer_up()
+  tab.point_at(css("#overview"), 800.0, 10.0)
+  expect drawn_span(tab, css("#timeline")).from == 0
+}

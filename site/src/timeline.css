@@ -1,0 +1,17 @@
+.frame { --plot-height: clamp(12rem, 32vh, 20rem); --hour-width: clamp(18px, 2.2vw, 27px); position: relative; }
+#timeline { overflow-x: auto; overscroll-behavior-x: contain; scrollbar-width: none; }
+#week { width: calc(168 * var(--hour-width)); padding-top: 1.5rem; overflow: clip; user-select: none; }
+
+.scale {
+  position: absolute;
+  left: 0.25rem;
+  padding: 0 0.3rem;
+  border-radius: 4px;
+  background: #11172ecc;
+  color: var(--night-muted);
+  font-size: 0.75rem;
+  pointer-events: none;
+}
+
+.top { top: 1.75rem; }
+.bottom { top: var(--plot-height); }

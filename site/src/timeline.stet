@@ -1,0 +1,66 @@
+// The whole week's curves above its roster, in a frame that scrolls sideways.
+import ./chart { Axis, Curve, Lane, LowestBand, Pin, Plot, line_points }
+import ./editor
+import ./roster { night_shifts }
+import ./viewport
+import ./week { Span, at, whole_week }
+import ./words
+
+pub view Timeline() {
+  task follow_size {
+    _ = await Window.next_frame()
+    viewport.show(Span { from: at(:tuesday, 23), to: at(:thursday, 8) })
+    loop {
+      await Window.wait_for(["resize"])
+      viewport.measure()
+    }
+  }
+
+  <div class="frame">
+    <div
+      id="timeline"
+      role="group"
+      aria-label="The week’s timeline"
+      tabindex="0"
+      on.scroll={viewport.measure()}
+    >
+      <div id="week">
+        <Curves/>
+        <Lane span={whole_week} activities={editor.current.activities}/>
+        <Axis span={whole_week} hours_apart={3} names_days={true}/>
+      </div>
+    </div>
+    <span class="scale top" aria-hidden="true">"Combined 100: less tired"</span>
+    <span class="scale bottom" aria-hidden="true">"0: more tired"</span>
+  </div>
+}
+
+view Curves() {
+  live pressure = line_points(whole_week, minute => editor.current.bodies[minute].pressure)
+  live rhythm = line_points(whole_week, minute => editor.current.bodies[minute].rhythm(minute))
+  live alertness = line_points(whole_week, minute => editor.current.alertness[minute])
+  live before = line_points(whole_week, minute => editor.usual.alertness[minute])
+  live dips = night_shifts.map(shift => editor.current.lowest_from(shift))
+
+  <div class="plot">
+    <Plot
+      span={whole_week}
+      label="The week’s curves, lowest {words.day_and_times(editor.lowest.span)}"
+    >
+      <Curve line={:pressure} points={@pressure} is_faint={true}/>
+      <Curve line={:rhythm} points={@rhythm} is_faint={true}/>
+      <Curve line={:before} points={@before}/>
+      <Curve line={:alertness} points={@alertness}/>
+    </Plot>
+    <LowestBand span={whole_week} lowest={editor.lowest} label="Lowest waking hour"/>
+    for i, dip in @dips key i {
+      <Pin
+        span={whole_week}
+        minute={dip.span.middle()}
+        level={dip.level}
+        line={:alertness}
+        text="{words.points(dip.level)}"
+      />
+    }
+  </div>
+}

@@ -1,0 +1,29 @@
+// Which part of the week the timeline is scrolled to.
+import page
+import ./week { Span, day, week_end }
+
+pub var visible = Span(0, day)
+
+// The minute of the week at this distance from the window's left, kept to the part that shows.
+pub fn minute_at(client_x: F64) -> Int {
+  (some(frame), some(track)) = (page.rect("#timeline"), page.rect("#week")) else return 0
+  x = client_x.clamp(frame.x, frame.x + frame.width) - track.x
+  (x / track.width * F64(week_end)).round().to_int_clamped(0, week_end)
+}
+
+pub fn measure() {
+  frame = page.rect("#timeline") else return
+  @visible = Span { from: minute_at(frame.x), to: minute_at(frame.x + frame.width) }
+}
+
+pub fn center_on(minute: Int) {
+  (some(frame), some(track)) = (page.rect("#timeline"), page.rect("#week")) else return
+  left = F64(minute) / F64(week_end) * track.width - frame.width / 2.0
+  Window.scroll("timeline", left.round().to_int() else 0, 0)
+}
+
+// Shows all of `span` if it fits, and otherwise its end, which is where its dip is.
+pub fn show(span: Span) {
+  measure()
+  center_on(max(span.middle(), span.to - @visible.length() / 2))
+}
