@@ -1,10 +1,46 @@
-// The reader's plan, and what follows from it.
+// The reader's plan, the ways to change it, and what follows from it.
+import ./moves { Grip }
 import ./outlook { Outlook }
-import ./plan { sample }
+import ./plan { Plan, sample }
 
-pub live shown = sample
+// `minutes` is how far the pointer has gone from the minute where it took hold.
+data Drag { grip: Grip, pointer: Int, start: Int, minutes: Int = 0 }
+
+var kept = sample
+var drag: Drag? = none
+pub var chosen: Grip? = none
+
+// A drag is only a preview until it's let go, so one that's interrupted leaves nothing behind.
+pub live shown = if @drag is some(drag) {
+  moves.dragged(@kept, drag.grip, drag.minutes)
+} else {
+  @kept
+}
 
 pub live current = Outlook(@shown)
 pub live lowest = @current.lowest()
 pub live usual = Outlook(sample)
 pub live usual_lowest = @usual.lowest()
+
+fn keep(next: Plan) {
+  @kept = next
+  @drag = none
+}
+
+pub fn start_drag(grip: Grip, pointer: Int, minute: Int) {
+  if @drag is some(drag) and drag.pointer != pointer { return }
+  @drag = Drag { grip, pointer, start: minute }
+  @chosen = grip
+}
+
+pub fn continue_drag(pointer: Int, minute: Int) {
+  held = @drag else return
+  minutes = moves.snap(minute - held.start)
+  if held.pointer == pointer and held.minutes != minutes { @drag = Drag { ..held, minutes } }
+}
+
+pub fn finish_drag(pointer: Int) {
+  if @drag?.pointer == pointer { keep(@shown) }
+}
+
+pub fn cancel_drag() { @drag = none }

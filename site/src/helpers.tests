@@ -17,3 +17,18 @@ pub fn drawn_span(tab: BrowserTab, target: Str) -> Span {
   length = box.width / track.width * F64(week_end)
   Span(from.round().to_int_clamped(0, week_end), length.round().to_int_clamped(0, week_end))
 }
+
+// Takes hold of a target and moves it along the timeline, without letting go.
+pub fn pull(tab: BrowserTab, target: Str, minutes: Int) {
+  pixels = F64(minutes) / F64(week_end) * tab.bounding_box(css("#week")).width
+  tab.point_at(target, 6.0, 20.0)
+  tab.pointer_down()
+  tab.point_at(target, 6.0 + pixels, 20.0)
+}
+
+pub fn drag_by(tab: BrowserTab, target: Str, minutes: Int) {
+  pull(tab, target, minutes)
+  tab.pointer_up()
+}
+
+pub fn time_of(tab: BrowserTab, handle: Str) -> Text? { tab.attribute(handle, "aria-valuetext") }

@@ -9,6 +9,14 @@ const nap_length = 90
 // A part of the plan that can be taken hold of. The numbers are indexes into its sleeps.
 pub type Grip = sleep(Int) | bedtime(Int) | waking(Int) | flight
 
+// The whole block that this is a part of.
+pub fn Grip.block(self) -> Grip {
+  match self {
+    :sleep(index) | :bedtime(index) | :waking(index) => :sleep(index)
+    :flight => :flight
+  }
+}
+
 pub type Direction = earlier | later
 
 // The part that's held, in minutes since the week began.

@@ -1,5 +1,6 @@
 // The whole week's curves above its roster, in a frame that scrolls sideways.
-import ./chart { Axis, Curve, Lane, LowestBand, Pin, Plot, line_points }
+import ./blocks { Blocks }
+import ./chart { Axis, Curve, LowestBand, Pin, Plot, line_points }
 import ./editor
 import ./roster { night_shifts }
 import ./viewport
@@ -26,7 +27,7 @@ pub view Timeline() {
     >
       <div id="week">
         <Curves/>
-        <Lane span={whole_week} activities={editor.current.activities}/>
+        <Blocks/>
         <Axis span={whole_week} hours_apart={3} names_days={true}/>
       </div>
     </div>

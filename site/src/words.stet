@@ -20,6 +20,11 @@ pub fn duration(minutes: Int) -> Text {
   "{minutes / hour} h {minutes % hour} min"
 }
 
+// A sleep that starts in the small hours belongs to the evening before.
+pub fn sleep_name(sleep: Span) -> Text {
+  "{weekday_of(sleep.from - 5 * hour).full}’s {if sleep.length() <= 3 * hour { "nap" } else { "sleep" }}"
+}
+
 // A level in whole points, which is as exact as an illustration should look.
 pub fn points(level: Int) -> Int { (level + point / 2) / point }
 

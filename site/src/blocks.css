@@ -1,0 +1,32 @@
+.blocks { position: relative; isolation: isolate; height: 3rem; margin-top: 4px; background: var(--free); font-size: 0.8125rem; font-weight: 600; }
+.block, .body { display: flex; align-items: center; justify-content: center; height: 100%; white-space: nowrap; }
+.work { background: var(--work); color: white; }
+.bus { background: var(--travel); }
+
+/* What can be dragged. A finger that moves up or down still scrolls the page. */
+
+[role="slider"] { touch-action: pan-y; }
+.sleep, .trip { z-index: 1; border-radius: 6px; color: var(--night); box-shadow: 0 0 0 1px var(--night); }
+.sleep { background: var(--sleep); }
+.trip { background: var(--travel); }
+.chosen { z-index: 2; box-shadow: 0 0 0 2px white; }
+
+.body { container-type: inline-size; width: 100%; border-radius: inherit; cursor: grab; overflow: clip; }
+.body:active { cursor: grabbing; }
+.body:hover { background: #ffffff40; }
+.body span { margin-left: 0.3rem; }
+@container (width < 5.8rem) { .body span { display: none; } }
+
+.body div { display: grid; place-content: center; flex-basis: 0; min-width: 0; height: 100%; }
+.body div + div { border-left: 1px dashed var(--night); }
+
+/* The ends are held from just outside, so that even the shortest nap has a middle to grab. */
+.edge { position: absolute; inset-block: 0; width: 14px; border-radius: 4px; cursor: col-resize; }
+.edge::after { content: ""; position: absolute; inset-block: 25%; width: 4px; border-radius: 2px; background: var(--sleep); }
+.edge:hover::after, .chosen .edge::after { background: white; }
+.start { right: 100%; }
+.start::after { right: 4px; }
+.finish { left: 100%; }
+.finish::after { left: 4px; }
+
+@media (pointer: coarse) { .chosen .edge { width: 26px; } }

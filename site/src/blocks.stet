@@ -1,0 +1,82 @@
+// The roster under the timeline's curves, whose sleeps and flight can be dragged.
+import icons { Icon }
+import ./chart { Over }
+import ./editor
+import ./moves { Grip, position }
+import ./roster { buses, drive_length, flight_length, night_shifts, shifts }
+import ./viewport
+import ./week { Span, week_end, whole_week }
+import ./words
+
+pub view Blocks() {
+  <div class="blocks">
+    for shift in shifts key shift.from {
+      <Over span={whole_week} part={shift} class="block work">
+        if night_shifts.find(shift) is some(index) {
+          "Night shift {index + 1}"
+        } else {
+          "Day shift"
+        }
+      </Over>
+    }
+    for bus in buses key bus.from {
+      <Over span={whole_week} part={bus} class="block bus" title="Bus"/>
+    }
+    for index, sleep in editor.shown.sleeps key index { <SleepBlock index={index} sleep={sleep}/> }
+    <TripBlock/>
+  </div>
+}
+
+view SleepBlock(index: Int, sleep: Span) {
+  live is_chosen = editor.chosen?.block() == Grip.sleep(index)
+  live name = words.sleep_name(sleep)
+
+  <Over span={whole_week} part={sleep} class="block sleep" class.chosen={@is_chosen}>
+    <Handle grip={:bedtime(index)} label="Start of {@name}" class="edge start"/>
+    <Handle grip={:sleep(index)} label={@name} class="body">
+      <Icon name={icons.moon}/>
+      <span>{words.duration(sleep.length())}</span>
+    </Handle>
+    <Handle grip={:waking(index)} label="End of {@name}" class="edge finish"/>
+  </Over>
+}
+
+view TripBlock() {
+  <Over
+    span={whole_week}
+    part={editor.shown.trip()}
+    class="block trip"
+    class.chosen={editor.chosen == Grip.flight}
+  >
+    <Handle grip={:flight} label="Flight home" class="body">
+      <div style.flex-grow="{flight_length}"><Icon name={icons.plane}/></div>
+      <div style.flex-grow="{drive_length}"><Icon name={icons.car}/></div>
+    </Handle>
+  </Over>
+}
+
+view Handle(grip: Grip, label: Str, children: view(), ...div) {
+  live minute = position(editor.shown, grip)
+
+  <div
+    role="slider"
+    tabindex="0"
+    aria-label={label}
+    aria-valuemin="0"
+    aria-valuemax={week_end}
+    aria-valuenow={@minute}
+    aria-valuetext={words.day_and_time(@minute)}
+    on.pointerdown={
+      if event.button == 0 {
+        editor.start_drag(grip, event.id, viewport.minute_at(event.client_x))
+      }
+    }
+    on.pointermove={editor.continue_drag(event.id, viewport.minute_at(event.client_x))}
+    on.pointerup={editor.finish_drag(event.id)}
+    on.pointercancel={editor.cancel_drag()}
+    on.keydown.escape={editor.cancel_drag()}
+    ...
+  >
+    children()
+  </div>
+}
