@@ -2,6 +2,24 @@
 .block, .body { display: flex; align-items: center; justify-content: center; height: 100%; white-space: nowrap; }
 .work { background: var(--work); color: white; }
 .bus { background: var(--travel); }
+.free {
+  container-type: inline-size;
+  display: flex;
+  align-items: center;
+  justify-content: center;
+  gap: 0.25rem;
+  width: 100%;
+  height: 100%;
+  padding: 0;
+  color: var(--night-muted);
+  font-weight: 400;
+  outline-offset: -2px;
+  cursor: copy;
+}
+
+.free:hover { background: var(--night-line); color: var(--night-text); }
+@container (width < 7rem) { .free span { display: none; } }
+@container (width < 2.5rem) { .free :global(svg) { display: none; } }
 
 /* What can be dragged. A finger that moves up or down still scrolls the page. */
 

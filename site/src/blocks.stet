@@ -4,11 +4,14 @@ import ./chart { Over }
 import ./editor
 import ./moves { Grip, position }
 import ./roster { buses, drive_length, flight_length, night_shifts, shifts }
+import ./runs { runs_in }
 import ./viewport
 import ./week { Span, week_end, whole_week }
 import ./words
 
 pub view Blocks() {
+  live gaps = runs_in(editor.current.activities, whole_week).filter(run => run.activity == :free)
+
   <div class="blocks">
     for shift in shifts key shift.from {
       <Over span={whole_week} part={shift} class="block work">
@@ -24,7 +27,27 @@ pub view Blocks() {
     }
     for index, sleep in editor.shown.sleeps key index { <SleepBlock index={index} sleep={sleep}/> }
     <TripBlock/>
+    for gap in @gaps key gap.span.from { <FreeTime gap={gap.span}/> }
   </div>
+}
+
+view FreeTime(gap: Span) {
+  <Over span={whole_week} part={gap} class="block">
+    <button
+      class="plain free"
+      aria-label="Add a nap, {words.day_and_times(gap)}"
+      on.click={
+        is_by_key = event.click_count == 0
+        editor.add_nap(
+          gap,
+          if is_by_key { gap.middle() } else { viewport.minute_at(event.client_x) },
+        )
+      }
+    >
+      <Icon name={icons.plus}/>
+      <span>"Add a nap"</span>
+    </button>
+  </Over>
 }
 
 view SleepBlock(index: Int, sleep: Span) {
@@ -33,7 +56,13 @@ view SleepBlock(index: Int, sleep: Span) {
 
   <Over span={whole_week} part={sleep} class="block sleep" class.chosen={@is_chosen}>
     <Handle grip={:bedtime(index)} label="Start of {@name}" class="edge start"/>
-    <Handle grip={:sleep(index)} label={@name} class="body">
+    <Handle
+      grip={:sleep(index)}
+      label={@name}
+      id="sleep-{index}"
+      class="body"
+      on.keydown={if event.key is "Delete" | "Backspace" { editor.remove_sleep(index) }}
+    >
       <Icon name={icons.moon}/>
       <span>{words.duration(sleep.length())}</span>
     </Handle>
@@ -74,6 +103,9 @@ view Handle(grip: Grip, label: Str, children: view(), ...div) {
     on.pointermove={editor.continue_drag(event.id, viewport.minute_at(event.client_x))}
     on.pointerup={editor.finish_drag(event.id)}
     on.pointercancel={editor.cancel_drag()}
+    on.focus={editor.choose(grip)}
+    on.keydown.left.prevent={editor.nudge(grip, :earlier)}
+    on.keydown.right.prevent={editor.nudge(grip, :later)}
     on.keydown.escape={editor.cancel_drag()}
     ...
   >

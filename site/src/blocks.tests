@@ -57,3 +57,61 @@ test "a second finger doesn't take over a drag" {
   expect time_of(tab, "Tuesday’s sleep") == "Tue 23:30"
   expect time_of(tab, "Thursday’s sleep") == "Thu 07:30"
 }
+
+test "a nap goes where the free time is pressed, and the week's low moves to another night" {
+  tab = open_planner()
+  wednesday = "Add a nap, Wed 06:00–17:30"
+  tab.point_at(wednesday, tab.bounding_box(wednesday).width * 8.75 / 11.5, 20.0)
+  tab.pointer_down()
+  tab.pointer_up()
+  drag_by(tab, "End of Wednesday’s nap", 30)
+  expect drawn_span(tab, "Wednesday’s nap") == Span(at(:wednesday, 14), 120)
+  expect readout(tab, "first-night-low")
+    == ["Thu 05:07–06:07", "Curve at 28, 8 above the sample", "Awake 14 h 7 min by the end"]
+  expect readout(tab, "week-low")
+    == ["Sat 06:18–07:18", "Curve at 24, 4 above the sample", "Awake 18 h 18 min by the end"]
+  expect drawn_span(tab, css("#week .lowest-band")) == Span(at(:saturday, 6, minutes: 18), 60)
+  expect tab.texts(css("#week .pin")) == ["28", "25", "24"]
+}
+
+test "a nap can be added, moved and removed by the keys" {
+  tab = open_planner()
+  tab.press_in("Add a nap, Wed 06:00–17:30", "enter")
+  expect tab.is_focused("Wednesday’s nap") and time_of(tab, "Wednesday’s nap") == "Wed 11:00"
+  tab.press("right")
+  expect time_of(tab, "Wednesday’s nap") == "Wed 11:15"
+  tab.press("delete")
+  expect not tab.is_visible("Wednesday’s nap")
+}
+
+test "pressing Delete twice removes one sleep" {
+  tab = open_planner()
+  tab.press_in("Tuesday’s sleep", "delete")
+  tab.press("delete")
+  expect tab.count(css(".block.sleep")) == 5
+}
+
+test "the buttons change the chosen block" {
+  tab = open_planner()
+  tab.click("Thursday’s sleep")
+  tab.click("Bed earlier")
+  tab.click("Up later")
+  expect tab.texts(css("#inspector :is(h3, output)"))
+    == ["Thursday’s sleep, 6 h", "Bed 07:15", "Up 13:15"]
+  tab.click("Remove")
+  expect not tab.is_visible("Thursday’s sleep")
+
+  tab.click("Flight home")
+  tab.click("Flight later")
+  expect readout(tab, "drive-home")[0] == "Sat 10:45–11:45"
+}
+
+test "the last sleep of all can be removed" {
+  tab = open_planner()
+  for index in reverse 0..6 {
+    tab.click(css("#sleep-{index}"))
+    tab.click("Remove")
+  }
+
+  expect readout(tab, "week-low")[1] == "Curve at 0, 20 below the sample"
+}

@@ -1,7 +1,9 @@
 // The reader's plan, the ways to change it, and what follows from it.
-import ./moves { Grip }
+import ./moves { Direction, Grip }
 import ./outlook { Outlook }
 import ./plan { Plan, sample }
+import ./viewport
+import ./week { Span }
 
 // `minutes` is how far the pointer has gone from the minute where it took hold.
 data Drag { grip: Grip, pointer: Int, start: Int, minutes: Int = 0 }
@@ -44,3 +46,28 @@ pub fn finish_drag(pointer: Int) {
 }
 
 pub fn cancel_drag() { @drag = none }
+
+pub fn choose(grip: Grip) { @chosen = grip }
+
+pub fn nudge(grip: Grip, direction: Direction) {
+  next = moves.nudged(@shown, grip, direction) else return
+  keep(next)
+  @chosen = grip
+  viewport.bring_into_view(moves.position(next, grip))
+}
+
+pub fn add_nap(gap: Span, middle: Int) {
+  next = moves.with_nap(@shown, gap, middle) else return
+  keep(next)
+  index = next.sleeps.size - 1
+  @chosen = :sleep(index)
+  Window.focus("sleep-{index}")
+}
+
+pub fn remove_sleep(index: Int) {
+  keep(moves.without_sleep(@shown, index))
+  @chosen = none
+
+  // The next sleep takes over this one's element, where a second Delete would remove it too.
+  Window.focus("timeline")
+}

@@ -1,5 +1,6 @@
 // The roster that the reader rearranges.
 import ./chart { LineKey }
+import ./inspector { Inspector }
 import ./overview { Overview }
 import ./readouts { Readouts }
 import ./timeline { Timeline }
@@ -23,6 +24,7 @@ pub view PlannerSection() {
       </div>
       <Timeline/>
       <Overview/>
+      <Inspector/>
       <Readouts/>
       <p class="note">
         "A simplified illustration on a made-up scale. There’s no pass mark: a higher curve is "

@@ -27,3 +27,7 @@ pub fn show(span: Span) {
   measure()
   center_on(max(span.middle(), span.to - @visible.length() / 2))
 }
+
+pub fn bring_into_view(minute: Int) {
+  if not @visible.has(minute) { center_on(minute) }
+}

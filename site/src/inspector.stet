@@ -1,0 +1,52 @@
+// The times of the chosen block, with buttons for those who'd sooner not drag.
+import icons { Icon }
+import ./editor
+import ./moves { Grip, position }
+import ./words
+
+pub view Inspector() {
+  <div id="inspector">
+    match editor.chosen?.block() {
+      some(:sleep(index)) => <SleepTimes index={index}/>
+      some(:flight) => {
+        <h3>"The trip home"</h3>
+        <Stepper grip={:flight} label="Flight"/>
+        <p class="note">"Then an hour’s drive, home at {words.time(editor.shown.trip().to)}."</p>
+      }
+      else => <p class="note">
+        "Drag a sleep or the flight, or choose one and use the arrow keys. Press + to add a nap."
+      </p>
+    }
+  </div>
+}
+
+view SleepTimes(index: Int) {
+  sleep = editor.shown.sleeps.get(index) else return
+
+  <h3>"{words.sleep_name(sleep)}, {words.duration(sleep.length())}"</h3>
+  <Stepper grip={:bedtime(index)} label="Bed"/>
+  <Stepper grip={:waking(index)} label="Up"/>
+  <button class="ghost small remove" on.click={editor.remove_sleep(index)}>
+    <Icon name={icons.x}/>"Remove"
+  </button>
+}
+
+view Stepper(grip: Grip, label: Str) {
+  <div class="stepper">
+    <button
+      class="ghost small icon"
+      aria-label="{label} earlier"
+      on.click={editor.nudge(grip, :earlier)}
+    >
+      <Icon name={icons.chevron_left}/>
+    </button>
+    <output>"{label} " <b>{words.time(position(editor.shown, grip))}</b></output>
+    <button
+      class="ghost small icon"
+      aria-label="{label} later"
+      on.click={editor.nudge(grip, :later)}
+    >
+      <Icon name={icons.chevron_right}/>
+    </button>
+  </div>
+}
