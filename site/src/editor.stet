@@ -1,4 +1,6 @@
 // The reader's plan, the ways to change it, and what follows from it.
+import storage
+import extra/undo
 import ./moves { Direction, Grip }
 import ./outlook { Outlook }
 import ./plan { Plan, sample }
@@ -8,7 +10,9 @@ import ./week { Span }
 // `minutes` is how far the pointer has gone from the minute where it took hold.
 data Drag { grip: Grip, pointer: Int, start: Int, minutes: Int = 0 }
 
-var kept = sample
+live saved = storage.slot("plan", sample, on.outside_change: follow_other_tab())
+live kept = @saved.value
+pub var history = undo.History<Plan>.new()
 var drag: Drag? = none
 pub var chosen: Grip? = none
 
@@ -25,8 +29,40 @@ pub live usual = Outlook(sample)
 pub live usual_lowest = @usual.lowest()
 
 fn keep(next: Plan) {
-  @kept = next
+  before = @kept
   @drag = none
+  if next == before { return }
+  @history.record(before)
+  @saved.set(next)
+}
+
+// A grip means nothing in a different plan, whose sleeps may have other indexes.
+fn let_go() {
+  @drag = none
+  @chosen = none
+}
+
+// Undo would otherwise erase what the other tab did.
+fn follow_other_tab() {
+  let_go()
+  @history.clear()
+}
+
+pub fn replace_plan(next: Plan) {
+  keep(next)
+  let_go()
+}
+
+pub fn undo_step() {
+  let_go()
+  var restored = copy @kept
+  if @history.undo(edit restored) { @saved.set(restored) }
+}
+
+pub fn redo_step() {
+  let_go()
+  var restored = copy @kept
+  if @history.redo(edit restored) { @saved.set(restored) }
 }
 
 pub fn start_drag(grip: Grip, pointer: Int, minute: Int) {
@@ -65,8 +101,7 @@ pub fn add_nap(gap: Span, middle: Int) {
 }
 
 pub fn remove_sleep(index: Int) {
-  keep(moves.without_sleep(@shown, index))
-  @chosen = none
+  replace_plan(moves.without_sleep(@shown, index))
 
   // The next sleep takes over this one's element, where a second Delete would remove it too.
   Window.focus("timeline")

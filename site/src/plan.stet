@@ -1,4 +1,5 @@
 // The part of the week that the reader decides, and the rule that nothing in it overlaps.
+import json { Json }
 import ./roster { buses, earliest_flight, shifts, trip_length }
 import ./week { Span, at, hour, week_end }
 
@@ -15,6 +16,8 @@ pub table Activity | label: Str {
 // its index while it's moved.
 pub type Plan { pub readonly sleeps: List<Span>, pub readonly flight: Int }
   claim is_possible(@sleeps, @flight)
+
+pub Plan is Json
 
 fn is_possible(sleeps: [Span], flight: Int) -> Bool {
   earliest_flight <= flight <= week_end - trip_length
@@ -42,7 +45,7 @@ fn are_all_apart(spans: [Span]) -> Bool {
   true
 }
 
-// The only way to make a plan. It's none if anything would overlap or leave the week.
+// This is none if anything would overlap or leave the week.
 pub fn Plan.checked(take sleeps: List<Span>, flight: Int) -> Plan? {
   claim (result is not none) == is_possible(sleeps, flight)
   claim if result is some(plan) { plan.sleeps == sleeps and plan.flight == flight }

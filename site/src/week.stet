@@ -1,5 +1,6 @@
 // Time on the sample roster. A moment is a count of minutes since the week began, at 18:00 on
 // Sunday. Starting in the evening keeps each night in one piece.
+import json { Json }
 
 pub const hour = 60
 pub const day = 24 * hour
@@ -32,6 +33,7 @@ pub fn weekday_of(minute: Int) -> Weekday {
 
 // The minutes from `from` up to `to`, which is left out. So spans that touch share no minute.
 pub data Span { from: Int, to: Int }
+pub Span is Json
 
 pub const whole_week = Span { from: 0, to: week_end }
 

@@ -1,0 +1,69 @@
+import test_tabs { css, open_tab }
+import ./helpers { drag_by, open_planner, pull, time_of }
+
+with test_tabs
+
+test "a drag is one step to undo and redo, and a click is none" {
+  tab = open_planner()
+  tab.click("Thursday’s sleep")
+  expect tab.is_disabled("Undo")
+  drag_by(tab, "Thursday’s sleep", 120)
+  tab.click("Undo")
+  expect time_of(tab, "Thursday’s sleep") == "Thu 07:30" and tab.is_disabled("Undo")
+  tab.click("Redo")
+  expect time_of(tab, "Thursday’s sleep") == "Thu 09:30" and tab.is_disabled("Redo")
+}
+
+test "going back to the sample can be undone" {
+  tab = open_planner()
+  tab.press_in("Flight home", "right")
+  tab.click("Back to the sample")
+  expect time_of(tab, "Flight home") == "Sat 08:00"
+  tab.click("Undo")
+  expect time_of(tab, "Flight home") == "Sat 08:15"
+}
+
+test "undoing a nap while it's being dragged ends the drag" {
+  tab = open_planner()
+  tab.click("Add a nap, Wed 06:00–17:30")
+  pull(tab, "Wednesday’s nap", 60)
+  tab.press("ctrl+z")
+  tab.pointer_up()
+  expect tab.count(css(".block.sleep")) == 6
+  tab.press("ctrl+shift+z")
+  expect time_of(tab, "Wednesday’s nap") == "Wed 11:00"
+}
+
+test "the plan outlasts a reload" {
+  tab = open_planner()
+  tab.press_in("Flight home", "right")
+  tab.reload()
+  expect time_of(tab, "Flight home") == "Sat 08:15"
+}
+
+test "another tab's change ends this one's drag, and its history" {
+  tab = open_planner()
+  tab.click("Add a nap, Wed 06:00–17:30")
+  other = open_tab("/")
+  pull(tab, "Wednesday’s nap", 60)
+  other.click("Back to the sample")
+  tab.pointer_up()
+  expect tab.count(css(".block.sleep")) == 6 and tab.is_disabled("Undo")
+}
+
+test "a saved plan that sleeps through a shift gives way to the sample" {
+  tab = open_planner()
+  tab.store(:local, "plan", `{"sleeps":[{"from":0,"to":600}],"flight":8040}`)
+  expect tab.count(css(".block.sleep")) == 1
+  tab.store(:local, "plan", `{"sleeps":[{"from":0,"to":900}],"flight":8040}`)
+  tab.reload()
+  expect tab.count(css(".block.sleep")) == 6
+}
+
+test "the roster still works when nothing can be saved" {
+  tab = open_planner()
+  tab.set_storage_full(true)
+  tab.press_in("Flight home", "right")
+  tab.press("right")
+  expect time_of(tab, "Flight home") == "Sat 08:30"
+}
