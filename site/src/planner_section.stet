@@ -3,6 +3,7 @@ import widgets/shortcuts
 import ./chart { LineKey }
 import ./editor
 import ./history_buttons { HistoryButtons }
+import ./idea_buttons { IdeaButtons }
 import ./inspector { Inspector }
 import ./overview { Overview }
 import ./readouts { Readouts }
@@ -40,6 +41,7 @@ view Planner() {
   }
 
   <figure class="panel dark" on.keydown={press(event)}>
+    <IdeaButtons/>
     <header>
       <div class="keys">
         <LineKey line={:alertness}/>

@@ -40,3 +40,24 @@ test "pressing the overview scrolls the timeline there" {
   tab.point_at(css("#overview"), 800.0, 10.0)
   expect drawn_span(tab, css("#timeline")).from == 0
 }
+
+test "sleeping before a later flight lifts the drive, and leaves the first night alone" {
+  tab = open_planner()
+  tab.click("Sleep, then fly")
+  expect readout(tab, "drive-home")
+    == ["Sat 17:30–18:30", "Curve at 71, 42 above the sample", "Awake 5 h 30 min by the end"]
+  expect readout(tab, "week-low")[0] == "Thu 04:48–05:48"
+  expect drawn_span(tab, css("#timeline")).covers(drawn_span(tab, "Flight home"))
+
+  tab.press_in(css("#sleep-6"), "delete")
+  expect readout(tab, "drive-home")[2] == "Awake 29 h 30 min by the end"
+}
+
+test "ideas add up, and are undone one at a time" {
+  tab = open_planner()
+  tab.click("Sleep longer by day")
+  tab.click("Nap before the first night")
+  expect tab.texts(css("#week .pin")) == ["28", "30", "29"]
+  tab.click("Undo")
+  expect tab.texts(css("#week .pin")) == ["20", "29", "28"]
+}

@@ -2,15 +2,16 @@
 import ./blocks { Blocks }
 import ./chart { Axis, Curve, LowestBand, Pin, Plot, line_points }
 import ./editor
+import ./ideas { Idea }
 import ./roster { night_shifts }
 import ./viewport
-import ./week { Span, at, whole_week }
+import ./week { whole_week }
 import ./words
 
 pub view Timeline() {
   task follow_size {
     _ = await Window.next_frame()
-    viewport.show(Span { from: at(:tuesday, 23), to: at(:thursday, 8) })
+    viewport.show(Idea.nap.scene())
     loop {
       await Window.wait_for(["resize"])
       viewport.measure()

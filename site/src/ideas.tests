@@ -1,0 +1,25 @@
+import ./moves
+import ./plan { sample }
+
+test "an idea fits any plan, and keeps the sleeps that aren't in its way" (
+  steps: [(u8, i8, Idea); 6],
+) {
+  var plan = sample
+  for (choice, quarters, idea) in steps {
+    index = Int(choice) / 4 % plan.sleeps.size
+    grips: List<moves.Grip> = [:sleep(index), :bedtime(index), :waking(index), :flight]
+    before = moves.dragged(plan, grips[Int(choice) % 4], Int(quarters) * moves.step)
+    plan = idea.applied_to(before)
+
+    expect idea.sleeps().all(sleep => plan.sleeps.has(sleep))
+    for sleep in before.sleeps {
+      is_in_way =
+        (idea.sleeps() + [plan.trip()]).any(span => span.from < sleep.to and sleep.from < span.to)
+      expect is_in_way or plan.sleeps.has(sleep)
+    }
+  }
+}
+
+test "trying an idea twice is the same as once" (idea: Idea) {
+  expect idea.applied_to(idea.applied_to(sample)) == idea.applied_to(sample)
+}
