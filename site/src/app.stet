@@ -1,5 +1,6 @@
 import ./guess_section { GuessSection }
 import ./hero { Hero }
+import ./nights_section { NightsSection }
 import ./planner_section { PlannerSection }
 import ./pressure_section { PressureSection }
 import ./rhythm_section { RhythmSection }
@@ -15,6 +16,7 @@ view Page() {
       // The roster would give the answer away, so it waits for the guess.
       if guess_section.is_revealed {
         <PlannerSection/>
+        <NightsSection/>
       } else {
         <p class="prose muted">
           "Combine the curves, and the whole roster opens here for you to rearrange."

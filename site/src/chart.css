@@ -53,3 +53,4 @@ polyline.line-before { stroke-width: 1.5; stroke-dasharray: 4 4; }
 .key { display: inline-flex; align-items: center; gap: 0.4rem; font-size: 0.8125rem; }
 .stroke { width: 1.1rem; border-top: 3px solid; }
 .stroke.line-before { border-top: 2px dashed; }
+.swatch { width: 0.8rem; height: 0.8rem; border-radius: 3px; }

@@ -123,3 +123,7 @@ pub view Lane(span: Span, activities: [Activity], has_labels: Bool = true) {
 pub view LineKey(line: Line, label: Str? = none) {
   <span class="key"><i class="stroke line-{line.name}"></i>{label else line.label}</span>
 }
+
+pub view ActivityKey(activity: Activity) {
+  <span class="key"><i class="swatch doing-{activity.name}"></i>{activity.label}</span>
+}

@@ -35,6 +35,12 @@ pub fn against_sample(level: Int, sample_level: Int) -> Text {
   "{change.abs()} {if change > 0 { "above" } else { "below" }} the sample"
 }
 
+pub fn clock_shift(lag: Int) -> Text {
+  if lag == 0 { return "hasn’t moved" }
+  "has moved {duration(lag.abs())} {if lag > 0 { "later" } else { "earlier" }}"
+}
+
+expect clock_shift(-70) == "has moved 1 h 10 min earlier"
 expect against_sample(204_000, 196_000) == "as in the sample"
 expect against_sample(206_000, 204_000) == "1 above the sample"
 expect against_sample(100_000, 200_000) == "10 below the sample"

@@ -1,0 +1,62 @@
+// The reader's week with its nights stacked, which shows the dip drifting from one to the next.
+import ./body
+import ./chart { ActivityKey, Axis, Lane, Over, Pin }
+import ./editor
+import ./nights { Night, nights_of }
+import ./nights_table { NightsTable }
+import ./plan { Activity }
+import ./roster { last_night }
+import ./week { weekday_of }
+import ./words
+
+pub view NightsSection() {
+  live nights = nights_of(editor.current)
+
+  <section id="nights">
+    <div class="prose">
+      <h2>"The dip moves, but it doesn’t leave"</h2>
+      <p>
+        "Stack your nights one above another, and you can watch the clock trail after the roster. "
+        "In the sample plan the lowest hour slides out of the shift, across the bus ride and into "
+        "breakfast. By the time the clock has got going, you’re on the plane."
+      </p>
+    </div>
+    <figure class="panel dark">
+      <header>
+        <h3>"Your plan, night by night"</h3>
+        <div class="keys">
+          for activity in Activity.all { <ActivityKey activity={activity}/> }
+        </div>
+      </header>
+      <div class="stack-of-nights">
+        for night in @nights key night.span.from { <NightStrip night={night}/> }
+        <span></span>
+        <Axis span={@nights[0].span}/>
+      </div>
+      <div class="keys">
+        <span class="mark"><i class="lowest"></i>"Lowest waking hour in the row"</span>
+        <span class="mark"><i class="clock"></i>"The body clock’s low"</span>
+      </div>
+      <p class="finding">
+        "The roster moved by 12 h. As the last night shift starts, the body clock "
+        "{words.clock_shift(editor.current.bodies[last_night.from].clock_lag())}."
+      </p>
+      <NightsTable nights={@nights}/>
+      <p class="note">
+        "Each row runs from 18:00 to 18:00, and every minute in it is counted once. "
+        "The times come from a simplified model, and aren’t a forecast for you."
+      </p>
+    </figure>
+  </section>
+}
+
+view NightStrip(night: Night) {
+  <span aria-hidden="true">{weekday_of(night.span.from).short}</span>
+  <div class="strip">
+    <Lane span={night.span} activities={editor.current.activities} has_labels={false}/>
+    if night.lowest is some(lowest) {
+      <Over span={night.span} part={lowest.span} class="lowest"/>
+    }
+    <Pin span={night.span} minute={night.clock_low} level={body.full / 2} line={:rhythm}/>
+  </div>
+}

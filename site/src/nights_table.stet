@@ -1,0 +1,44 @@
+import fields
+import extra/data_table
+import ./nights { Night }
+import ./week { weekday_of }
+import ./words
+
+pub data NightRow {
+  night: Text,
+  lowest: Text,
+  curve: Text,
+  sleep: Text,
+  work: Text,
+  travel: Text,
+  free: Text,
+}
+
+pub NightRow is fields.Fields
+
+fn row_for(night: Night) -> NightRow {
+  NightRow {
+    night: weekday_of(night.span.from).full,
+    lowest: night.lowest.map(lowest => words.day_and_times(lowest.span)) else "No whole hour awake",
+    curve: night.lowest.map(lowest => "{words.points(lowest.level)}") else "–",
+    sleep: words.duration(night.tally.sleep),
+    work: words.duration(night.tally.work),
+    travel: words.duration(night.tally.travel),
+    free: words.duration(night.tally.free),
+  }
+}
+
+pub view NightsTable(nights: [Night]) {
+  live columns = [
+    data_table.column("night", "Night of", sortable: false),
+    data_table.column("lowest", "Lowest waking hour", sortable: false),
+    data_table.column("curve", "Curve", sortable: false, numeric: true),
+    data_table.column("sleep", "Sleep", sortable: false, numeric: true),
+    data_table.column("work", "Work", sortable: false, numeric: true),
+    data_table.column("travel", "Travel", sortable: false, numeric: true),
+    data_table.column("free", "Free time", sortable: false, numeric: true),
+  ]
+  live table = data_table.table(nights.map(row_for), row => row.night, @columns)
+
+  <data_table.Table table={@table} label="Night by night" cards={false} class="pin-first"/>
+}
