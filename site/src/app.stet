@@ -1,3 +1,4 @@
+import ./closing_section { ClosingSection }
 import ./guess_section { GuessSection }
 import ./hero { Hero }
 import ./nights_section { NightsSection }
@@ -22,6 +23,7 @@ view Page() {
           "Combine the curves, and the whole roster opens here for you to rearrange."
         </p>
       }
+      <ClosingSection/>
     </main>
   </div>
 }
