@@ -61,3 +61,12 @@ test "ideas add up, and are undone one at a time" {
   tab.click("Undo")
   expect tab.texts(css("#week .pin")) == ["20", "29", "28"]
 }
+
+test "a signpost leads to the lowest hour once it's out of sight" {
+  tab = open_planner()
+  expect tab.count(css(".signpost")) == 0
+  tab.click("Nap before the first night")
+  expect tab.count(css(".signpost.ahead")) == 1
+  tab.click("Lowest waking hour: Sat 06:18")
+  expect drawn_span(tab, css("#timeline")).covers(drawn_span(tab, css("#week .lowest-band")))
+}

@@ -15,3 +15,6 @@
 
 .top { top: 1.75rem; }
 .bottom { top: var(--plot-height); }
+
+.signpost { position: absolute; top: 0; display: flex; align-items: center; gap: 0.25rem; width: auto; min-height: 1.5rem; color: var(--lowest); font-size: 0.8125rem; font-weight: 600; }
+.ahead { right: 0; flex-direction: row-reverse; }

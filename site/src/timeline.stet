@@ -1,4 +1,5 @@
 // The whole week's curves above its roster, in a frame that scrolls sideways.
+import icons { Icon }
 import ./blocks { Blocks }
 import ./chart { Axis, Curve, LowestBand, Pin, Plot, line_points }
 import ./editor
@@ -32,9 +33,23 @@ pub view Timeline() {
         <Axis span={whole_week} hours_apart={3} names_days={true}/>
       </div>
     </div>
+    <LowestSignpost/>
     <span class="scale top" aria-hidden="true">"Combined 100: less tired"</span>
     <span class="scale bottom" aria-hidden="true">"0: more tired"</span>
   </div>
+}
+
+// Lifting one dip often sends the lowest hour out of sight, where it mustn't seem to have gone.
+view LowestSignpost() {
+  live span = editor.lowest.span
+  live is_ahead = @span.from >= viewport.visible.to
+
+  if @span.is_apart_from(viewport.visible) {
+    <button class="plain signpost" class.ahead={@is_ahead} on.click={viewport.center_on(@span.middle())}>
+      <Icon name={if @is_ahead { icons.arrow_right } else { icons.arrow_left }}/>
+      "Lowest waking hour: {words.day_and_time(@span.from)}"
+    </button>
+  }
 }
 
 view Curves() {
