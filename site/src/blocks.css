@@ -1,7 +1,8 @@
 .blocks { position: relative; isolation: isolate; height: 3rem; margin-top: 4px; background: var(--free); font-size: 0.8125rem; font-weight: 600; }
 .block, .body { display: flex; align-items: center; justify-content: center; height: 100%; white-space: nowrap; }
 .work { background: var(--work); color: white; }
-.bus { background: var(--travel); }
+.bus { background: var(--travel); color: var(--night); font-size: 0.625rem; }
+.bus span { rotate: -90deg; }
 .free {
   container-type: inline-size;
   display: flex;

@@ -23,7 +23,7 @@ pub view Blocks() {
       </Over>
     }
     for bus in buses key bus.from {
-      <Over span={whole_week} part={bus} class="block bus" title="Bus"/>
+      <Over span={whole_week} part={bus} class="block bus"><span>"Bus"</span></Over>
     }
     for index, sleep in editor.shown.sleeps key index { <SleepBlock index={index} sleep={sleep}/> }
     <TripBlock/>

@@ -35,6 +35,11 @@ view GuessFigure() {
     Window.focus("answer")
   }
 
+  fn guess_again() {
+    @saved.change(it => it.is_revealed = false)
+    Window.focus("guess-slider")
+  }
+
   <figure class="panel dark">
     <header>
       <h3>"Wednesday into Thursday"</h3>
@@ -56,9 +61,7 @@ view GuessFigure() {
       </p>
       <p class="note">
         "That’s the answer for this simplified model. Your own low may come at another time. "
-        <button class="link" on.click={@saved.change(it => it.is_revealed = false)}>
-          "Guess again"
-        </button>
+        <button class="link" on.click={guess_again()}>"Guess again"</button>
       </p>
     } else {
       <div class="row">
@@ -92,6 +95,7 @@ view GuessPlot() {
     if @is_revealed { <LowestBand span={long_day} lowest={@lowest}/> }
     // This slider is invisible, and covers the plot. The marker is drawn where its thumb is.
     <input
+      id="guess-slider"
       type="range"
       aria-label="Your guess"
       aria-valuetext={words.day_and_time(@guessed)}

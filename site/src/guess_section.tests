@@ -20,6 +20,7 @@ test "the answer outlasts a reload, and the reader can guess again" {
   tab.click("Combine the curves")
   tab.reload()
   tab.click("Guess again")
+  expect tab.is_focused("Your guess")
   tab.type("Your guess", "{week.at(:thursday, 5)}")
   tab.click("Combine the curves")
   expect tab.has_text(css("#answer"), "Your guess, 05:00, is right in it.")

@@ -14,7 +14,7 @@ pub view Inspector() {
         <p class="note">"Then an hour’s drive, home at {words.time(editor.shown.trip().to)}."</p>
       }
       else => <p class="note">
-        "Drag a sleep or the flight, or choose one and use the arrow keys. Press + to add a nap."
+        "Drag a sleep or the flight, or choose one and use the arrow keys. The strip above scrolls the week."
       </p>
     }
   </div>

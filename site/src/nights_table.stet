@@ -40,5 +40,10 @@ pub view NightsTable(nights: [Night]) {
   ]
   live table = data_table.table(nights.map(row_for), row => row.night, @columns)
 
-  <data_table.Table table={@table} label="Night by night" cards={false} class="pin-first"/>
+  <data_table.Table
+    table={@table}
+    label="Night by night"
+    cards={false}
+    class="nights-table pin-first"
+  />
 }

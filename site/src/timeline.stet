@@ -45,7 +45,11 @@ view LowestSignpost() {
   live is_ahead = @span.from >= viewport.visible.to
 
   if @span.is_apart_from(viewport.visible) {
-    <button class="plain signpost" class.ahead={@is_ahead} on.click={viewport.center_on(@span.middle())}>
+    <button
+      class="plain signpost"
+      class.ahead={@is_ahead}
+      on.click={viewport.center_on(@span.middle())}
+    >
       <Icon name={if @is_ahead { icons.arrow_right } else { icons.arrow_left }}/>
       "Lowest waking hour: {words.day_and_time(@span.from)}"
     </button>
