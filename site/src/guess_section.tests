@@ -1,4 +1,5 @@
 import test_tabs { css, open_blank_tab, open_tab }
+import ./helpers { drawn_level, open_planner }
 import ./week
 
 with test_tabs
@@ -31,4 +32,28 @@ test "a saved guess that's off the chart is set aside" {
   tab.store(:local, "guess", `{"minute":-5,"is_revealed":true}`)
   tab.visit("/")
   expect tab.texts(css(".marker")) == ["Your guess: 18:00"]
+}
+
+test "the marker follows a pointer anywhere on the plot" {
+  tab = open_tab("/")
+  plot = tab.bounding_box(css("#guess .plot"))
+  left = plot.x - tab.bounding_box("Your guess").x
+  tab.point_at("Your guess", left + plot.width * 12.0 / 25.5, 40.0)
+  tab.pointer_down()
+  tab.point_at("Your guess", left + plot.width * 22.0 / 25.5, 40.0)
+  tab.pointer_up()
+  expect tab.texts(css(".marker")) == ["Your guess: 04:00"]
+
+  tab.finger_down("Your guess", left + plot.width * 22.0 / 25.5, 150.0)
+  tab.finger_move("Your guess", left + plot.width * 2.0 / 25.5, 150.0)
+  tab.finger_up()
+  expect tab.texts(css(".marker")) == ["Your guess: 08:00"]
+}
+
+test "the three curves are the sample plan's" {
+  tab = open_planner()
+  heights = ["pressure", "rhythm", "alertness"].map(
+    line => drawn_level(tab, "#guess", line, week.at(:thursday, 5, minutes: 45))
+  )
+  expect heights == [75, 5, 20]
 }

@@ -32,3 +32,11 @@ pub fn drag_by(tab: BrowserTab, target: Str, minutes: Int) {
 }
 
 pub fn time_of(tab: BrowserTab, handle: Str) -> Text? { tab.attribute(handle, "aria-valuetext") }
+
+// How high a line in a figure is drawn at this minute, in whole points.
+pub fn drawn_level(tab: BrowserTab, figure: Str, line: Str, minute: Int) -> Int {
+  points = tab.attribute(css("{figure} polyline.line-{line}"), "points") else panic("no line")
+  rest = points.cut_text(" {minute},").1 else panic("no point at that minute")
+  y = rest.cut(' ').0.to_int() else panic("no height")
+  (1000 - y + 5) / 10
+}

@@ -1,6 +1,6 @@
 // The figures expected here came from a separate floating-point version of the model.
 import test_tabs { css, open_tab, wait }
-import ./helpers { drawn_span, open_planner, readout }
+import ./helpers { drawn_level, drawn_span, open_planner, readout }
 import ./week { Span, at }
 
 with test_tabs
@@ -69,4 +69,16 @@ test "a signpost leads to the lowest hour once it's out of sight" {
   expect tab.count(css(".signpost.ahead")) == 1
   tab.click("Lowest waking hour: Sat 06:18")
   expect drawn_span(tab, css("#timeline")).covers(drawn_span(tab, css("#week .lowest-band")))
+}
+
+// By hand, at 06:00: the pressure is 65.5, and the rhythm is 122 minutes past its low, at 7.6.
+test "the curves follow the plan, and the dashed one stays with the sample" {
+  tab = open_planner()
+  tab.click("Nap before the first night")
+  dawn = at(:thursday, 6)
+  expect drawn_level(tab, "#week", "pressure", dawn + 15) == 66
+  expect drawn_level(tab, "#week", "rhythm", dawn) == 8
+  expect drawn_level(tab, "#week", "alertness", dawn) == 28
+  expect drawn_level(tab, "#overview", "alertness", dawn) == 28
+  expect drawn_level(tab, "#week", "before", dawn) == 20
 }
