@@ -59,6 +59,8 @@ fn Body.pull_ms(self, minute: Int) -> Int {
 
 // The wave is a cubic, which stays within about a point of a cosine.
 pub fn Body.rhythm(self, minute: Int) -> Level {
+  claim (result == 0) == (time_of_day(minute) == @clock_low())
+
   half_day = day / 2
   distance = @minutes_past(usual_low, minute).abs()
   full * distance * distance * (3 * half_day - 2 * distance) / (half_day * half_day * half_day)

@@ -2,6 +2,7 @@
 import ./body { Body, Level, follow }
 import ./dip { is_waking_stretch, lowest_stretch, stretch_length, stretch_total }
 import ./plan { Activity, Plan }
+import ./roster { first_night }
 import ./week { Span, day, week_end, whole_week }
 
 // There's an activity for each minute. The body and its alertness are also given as the week ends.
@@ -12,6 +13,7 @@ pub type Outlook {
 }
   claim @activities.size == week_end and @bodies.size == week_end + 1
   claim @alertness.size == week_end + 1
+  claim is_waking_stretch(@activities, first_night.from)
 
 // A stretch of time, the curve's average over it, and the body as it ends.
 pub data Reading { span: Span, level: Int, body: Body }
@@ -35,13 +37,17 @@ pub fn Outlook.reading(self, span: Span) -> Reading {
 }
 
 pub fn Outlook.lowest_in(self, within: Span) -> Reading? {
+  // No plan gets an all-clear: the week always has a lowest stretch.
+  claim if within == whole_week { result is not none }
+
   start = try lowest_stretch(@alertness, @activities, within)
   @reading(Span(start, stretch_length))
 }
 
-// The lowest waking stretch of the week. Shifts are spent awake, so no plan is without one.
+// The lowest waking stretch of the week.
 pub fn Outlook.lowest(self) -> Reading {
-  claim result.span.length() == stretch_length and is_waking_stretch(@activities, result.span.from)
+  claim result.span.length() == 60 and is_waking_stretch(@activities, result.span.from)
+  claim result.level == stretch_total(@alertness, result.span.from) / 60
   claim every other in 0..=week_end - stretch_length {
     if is_waking_stretch(@activities, other) {
       stretch_total(@alertness, result.span.from) <= stretch_total(@alertness, other)

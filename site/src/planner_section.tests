@@ -71,7 +71,7 @@ test "a signpost leads to the lowest hour once it's out of sight" {
   expect drawn_span(tab, css("#timeline")).covers(drawn_span(tab, css("#week .lowest-band")))
 }
 
-// By hand, at 06:00: the pressure is 65.5, and the rhythm is 122 minutes past its low, at 7.6.
+// By hand, the pressure is 65.9 at 06:15. At 06:00 the rhythm is 7.6, 122 minutes past its low.
 test "the curves follow the plan, and the dashed one stays with the sample" {
   tab = open_planner()
   tab.click("Nap before the first night")
