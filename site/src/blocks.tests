@@ -104,6 +104,8 @@ test "the buttons change the chosen block" {
   tab.click("Flight home")
   tab.click("Flight later")
   expect readout(tab, "drive-home")[0] == "Sat 10:45–11:45"
+  expect tab.texts(css("#inspector :is(output, p)"))
+    == ["Flight 08:15", "Then an hour’s drive, home at 11:45."]
 }
 
 test "the last sleep of all can be removed" {
@@ -114,4 +116,11 @@ test "the last sleep of all can be removed" {
   }
 
   expect readout(tab, "week-low")[1] == "Curve at 0, 20 below the sample"
+}
+
+test "the shifts are named in order, and drawn at their times" {
+  tab = open_planner()
+  expect tab.texts(css(".block.work"))
+    == ["Day shift", "Day shift", "Night shift 1", "Night shift 2", "Night shift 3"]
+  expect drawn_span(tab, css(".block.work", text: "Night shift 1")) == Span(at(:wednesday, 18), 720)
 }

@@ -28,6 +28,10 @@ test "the stacked nights follow the reader's plan" {
   clock = tab.bounding_boxes(css(".strip .pin"))[3]
   expect ((lowest.x - strip.x) / strip.width * 1440.0).round() == 707.0
   expect ((clock.x + clock.width / 2.0 - strip.x) / strip.width * 1440.0).round() == 659.0
+
+  // Tuesday's sleep now starts at 01:00.
+  sleep = tab.bounding_boxes(css(".strip .doing-sleep"))[2]
+  expect ((sleep.x - strip.x) / strip.width * 1440.0).round() == 420.0
 }
 
 test "a day that's slept right through has no lowest waking hour" {
