@@ -2,7 +2,7 @@
 import ./body { Body, Level, follow }
 import ./dip { is_waking_stretch, lowest_stretch, stretch_length, stretch_total }
 import ./plan { Activity, Plan }
-import ./roster { first_night }
+import ./roster { shifts }
 import ./week { Span, day, week_end, whole_week }
 
 // There's an activity for each minute. The body and its alertness are also given as the week ends.
@@ -13,7 +13,7 @@ pub type Outlook {
 }
   claim @activities.size == week_end and @bodies.size == week_end + 1
   claim @alertness.size == week_end + 1
-  claim is_waking_stretch(@activities, first_night.from)
+  claim every shift in shifts { is_waking_stretch(@activities, shift.from) }
 
 // A stretch of time, the curve's average over it, and the body as it ends.
 pub data Reading { span: Span, level: Int, body: Body }
@@ -31,12 +31,49 @@ pub fn Outlook.new(plan: Plan) -> Outlook {
   Outlook { activities, bodies, alertness }
 }
 
+// Whether the figures in `reading` are the ones for its own span.
+pub spec fn Outlook.agrees_with(self, reading: Reading) -> Bool {
+  (from, to) = (reading.span.from, reading.span.to)
+  0 <= from < to <= week_end
+    and reading.level == @alertness[from..to].sum() / (to - from)
+    and reading.body == @bodies[to]
+}
+
+// Whether there's an unbroken hour awake between these two minutes.
+pub spec fn Outlook.has_waking_hour(self, from: Int, to: Int) -> Bool {
+  any start in from..=to - 60 { is_waking_stretch(@activities, start) }
+}
+
+// Whether `reading` is for an unbroken hour awake between these two minutes, and every other such
+// hour is either higher, or as low but later.
+pub spec fn Outlook.is_lowest_hour(self, reading: Reading, from: Int, to: Int) -> Bool {
+  start = reading.span.from
+  from <= start
+    and reading.span.to == start + 60 <= to
+    and is_waking_stretch(@activities, start)
+    and @agrees_with(reading)
+    and every other in from..=to - 60 {
+      if is_waking_stretch(@activities, other) {
+        (stretch_total(@alertness, start), start) <= (stretch_total(@alertness, other), other)
+      }
+    }
+}
+
 pub fn Outlook.reading(self, span: Span) -> Reading {
+  require 0 <= span.from < span.to <= week_end
+  claim result.span == span and @agrees_with(result)
+  claim never panics
+
   level = @alertness[span.from..span.to].sum() / span.length()
   Reading { span, level, body: @bodies[span.to] }
 }
 
 pub fn Outlook.lowest_in(self, within: Span) -> Reading? {
+  require 0 <= within.from <= within.to <= week_end
+  claim (result is not none) == @has_waking_hour(within.from, within.to)
+  claim if result is some(lowest) { @is_lowest_hour(lowest, within.from, within.to) }
+  claim never panics
+
   // No plan gets an all-clear: the week always has a lowest stretch.
   claim if within == whole_week { result is not none }
 
@@ -46,18 +83,17 @@ pub fn Outlook.lowest_in(self, within: Span) -> Reading? {
 
 // The lowest waking stretch of the week.
 pub fn Outlook.lowest(self) -> Reading {
-  claim result.span.length() == 60 and is_waking_stretch(@activities, result.span.from)
-  claim result.level == stretch_total(@alertness, result.span.from) / 60
-  claim every other in 0..=week_end - stretch_length {
-    if is_waking_stretch(@activities, other) {
-      stretch_total(@alertness, result.span.from) <= stretch_total(@alertness, other)
-    }
-  }
+  claim @is_lowest_hour(result, 0, week_end)
+  claim never panics
 
   @lowest_in(whole_week) else panic("a shift was spent asleep")
 }
 
 // The lowest waking stretch in the 24 hours from a shift's start. It may come after the shift ends.
 pub fn Outlook.lowest_from(self, shift: Span) -> Reading {
+  require shifts.has(shift)
+  claim @is_lowest_hour(result, shift.from, shift.from + 24 * 60)
+  claim never panics
+
   @lowest_in(Span(shift.from, day)) else panic("a shift was spent asleep")
 }

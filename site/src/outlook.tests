@@ -20,3 +20,26 @@ test "a week with no sleep at all still has a lowest hour" {
   sleepless = Plan.checked([], sample.flight) else panic("it fits")
   expect Outlook(sleepless).lowest().level < body.point
 }
+
+// The sample's week with a made-up curve, which is flat but for a trough in each of these spans.
+fn with_troughs(troughs: [(Span, Level)]) -> Outlook {
+  var outlook = Outlook(sample)
+  for minute in 0..=week_end {
+    trough = troughs.first_where(((span, _)) => span.has(minute))
+    outlook.alertness[minute] = trough.map(((_, level)) => level) else body.full
+  }
+
+  outlook
+}
+
+test "of two hours that are as low, the week's lowest is the earlier" {
+  (earlier, later) = (Span(at(:monday, 9), 60), Span(at(:friday, 20), 60))
+  expect with_troughs([(later, 5), (earlier, 5)]).lowest().span == earlier
+}
+
+test "a night's dip is sought in just the 24 hours from the start of its shift" {
+  inside = Span(each(at(:wednesday, 18), at(:thursday, 17)), 60)
+  (before, after) = (Span(at(:wednesday, 16), 119), Span(at(:thursday, 18, minutes: 1), 119))
+  dip = with_troughs([(before, 0), (inside, 5), (after, 0)]).lowest_from(first_night)
+  expect dip.span == inside and dip.level == 5
+}
