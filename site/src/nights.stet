@@ -1,7 +1,7 @@
 // The week cut into seven days that run from 18:00 to 18:00, so that each holds one whole night.
 import ./outlook { Outlook, Reading }
 import ./plan { Activity }
-import ./week { Span, day, nights_in_week }
+import ./week { Span, day, nights_in_week, week_end }
 
 // How many minutes go to each activity.
 pub data Tally { sleep: Int = 0, work: Int = 0, travel: Int = 0, free: Int = 0 }
@@ -14,6 +14,7 @@ fn tally_of(activities: [Activity]) -> Tally {
   claim result.sleep == activities.count(activity => activity == :sleep)
   claim result.work == activities.count(activity => activity == :work)
   claim result.travel == activities.count(activity => activity == :travel)
+  claim result.free == activities.count(activity => activity == :free)
 
   var tally = Tally {}
   for activity in activities {
@@ -28,9 +29,35 @@ fn tally_of(activities: [Activity]) -> Tally {
   tally
 }
 
+spec fn is_clock_low(low: Int, outlook: Outlook, span: Span) -> Bool {
+  span.from <= low < span.to and every minute in span.from..span.to {
+    outlook.bodies[low].rhythm(low) <= outlook.bodies[minute].rhythm(minute)
+  }
+}
+
 fn clock_low_in(outlook: Outlook, span: Span) -> Int {
+  require 0 <= span.from < span.to <= week_end
+  claim is_clock_low(result, outlook, span)
+
   minutes = List.filled_by(span.length(), offset => span.from + offset)
+  prove every minute in span.from..span.to { minutes[minute - span.from] == minute }
   minutes.min_by(minute => outlook.bodies[minute].rhythm(minute)) else panic("an empty night")
+}
+
+// Whether each of a night's figures comes from that night's own minutes.
+spec fn is_true_to_its_span(night: Night, outlook: Outlook) -> Bool {
+  (from, to) = (night.span.from, night.span.to)
+  activities = outlook.activities[from..to]
+  has_own_totals = night.tally.sleep == activities.count(activity => activity == :sleep)
+    and night.tally.work == activities.count(activity => activity == :work)
+    and night.tally.travel == activities.count(activity => activity == :travel)
+    and night.tally.free == activities.count(activity => activity == :free)
+  has_own_lowest_hour = match night.lowest {
+    some(lowest) => outlook.is_lowest_hour(lowest, from, to)
+    none => not outlook.has_waking_hour(from, to)
+  }
+
+  has_own_totals and has_own_lowest_hour and is_clock_low(night.clock_low, outlook, night.span)
 }
 
 fn night_of(outlook: Outlook, span: Span) -> Night {
@@ -44,9 +71,18 @@ fn night_of(outlook: Outlook, span: Span) -> Night {
 
 pub fn nights_of(outlook: Outlook) -> List<Night> {
   claim result.size == 7
+  claim every index in 0..7 {
+    night = result[index]
+    night.span.from == index * 24 * 60
+      and night.span.to == (index + 1) * 24 * 60
+      and is_true_to_its_span(night, outlook)
+  }
+
   claim every night in result {
     night.tally.sleep + night.tally.work + night.tally.travel + night.tally.free == 24 * 60
   }
+
+  claim never panics
 
   List.filled_by(nights_in_week, index => night_of(outlook, Span(index * day, day)))
 }
