@@ -17,6 +17,13 @@ pub fn Grip.block(self) -> Grip {
   }
 }
 
+pub fn Grip.is_in(self, plan: Plan) -> Bool {
+  match self {
+    :sleep(index) | :bedtime(index) | :waking(index) => 0 <= index < plan.sleeps.size
+    :flight => true
+  }
+}
+
 pub type Direction = earlier | later
 
 // The part that's held, in minutes since the week began.
@@ -40,7 +47,15 @@ spec fn is_moved(before: Plan, after: Plan, grip: Grip, minutes: Int) -> Bool {
     }
 }
 
+// No Plan overlaps itself or leaves the week, so there's room for a move if some Plan is its
+// result.
+spec fn has_room(plan: Plan, grip: Grip, minutes: Int) -> Bool {
+  any after: Plan { is_moved(plan, after, grip, minutes) }
+}
+
 fn shifted(plan: Plan, grip: Grip, minutes: Int) -> Plan? {
+  require grip.is_in(plan)
+  claim (result is not none) == has_room(plan, grip, minutes)
   claim if result is some(moved) { is_moved(plan, moved, grip, minutes) }
 
   var sleeps = plan.sleeps, flight = plan.flight
@@ -54,13 +69,39 @@ fn shifted(plan: Plan, grip: Grip, minutes: Int) -> Plan? {
   Plan.checked(sleeps, flight)
 }
 
+// Whether `gone` is the closest to `asked` of the moves, in quarter hours, that there's room for.
+// Of two as close, it's the shorter.
+spec fn is_nearest_room(plan: Plan, grip: Grip, asked: Int, gone: Int) -> Bool {
+  gone % 15 == 0 and every other: Int {
+    if other % 15 == 0 and has_room(plan, grip, other) {
+      ((gone - asked).abs(), gone.abs()) <= ((other - asked).abs(), other.abs())
+    }
+  }
+}
+
 // Moves the held part to the nearest place where it fits. So it rests against whatever is in its
 // way, and then hops over once the far side is closer.
 pub fn dragged(plan: Plan, grip: Grip, minutes: Int) -> Plan {
+  require grip.is_in(plan) and -week_end <= minutes <= week_end
+  spec asked = snap(minutes)
   claim is_moved(plan, result, grip, position(result, grip) - position(plan, grip))
+  claim is_nearest_room(plan, grip, asked, position(result, grip) - position(plan, grip))
+
+  // It never goes against the pointer, or more than twice as far.
+  claim {
+    gone = position(result, grip) - position(plan, grip)
+    0 <= gone <= 2 * asked or 2 * asked <= gone <= 0
+  }
+
+  claim never panics
 
   wanted = snap(minutes)
   for miss in 0..wanted.abs() by step {
+    invariant miss % step == 0
+    invariant every other: Int {
+      if other % step == 0 and has_room(plan, grip, other) { (other - wanted).abs() >= miss }
+    }
+
     shortfall = if wanted < 0 { -miss } else { miss }
     if shifted(plan, grip, wanted - shortfall) is some(moved) { return moved }
     if shifted(plan, grip, wanted + shortfall) is some(moved) { return moved }
@@ -69,11 +110,29 @@ pub fn dragged(plan: Plan, grip: Grip, minutes: Int) -> Plan {
   plan
 }
 
+spec fn is_step_toward(direction: Direction, minutes: Int) -> Bool {
+  minutes % 15 == 0 and if direction == :later { minutes > 0 } else { minutes < 0 }
+}
+
 // Moves the held part one step, or on to the next place where it fits.
 pub fn nudged(plan: Plan, grip: Grip, direction: Direction) -> Plan? {
+  require grip.is_in(plan)
   claim if result is some(moved) {
     is_moved(plan, moved, grip, position(moved, grip) - position(plan, grip))
   }
+
+  claim if result is some(moved) {
+    is_step_toward(direction, position(moved, grip) - position(plan, grip))
+  }
+
+  // If there's room anywhere in that direction, it moves, and passes over none.
+  claim every other: Int {
+    if is_step_toward(direction, other) and has_room(plan, grip, other) {
+      result is some(moved) and (position(moved, grip) - position(plan, grip)).abs() <= other.abs()
+    }
+  }
+
+  claim never panics
 
   for distance in step..week_end by step {
     minutes = if direction == :earlier { -distance } else { distance }
@@ -96,4 +155,8 @@ pub fn without_sleep(plan: Plan, index: Int) -> Plan {
   Plan.checked(sleeps, plan.flight) else panic("removing a sleep made an overlap")
 }
 
-pub fn snap(minutes: Int) -> Int { (minutes + step / 2).floor_div(step) * step }
+pub fn snap(minutes: Int) -> Int {
+  claim result % 15 == 0 and (result - minutes).abs() <= 7
+
+  (minutes + step / 2).floor_div(step) * step
+}

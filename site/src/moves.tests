@@ -28,6 +28,12 @@ test "a nap that's dragged into a shift rests against the bus, and then hops ove
   expect dragged(napping(), :sleep(6), 18 * hour).sleeps[6] == Span(at(:thursday, 13), 90)
 }
 
+// The last room before the night shift starts at Wed 16:00, and the first after it at Thu 13:00.
+test "a nap that's dragged just halfway across doesn't hop yet" {
+  expect dragged(napping(), :sleep(6), 12 * hour + 30).sleeps[6].from == at(:wednesday, 16)
+  expect dragged(napping(), :sleep(6), 12 * hour + 45).sleeps[6].from == at(:thursday, 13)
+}
+
 test "an end of a sleep stops at its neighbor, and can't pass the other end" {
   expect dragged(napping(), :waking(6), 30 * hour).sleeps[6].to == wednesday_off.to
   expect dragged(napping(), :bedtime(6), -30 * hour).sleeps[6].from == wednesday_off.from
