@@ -44,6 +44,19 @@ fn Idea.sleeps(self) -> List<Span> {
 
 // Sleeps that are in the idea's way are replaced, and the rest are kept.
 pub fn Idea.applied_to(self, plan: Plan) -> Plan {
+  claim result.flight == if self == :later_flight { at(:saturday, 15) } else { plan.flight }
+  claim every sleep in @sleeps() { result.sleeps.has(sleep) }
+  claim every sleep in result.sleeps { plan.sleeps.has(sleep) or @sleeps().has(sleep) }
+
+  // The reader only loses a sleep that shares a minute with one of the idea's, or with the trip.
+  claim every sleep in plan.sleeps {
+    result.sleeps.has(sleep)
+      or @sleeps().any(other => other.from < sleep.to and sleep.from < other.to)
+      or (result.flight < sleep.to and sleep.from < result.flight + trip_length)
+  }
+
+  claim never panics
+
   added = @sleeps()
   flight = if self == :later_flight { at(:saturday, 15) } else { plan.flight }
   taken = added + [Span(flight, trip_length)]

@@ -23,3 +23,10 @@ test "an idea fits any plan, and keeps the sleeps that aren't in its way" (
 test "trying an idea twice is the same as once" (idea: Idea) {
   expect idea.applied_to(idea.applied_to(sample)) == idea.applied_to(sample)
 }
+
+test "the later flight replaces a sleep that's in the trip's way, but not one that touches it" {
+  (in_way, touching) = (Span(at(:saturday, 18), 30), Span(at(:saturday, 18, minutes: 30), hour))
+  before = Plan.checked([in_way, touching], sample.flight) else panic("it fits")
+  expect Idea.later_flight.applied_to(before).sleeps
+    == [touching, Span(at(:saturday, 7, minutes: 30), 330)]
+}

@@ -1,5 +1,5 @@
 // What dragging, nudging, adding and removing do to a plan.
-import ./plan { Plan }
+import ./plan { Plan, free_time_overlaps_nothing }
 import ./week { Span, week_end }
 
 // Everything moves in quarters of an hour.
@@ -142,14 +142,43 @@ pub fn nudged(plan: Plan, grip: Grip, direction: Direction) -> Plan? {
   none
 }
 
+// Whether `nap` is 90 minutes of `gap`, or all of a shorter one, and is only off center by more
+// than half a step where an end of the gap holds it back.
+spec fn is_nap_near(nap: Span, gap: Span, middle: Int) -> Bool {
+  off_center = (nap.from + nap.to) / 2 - middle
+  gap.from <= nap.from
+    and nap.to <= gap.to
+    and nap.to - nap.from == min(90, gap.to - gap.from)
+    and (off_center <= 7 or nap.from == gap.from)
+    and (off_center >= -7 or nap.to == gap.to)
+}
+
 // Adds a nap, as the last of the sleeps, as near to `middle` as the free time `gap` allows.
 pub fn with_nap(plan: Plan, gap: Span, middle: Int) -> Plan? {
+  require 0 <= gap.from <= gap.to <= week_end and 0 <= middle <= week_end
+  spec is_free = every minute in gap.from..gap.to { plan.activity_at(minute) == :free }
+  claim if is_free { (result is not none) == (gap.to - gap.from >= 15) }
+  claim if result is some(after) {
+    after.flight == plan.flight
+      and after.sleeps.size == plan.sleeps.size + 1
+      and after.sleeps[..plan.sleeps.size] == plan.sleeps
+      and is_nap_near(after.sleeps[plan.sleeps.size], gap, middle)
+  }
+
+  claim never panics
+
   length = min(nap_length, gap.length())
   from = snap(middle - length / 2).clamp(gap.from, gap.to - length)
+  proof if is_free and length > 0 { free_time_overlaps_nothing(plan, Span(from, length)) }
   Plan.checked(plan.sleeps + [Span(from, length)], plan.flight)
 }
 
 pub fn without_sleep(plan: Plan, index: Int) -> Plan {
+  require 0 <= index < plan.sleeps.size
+  claim result.sleeps == plan.sleeps[..index] + plan.sleeps[index + 1..]
+  claim result.flight == plan.flight
+  claim never panics
+
   var sleeps = plan.sleeps
   _ = sleeps.remove(index)
   Plan.checked(sleeps, plan.flight) else panic("removing a sleep made an overlap")
