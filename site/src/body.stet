@@ -77,6 +77,14 @@ fn Body.after(self, minute: Int, is_asleep: Bool) -> Body {
   }
 }
 
+// Whether `minute` starts `count` minutes after the last sleep ended. Before the week's first
+// sleep, that's the one that ended twelve hours before the week began.
+pub spec fn is_time_since_sleep(count: Int, activities: [Activity], minute: Int) -> Bool {
+  woke = minute - count
+  (woke == -12 * 60 or (0 < woke <= minute and activities[woke - 1] == :sleep))
+    and every since in max(woke, 0)..minute { activities[since] != :sleep }
+}
+
 // The body at the start of each minute from the week's first, and then at the end of the last.
 pub fn follow(activities: [Activity]) -> List<Body> {
   claim result.size == activities.size + 1 and result[0] == on_arrival
@@ -100,6 +108,10 @@ pub fn follow(activities: [Activity]) -> List<Body> {
   claim every i in 0..activities.size {
     shift = result[i + 1].clock_lag_ms - result[i].clock_lag_ms
     if activities[i] == :sleep { -8000 <= shift <= 8000 } else { shift == 0 }
+  }
+
+  claim every i in 0..=activities.size {
+    is_time_since_sleep(result[i].minutes_awake, activities, i)
   }
 
   var bodies: List<Body> = [on_arrival]

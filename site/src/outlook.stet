@@ -1,25 +1,30 @@
 // Everything that the page works out from a plan.
-import ./body { Body, Level, follow }
+import ./body { Body, Level, follow, is_time_since_sleep }
 import ./dip { is_waking_stretch, lowest_stretch, stretch_length, stretch_total }
 import ./plan { Activity, Plan }
-import ./roster { shifts }
+import ./roster { shifts, trip_length }
 import ./week { Span, day, week_end, whole_week }
 
 // There's an activity for each minute. The body and its alertness are also given as the week ends.
 pub type Outlook {
+  pub readonly plan: Plan,
   pub readonly activities: List<Activity>,
   pub readonly bodies: List<Body>,
   pub readonly alertness: List<Level>,
 }
   claim @activities.size == week_end and @bodies.size == week_end + 1
   claim @alertness.size == week_end + 1
+  claim every minute in 0..week_end { @activities[minute] == @plan.activity_at(minute) }
   claim every shift in shifts { is_waking_stretch(@activities, shift.from) }
+  claim every minute in 0..=week_end {
+    is_time_since_sleep(@bodies[minute].minutes_awake, @activities, minute)
+  }
 
 // A stretch of time, the curve's average over it, and the body as it ends.
 pub data Reading { span: Span, level: Int, body: Body }
 
 pub fn Outlook.new(plan: Plan) -> Outlook {
-  claim every minute in 0..week_end { result.activities[minute] == plan.activity_at(minute) }
+  claim result.plan == plan
   claim result.bodies == follow(result.activities)
   claim every minute in 0..=week_end {
     result.alertness[minute] == result.bodies[minute].alertness(minute)
@@ -28,7 +33,7 @@ pub fn Outlook.new(plan: Plan) -> Outlook {
   activities = plan.activities()
   bodies = follow(activities)
   alertness = List.filled_by(bodies.size, minute => bodies[minute].alertness(minute))
-  Outlook { activities, bodies, alertness }
+  Outlook { plan, activities, bodies, alertness }
 }
 
 // Whether the figures in `reading` are the ones for its own span.
@@ -37,6 +42,7 @@ pub spec fn Outlook.agrees_with(self, reading: Reading) -> Bool {
   0 <= from < to <= week_end
     and reading.level == @alertness[from..to].sum() / (to - from)
     and reading.body == @bodies[to]
+    and is_time_since_sleep(reading.body.minutes_awake, @activities, to)
 }
 
 // Whether there's an unbroken hour awake between these two minutes.
@@ -96,4 +102,16 @@ pub fn Outlook.lowest_from(self, shift: Span) -> Reading {
   claim never panics
 
   @lowest_in(Span(shift.from, day)) else panic("a shift was spent asleep")
+}
+
+// The last hour of the trip home.
+pub fn Outlook.drive_home(self) -> Reading {
+  claim result.span.from == @plan.trip().to - 60 and result.span.to == @plan.trip().to
+  claim @agrees_with(result)
+
+  // The hours awake take in the whole trip, since nobody sleeps on the plane.
+  claim result.body.minutes_awake >= trip_length
+  claim never panics
+
+  @reading(@plan.drive())
 }

@@ -1,7 +1,6 @@
 // The figures under the timeline. They compare a plan with the sample, and never pass or fail it.
 import ./editor
 import ./outlook { Reading }
-import ./plan { sample }
 import ./roster { first_night }
 import ./words
 
@@ -22,8 +21,8 @@ pub view Readouts() {
     <Readout
       id="drive-home"
       title="The drive home"
-      now={editor.current.reading(editor.shown.drive())}
-      before={editor.usual.reading(sample.drive())}
+      now={editor.current.drive_home()}
+      before={editor.usual.drive_home()}
     />
   </dl>
 }
