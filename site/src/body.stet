@@ -1,7 +1,7 @@
 // A simplified two-process model of alertness. It uses whole numbers, so that its rules can be
 // proved exactly.
 import ./plan { Activity }
-import ./week { day, hour, time_of_day }
+import ./week { day, hour, time_of_day, week_end }
 
 // Each curve runs from 0 to 100 points, and is kept in ten-thousandths of a point.
 pub const point = 10_000
@@ -47,10 +47,20 @@ fn Body.minutes_past(self, body_time: Int, minute: Int) -> Int {
   (time_of_day(minute - @clock_lag()) - body_time + day / 2).floor_mod(day) - day / 2
 }
 
+// By the body's own time, the pull is to later between 01:20 and 13:20, and to earlier outside
+// that.
+spec fn is_pulled_the_right_way(body: Body, minute: Int, pull: Int) -> Bool {
+  feels_like = (time_of_day(minute) - body.clock_lag_ms / 60_000).floor_mod(24 * 60)
+  (pull > 0) == (1 * 60 + 20 < feels_like < 13 * 60 + 20)
+    and (pull < 0) == (feels_like < 1 * 60 + 20 or feels_like > 13 * 60 + 20)
+}
+
 // Sleeping later than the body expects pulls its clock later, and sleeping earlier pulls it
 // earlier. The pull fades out at the middle of its night and of its day, where it changes
 // direction.
 fn Body.pull_ms(self, minute: Int) -> Int {
+  claim is_pulled_the_right_way(self, minute, result)
+
   offset = @minutes_past(turning_point, minute)
   minutes_off = min(offset.abs(), day / 2 - offset.abs())
   strength = min(minutes_off * pull_ms_per_minute_off, strongest_pull_ms)
@@ -67,7 +77,12 @@ pub fn Body.rhythm(self, minute: Int) -> Level {
 }
 
 // Three parts of this are freedom from sleep pressure, and one part is the rhythm.
-pub fn Body.alertness(self, minute: Int) -> Level { (3 * (full - @pressure) + @rhythm(minute)) / 4 }
+pub fn Body.alertness(self, minute: Int) -> Level {
+  // This is the formula that the page gives, rounded down.
+  claim 0 <= 75 * (full - @pressure) + 25 * @rhythm(minute) - 100 * result < 100
+
+  (3 * (full - @pressure) + @rhythm(minute)) / 4
+}
 
 fn Body.after(self, minute: Int, is_asleep: Bool) -> Body {
   Body {
@@ -87,6 +102,7 @@ pub spec fn is_time_since_sleep(count: Int, activities: [Activity], minute: Int)
 
 // The body at the start of each minute from the week's first, and then at the end of the last.
 pub fn follow(activities: [Activity]) -> List<Body> {
+  require activities.size <= week_end
   claim result.size == activities.size + 1 and result[0] == on_arrival
 
   // Each minute's pressure comes from the one before by the same rule, whatever the time.
@@ -110,12 +126,22 @@ pub fn follow(activities: [Activity]) -> List<Body> {
     if activities[i] == :sleep { -8000 <= shift <= 8000 } else { shift == 0 }
   }
 
+  claim every i in 0..activities.size {
+    shift = result[i + 1].clock_lag_ms - result[i].clock_lag_ms
+    if activities[i] == :sleep { is_pulled_the_right_way(result[i], i, shift) }
+  }
+
   claim every i in 0..=activities.size {
     is_time_since_sleep(result[i].minutes_awake, activities, i)
   }
 
+  claim every body in result { body.clock_lag_ms.abs() <= 8000 * week_end }
+  claim never panics
+
   var bodies: List<Body> = [on_arrival]
   for minute, activity in activities {
+    invariant every body in bodies { body.clock_lag_ms.abs() <= strongest_pull_ms * minute }
+
     bodies.push(bodies[minute].after(minute, activity == :sleep))
   }
 

@@ -30,6 +30,8 @@ pub fn Outlook.new(plan: Plan) -> Outlook {
     result.alertness[minute] == result.bodies[minute].alertness(minute)
   }
 
+  claim never panics
+
   activities = plan.activities()
   bodies = follow(activities)
   alertness = List.filled_by(bodies.size, minute => bodies[minute].alertness(minute))
