@@ -5,6 +5,20 @@ import ./week { Span }
 pub data Run { span: Span, activity: Activity }
 
 pub fn runs_in(activities: [Activity], within: Span) -> List<Run> {
+  require 0 <= within.from <= within.to <= activities.size
+
+  // The runs lie end to end from the first minute to the last, so each minute is in exactly one.
+  claim (result.first()?.span.from else within.to) == within.from
+  claim (result.last()?.span.to else within.from) == within.to
+  claim every i in 1..result.size {
+    result[i - 1].span.to == result[i].span.from and result[i - 1].activity != result[i].activity
+  }
+
+  claim every run in result {
+    within.from <= run.span.from < run.span.to <= within.to
+      and every minute in run.span.from..run.span.to { activities[minute] == run.activity }
+  }
+
   var runs = List<Run>(), from = within.from
   for minute in within.from..within.to {
     to = minute + 1

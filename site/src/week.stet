@@ -47,4 +47,10 @@ pub fn Span.has(self, minute: Int) -> Bool { @from <= minute < @to }
 
 pub fn Span.covers(self, other: Span) -> Bool { @from <= other.from and other.to <= @to }
 
-pub fn Span.is_apart_from(self, other: Span) -> Bool { @to <= other.from or other.to <= @from }
+pub fn Span.is_apart_from(self, other: Span) -> Bool {
+  claim if @from < @to and other.from < other.to {
+    result == every minute in @from..@to { not (other.from <= minute < other.to) }
+  }
+
+  @to <= other.from or other.to <= @from
+}
