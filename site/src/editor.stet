@@ -16,6 +16,10 @@ pub var history = undo.History<Plan>.new()
 var drag: Drag? = none
 pub var chosen: Grip? = none
 
+// The moves require this of a grip, whatever has happened to the plan since it was taken.
+tested claim if @drag is some(drag) { drag.grip.is_in(@kept) }
+tested claim if @chosen is some(chosen) { chosen.is_in(@kept) }
+
 // A drag is only a preview until it's let go, so one that's interrupted leaves nothing behind.
 pub live shown = if @drag is some(drag) {
   moves.dragged(@kept, drag.grip, drag.minutes)

@@ -34,6 +34,22 @@ test "undoing a nap while it's being dragged ends the drag" {
   expect time_of(tab, "Wednesday’s nap") == "Wed 11:00"
 }
 
+test "removing a sleep while it's being dragged doesn't hand the drag to the next one" {
+  tab = open_planner()
+  pull(tab, "Tuesday’s sleep", 60)
+  tab.press("delete")
+  tab.pointer_up()
+  expect tab.count(css(".block.sleep")) == 5 and time_of(tab, "Thursday’s sleep") == "Thu 07:30"
+}
+
+test "an idea lets go of the chosen sleep, whose index may now be another's" {
+  tab = open_planner()
+  tab.click("Tuesday’s sleep")
+  expect tab.is_visible("Remove")
+  tab.click("Stay up, then sleep in")
+  expect not tab.is_visible("Remove")
+}
+
 test "the plan outlasts a reload" {
   tab = open_planner()
   tab.press_in("Flight home", "right")
@@ -58,6 +74,28 @@ test "a saved plan that sleeps through a shift gives way to the sample" {
   tab.store(:local, "plan", `{"sleeps":[{"from":0,"to":900}],"flight":8040}`)
   tab.reload()
   expect tab.count(css(".block.sleep")) == 6
+}
+
+test "a saved plan that breaks any other rule gives way too" {
+  tab = open_planner()
+  broken: List<Text> = [
+    `{"sleeps":[{"from":0,"to":300},{"from":299,"to":600}],"flight":8100}`,
+    `{"sleeps":[{"from":8309,"to":8400}],"flight":8100}`,
+    `{"sleeps":[{"from":300,"to":0}],"flight":8100}`,
+    `{"sleeps":[{"from":0,"to":14}],"flight":8100}`,
+    `{"sleeps":[{"from":10000,"to":10081}],"flight":8100}`,
+    `{"sleeps":[],"flight":7949}`,
+    `{"sleeps":[],"flight":9223372036854775807}`,
+  ]
+  for text in broken {
+    tab.store(:local, "plan", `{"sleeps":[],"flight":8100}`)
+    tab.store(:local, "plan", text)
+
+    // An open page stays with the last plan that it could read.
+    expect tab.count(css(".block.sleep")) == 0 and time_of(tab, "Flight home") == "Sat 09:00"
+    tab.reload()
+    expect tab.count(css(".block.sleep")) == 6 and time_of(tab, "Flight home") == "Sat 08:00"
+  }
 }
 
 test "the roster still works when nothing can be saved" {
