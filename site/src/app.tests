@@ -1,6 +1,5 @@
-import test_tabs { BrowserTab, css, open_tab }
+import test_tabs { css, open_tab }
 import ./helpers { open_planner }
-import ./ideas { Idea }
 
 with test_tabs
 
@@ -28,31 +27,6 @@ test "the clock's low creeps later with each day of sleeping by day" {
   expect (tab.attribute(css("#rhythm polyline.line-rhythm"), "points") else "").contains(
     " 735,1000 "
   )
-}
-
-fn expect_no_all_clear(tab: BrowserTab) {
-  verdicts = ["fit", "unfit", "safe", "safely", "ready", "rested", "ok", "okay", "fine", "cleared"]
-  for word in tab.screen().lower_ascii().words() {
-    letters = word.bytes.filter(byte => byte is 'a'..='z').utf8_lossy()
-    expect not verdicts.has(letters)
-  }
-
-  expect tab.has_text(css("#planner"), "a higher curve is no reason to work or drive")
-  expect tab.has_text(css("#limits"), "Nothing on this page can tell you whether to work or drive.")
-  expect tab.count(css("#week .lowest-band")) == 1
-}
-
-test "however good or bad the plan, the page marks a low and calls nobody fit" {
-  tab = open_planner()
-  tab.click("How the curves are worked out")
-  expect_no_all_clear(tab)
-  for idea in Idea.all {
-    tab.click(idea.label)
-    expect_no_all_clear(tab)
-  }
-
-  tab.store(:local, "plan", `{"sleeps":[],"flight":8040}`)
-  expect_no_all_clear(tab)
 }
 
 test "the page fits a small phone" {

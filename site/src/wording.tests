@@ -1,0 +1,129 @@
+// The page never declares anyone fit to work or drive.
+import json
+import test_tabs { BrowserTab, css, open_tab }
+import ./helpers { open_planner }
+import ./ideas { Idea }
+import ./plan { Plan, sample }
+import ./runs { runs_in }
+import ./week { at, whole_week }
+
+// These are the only ways in which the page may say "to work" or "to drive".
+const cautions: List<Text> = ["whether to work or drive", "no reason to work or drive"]
+
+const verdict_words = """
+  fit unfit fitness safe safely safer unsafe ready rested refreshed recovered fresh alert sharp
+  ok okay fine good enough adequate sufficient acceptable cleared approved passed risk danger
+  """
+
+const verdict_phrases: List<Text> = [
+  "to work", "to drive", "can work", "can drive", "may work", "may drive", "for work", "for duty",
+  "to go", "go ahead", "all clear", "all set", "green light", "wide awake", "not tired",
+  "no worries", "o k",
+]
+
+// Just the words, in lower case, with one space on each side of each.
+fn spaced_words(text: Str) -> Text {
+  letters = text.lower_ascii().bytes.map(byte => if byte is 'a'..='z' { byte } else { ' ' })
+  " {letters.utf8_lossy().words().list().join(" ")} "
+}
+
+pub fn verdicts_in(text: Str) -> List<Text> {
+  var words = spaced_words(text)
+  for caution in cautions { words = words.replace(caution, "") }
+
+  var verdicts = verdict_phrases
+  for word in verdict_words.words() { verdicts.push(word) }
+
+  verdicts.filter(verdict => words.contains(" {verdict} "))
+}
+
+test verdicts_in {
+  "You’re good to go."     => ["to go", "good"]
+  "Alert enough to drive"  => ["to drive", "alert", "enough"]
+  "Low-risk"               => ["risk"]
+  "FIT"                    => ["fit"]
+  "That’s O.K."            => ["o k"]
+  "You can\n  drive home." => ["can drive"]
+  "It can’t tell anyone whether to work or drive." => []
+}
+
+fn expect_no_verdict(tab: BrowserTab) {
+  screen = tab.screen()
+  expect verdicts_in(screen) == []
+  expect screen.contains(
+    "A simplified illustration. It can’t tell anyone whether to work or drive."
+  )
+  expect tab.has_text(css("#limits"), "Nothing on this page can tell you whether to work or drive.")
+}
+
+fn expect_no_all_clear(tab: BrowserTab) {
+  expect_no_verdict(tab)
+  expect tab.has_text(css("#planner"), "a higher curve is no reason to work or drive")
+  expect tab.count(css("#week .lowest-band")) == 1
+}
+
+test "the page calls nobody fit before the guess is revealed" with test_tabs {
+  tab = open_tab("/")
+  tab.click("How the curves are worked out")
+  expect_no_verdict(tab)
+  for (hours, days) in [(12, 1), (28, 7)] {
+    tab.type("Hours awake before bed", "{hours}")
+    tab.type("Days of sleeping by day", "{days}")
+    expect_no_verdict(tab)
+  }
+}
+
+test "the page calls nobody fit, whether the guess is early, right or late" with test_tabs {
+  tab = open_tab("/")
+  for hours in [3, 5, 7] {
+    tab.type("Your guess", "{at(:thursday, hours)}")
+    expect_no_verdict(tab)
+    tab.click("Combine the curves")
+    expect_no_all_clear(tab)
+    tab.click("Guess again")
+  }
+}
+
+test "the page calls nobody fit as the ideas add up" with test_tabs {
+  tab = open_planner()
+  tab.click("How the curves are worked out")
+  expect_no_all_clear(tab)
+  for idea in Idea.all {
+    tab.click(idea.label)
+    expect_no_all_clear(tab)
+  }
+}
+
+fn sleepless(flight: Int) -> Plan { Plan.checked([], flight) else panic("it fits") }
+
+fn always_in_bed(flight: Int) -> Plan {
+  runs = runs_in(sleepless(flight).activities(), whole_week)
+  sleeps = runs.filter(run => run.activity == :free).map(run => run.span)
+  Plan.checked(sleeps, flight) else panic("it fits")
+}
+
+test "however good or bad the plan, and whatever is chosen, the page calls nobody fit"
+    with test_tabs {
+  set_time_limit(120s)
+  tab = open_planner()
+  tab.click("How the curves are worked out")
+  last_flight = at(:sunday, 14, minutes: 30)
+  for plan in [
+    sleepless(sample.flight),
+    sample,
+    always_in_bed(sample.flight),
+    always_in_bed(last_flight),
+  ] {
+    tab.store(:local, "plan", json.encode(plan))
+    expect tab.count(css(".block.sleep")) == plan.sleeps.size
+    expect_no_all_clear(tab)
+
+    tab.click("Flight home")
+    expect tab.is_visible("The trip home")
+    expect_no_all_clear(tab)
+
+    tab.click(if plan.sleeps.is_empty() { "Add a nap, Sat 06:30–08:00" } else { css("#sleep-2") })
+    expect tab.is_visible("Remove")
+    expect_no_all_clear(tab)
+  }
+}
