@@ -5,7 +5,11 @@ import ./helpers { open_planner }
 import ./ideas { Idea }
 import ./plan { Plan, sample }
 import ./runs { runs_in }
-import ./week { at, whole_week }
+import ./week { Weekday, at, whole_week }
+
+// No list can name every way to give a verdict, so this one has all that the page may say instead.
+// Only add a line once you've read it, and nobody could take it as leave to work or drive.
+const approved: Str = embed "wording.txt"
 
 // These are the only ways in which the page may say "to work" or "to drive".
 const cautions: List<Text> = ["whether to work or drive", "no reason to work or drive"]
@@ -47,9 +51,47 @@ test verdicts_in {
   "It can’t tell anyone whether to work or drive." => []
 }
 
+// A number, a time, a weekday or a unit, or several of those run together.
+fn is_figure(word: Str) -> Bool {
+  var rest: Text = word
+  for weekday in Weekday.all {
+    rest = rest.replace(weekday.full, "").replace(weekday.short, "")
+  }
+
+  for mark in "0123456789:–,.".chars { rest = rest.replace("{mark}", "") }
+
+  rest is "" | "’s" | "h" | "min"
+}
+
+// The sentences and labels on a screen, with a # for each run of figures.
+fn phrases_in(screen: Str) -> List<Text> {
+  var text: Text = screen
+  for mark in `[]<>()"`.chars { text = text.replace("{mark}", "\n") }
+
+  var phrases = List<Text>()
+  for line in text.replace(". ", ".\n").replace(", disabled", "").lines() {
+    var words = List<Text>()
+    for word in line.words() {
+      if not is_figure(word) { words.push(word) } else if words.last() != "#" { words.push("#") }
+    }
+
+    if not words.is_empty() { phrases.push(words.join(" ")) }
+  }
+
+  phrases
+}
+
+test phrases_in {
+  "Awake 23 h 48 min by the end"                   => ["Awake # by the end"]
+  "Home at Sat 11:30. No dramas. [Undo, disabled]" => ["Home at #", "No dramas.", "Undo"]
+  "Curve at 71 ✓"                                  => ["Curve at # ✓"]
+}
+
 fn expect_no_verdict(tab: BrowserTab) {
   screen = tab.screen()
   expect verdicts_in(screen) == []
+  approved_phrases = approved.lines()
+  expect phrases_in(screen).filter(phrase => not approved_phrases.has(phrase)) == []
   expect screen.contains(
     "A simplified illustration. It can’t tell anyone whether to work or drive."
   )
