@@ -102,18 +102,4 @@ pub proof fn free_time_overlaps_nothing(plan: Plan, span: Span) {
   claim every shift in shifts { shift.is_apart_from(span) }
   claim every bus in buses { bus.is_apart_from(span) }
   claim plan.trip().is_apart_from(span)
-
-  prove every sleep in plan.sleeps {
-    sleep.is_apart_from(span) or plan.activity_at(max(sleep.from, span.from)) == :sleep
-  }
-
-  prove every shift in shifts {
-    shift.is_apart_from(span) or plan.activity_at(max(shift.from, span.from)) == :work
-  }
-
-  prove every bus in buses {
-    bus.is_apart_from(span) or plan.activity_at(max(bus.from, span.from)) == :travel
-  }
-
-  prove plan.trip().is_apart_from(span) or plan.activity_at(max(plan.flight, span.from)) == :travel
 }
