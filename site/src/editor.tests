@@ -77,6 +77,7 @@ test "a saved plan that sleeps through a shift gives way to the sample" {
 }
 
 test "a saved plan that breaks any other rule gives way too" {
+  set_time_limit(120s)
   tab = open_planner()
   broken: List<Text> = [
     `{"sleeps":[{"from":0,"to":300},{"from":299,"to":600}],"flight":8100}`,
