@@ -67,6 +67,17 @@ test "another tab's change ends this one's drag, and its history" {
   expect tab.count(css(".block.sleep")) == 6 and tab.is_disabled("Undo")
 }
 
+// A tab that's frozen in the background doesn't hear of other tabs' saves.
+test "a tab that missed another's save doesn't erase it" {
+  tab = open_planner()
+  tab.hide()
+  tab.store(:local, "plan", `{"sleeps":[{"from":0,"to":600}],"flight":8040}`, is_heard: false)
+  tab.show()
+  tab.press_in("Flight home", "right")
+  tab.reload()
+  expect tab.count(css(".block.sleep")) == 1
+}
+
 test "a saved plan that sleeps through a shift gives way to the sample" {
   tab = open_planner()
   tab.store(:local, "plan", `{"sleeps":[{"from":0,"to":600}],"flight":8040}`)
