@@ -1,4 +1,4 @@
-import test_tabs { css, open_tab }
+import test_tabs { BrowserTab, css, open_tab }
 import ./helpers { drag_by, open_planner, pull, time_of }
 
 with test_tabs
@@ -76,6 +76,43 @@ test "a tab that missed another's save doesn't erase it" {
   tab.press_in("Flight home", "right")
   tab.reload()
   expect tab.count(css(".block.sleep")) == 1
+}
+
+type Edit = drag | nudge | nap | remove | idea | reset | undo | redo
+
+fn make_edit(tab: BrowserTab, kind: Edit) {
+  match kind {
+    :drag => drag_by(tab, "Tuesday’s sleep", 60)
+    :nudge => tab.press_in("Flight home", "right")
+    :nap => tab.click("Add a nap, Wed 06:00–17:30")
+    :remove => tab.press_in("Tuesday’s sleep", "delete")
+    :idea => tab.click("Sleep longer by day")
+    :reset => tab.click("Back to the sample")
+    :undo => tab.click("Undo")
+    :redo => tab.click("Redo")
+  }
+}
+
+// Every kind of edit is open after this.
+fn open_with_history() -> BrowserTab {
+  tab = open_planner()
+  tab.press_in("Flight home", "right")
+  tab.press("right")
+  tab.click("Undo")
+  tab
+}
+
+test "no edit replaces a saved plan that this tab hasn't shown, and the tab catches up instead" {
+  set_time_limit(120s)
+  tab = open_with_history()
+  unseen = `{"sleeps":[{"from":0,"to":600}],"flight":8040}`
+  tab.store(:local, "plan", unseen, is_heard: false)
+  make_edit(tab, Edit.all[each(0..Edit.all.size)])
+  expect tab.stored(:local, "plan") == unseen
+  expect tab.count(css(".block.sleep")) == 1 and tab.is_disabled("Undo") and tab.is_disabled("Redo")
+
+  tab.press_in("Flight home", "right")
+  expect tab.stored(:local, "plan") == `{"sleeps":[{"from":0,"to":600}],"flight":8055}`
 }
 
 test "a saved plan that sleeps through a shift gives way to the sample" {
