@@ -32,12 +32,25 @@ pub live lowest = @current.lowest()
 pub live usual = Outlook(sample)
 pub live usual_lowest = @usual.lowest()
 
-fn keep(next: Plan) {
-  before = @kept
+// A tab that was frozen may have missed another's save. Its edit was then made to an old plan, so
+// it's dropped, and the tab catches up. Returns false if so.
+fn save(next: Plan) -> ignorable Bool {
+  seen = copy @kept
+  is_saved = @saved.change(newest => {
+    if newest != seen { return false }
+    newest = copy next
+    true
+  })
+
+  if not is_saved { follow_other_tab() }
+  is_saved
+}
+
+fn keep(next: Plan) -> ignorable Bool {
   @drag = none
-  if next == before { return }
-  @history.record(before)
-  @saved.set(next)
+  if next == @kept { return true }
+  @history.record(@kept)
+  save(next)
 }
 
 // A grip means nothing in a different plan, whose sleeps may have other indexes.
@@ -60,13 +73,13 @@ pub fn replace_plan(next: Plan) {
 pub fn undo_step() {
   let_go()
   var restored = copy @kept
-  if @history.undo(edit restored) { @saved.set(restored) }
+  if @history.undo(edit restored) { save(restored) }
 }
 
 pub fn redo_step() {
   let_go()
   var restored = copy @kept
-  if @history.redo(edit restored) { @saved.set(restored) }
+  if @history.redo(edit restored) { save(restored) }
 }
 
 pub fn start_drag(grip: Grip, pointer: Int, minute: Int) {
@@ -91,14 +104,14 @@ pub fn choose(grip: Grip) { @chosen = grip }
 
 pub fn nudge(grip: Grip, direction: Direction) {
   next = moves.nudged(@shown, grip, direction) else return
-  keep(next)
+  if not keep(next) { return }
   @chosen = grip
   viewport.bring_into_view(moves.position(next, grip))
 }
 
 pub fn add_nap(gap: Span, middle: Int) {
   next = moves.with_nap(@shown, gap, middle) else return
-  keep(next)
+  if not keep(next) { return }
   index = next.sleeps.size - 1
   @chosen = :sleep(index)
   Window.focus("sleep-{index}")

@@ -147,10 +147,26 @@ test "a saved plan that breaks any other rule gives way too" {
   }
 }
 
+test "a saved plan that can't be read doesn't cost an open page its own" {
+  tab = open_planner()
+  tab.click("Nap before the first night")
+  tab.store(:local, "plan", "damaged", is_heard: each(true, false))
+  tab.press_in("Flight home", "right")
+  tab.reload()
+  expect tab.is_visible("Wednesday’s nap") and time_of(tab, "Flight home") == "Sat 08:15"
+}
+
 test "the roster still works when nothing can be saved" {
   tab = open_planner()
   tab.set_storage_full(true)
   tab.press_in("Flight home", "right")
   tab.press("right")
+  expect time_of(tab, "Flight home") == "Sat 08:30"
+  tab.click("Undo")
+  expect time_of(tab, "Flight home") == "Sat 08:15"
+
+  tab.set_storage_full(false)
+  tab.click("Redo")
+  tab.reload()
   expect time_of(tab, "Flight home") == "Sat 08:30"
 }
