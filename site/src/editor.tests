@@ -23,6 +23,25 @@ test "going back to the sample can be undone" {
   expect time_of(tab, "Flight home") == "Sat 08:15"
 }
 
+test "trying an idea that's already in the plan leaves Redo alone" {
+  tab = open_planner()
+  tab.click("Nap before the first night")
+  tab.click("Sleep longer by day")
+  tab.press_in("Flight home", "right")
+  tab.click("Undo")
+  tab.click("Nap before the first night")
+  expect tab.is_enabled("Redo")
+}
+
+test "a plan that's been put back by hand is the sample" {
+  tab = open_planner()
+  tab.click("Sleep longer by day")
+  drag_by(tab, "End of Thursday’s sleep", -120)
+  expect tab.is_enabled("Back to the sample")
+  drag_by(tab, "End of Friday’s sleep", -120)
+  expect tab.is_disabled("Back to the sample")
+}
+
 test "undoing a nap while it's being dragged ends the drag" {
   tab = open_planner()
   tab.click("Add a nap, Wed 06:00–17:30")
