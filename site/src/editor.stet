@@ -48,7 +48,7 @@ fn save(next: Plan) -> ignorable Bool {
 
 fn keep(next: Plan) -> ignorable Bool {
   @drag = none
-  if next == @kept { return true }
+  if next.is_same_as(@kept) { return true }
   @history.record(@kept)
   save(next)
 }

@@ -1,5 +1,6 @@
 import test_tabs { BrowserTab, css, open_tab }
 import ./helpers { drag_by, open_planner, pull, time_of }
+import ./ideas { Idea }
 
 with test_tabs
 
@@ -119,6 +120,29 @@ fn open_with_history() -> BrowserTab {
   tab.press("right")
   tab.click("Undo")
   tab
+}
+
+fn nights(tab: BrowserTab) -> List<Text> { tab.texts(css("#nights tbody tr")) }
+
+test "every step of Undo shows a change, whichever idea is tried again after whichever other" {
+  set_time_limit(120s)
+  tab = open_planner()
+  repeated = Idea.all[each(0..Idea.all.size)]
+  var seen: List<List<Text>> = [nights(tab)]
+  for other in Idea.all {
+    for idea in [repeated, other] {
+      tab.click(idea.label)
+      if seen.last() != nights(tab) { seen.push(nights(tab)) }
+    }
+  }
+
+  expect seen.size == Idea.all.size + 1
+  for earlier in reverse seen[..seen.size - 1] {
+    tab.click("Undo")
+    expect nights(tab) == earlier
+  }
+
+  expect tab.is_disabled("Undo")
 }
 
 test "no edit replaces a saved plan that this tab hasn't shown, and the tab catches up instead" {

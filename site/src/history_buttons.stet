@@ -20,7 +20,7 @@ pub view HistoryButtons() {
     </button>
     <button
       class="ghost small"
-      disabled={editor.shown == sample}
+      disabled={editor.shown.is_same_as(sample)}
       on.click={editor.replace_plan(sample)}
     >
       "Back to the sample"

@@ -20,7 +20,7 @@ pub view IdeaButtons() {
       }
     </div>
     <p id="hint" role="status">
-      if @latest is some(idea) and editor.shown != sample {
+      if @latest is some(idea) and not editor.shown.is_same_as(sample) {
         {idea.hint()}
       } else {
         "Can you lift the first night’s dip? And if you do, where does the lowest hour go?"

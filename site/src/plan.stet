@@ -65,6 +65,18 @@ pub const sample = Plan.checked(
   at(:saturday, 8),
 ) else panic("the sample plan overlaps itself")
 
+// Whether the reader would see the same roster.
+pub fn Plan.is_same_as(self, other: Plan) -> Bool {
+  claim if @flight == other.flight and is_permutation(@sleeps, other.sleeps) { result }
+
+  // An edit that's taken for no change is dropped, so it mustn't have changed any minute.
+  claim if result {
+    every minute in 0..week_end { @activity_at(minute) == other.activity_at(minute) }
+  }
+
+  self == other
+}
+
 pub fn Plan.trip(self) -> Span { Span(@flight, trip_length) }
 
 pub fn Plan.drive(self) -> Span { Span(@flight + roster.flight_length, roster.drive_length) }
