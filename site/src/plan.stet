@@ -69,12 +69,15 @@ pub const sample = Plan.checked(
 pub fn Plan.is_same_as(self, other: Plan) -> Bool {
   claim if @flight == other.flight and is_permutation(@sleeps, other.sleeps) { result }
 
-  // An edit that's taken for no change is dropped, so it mustn't have changed any minute.
+  // An edit that's taken for no change is dropped, so it mustn't have changed anything.
+  claim if result { @flight == other.flight }
   claim if result {
     every minute in 0..week_end { @activity_at(minute) == other.activity_at(minute) }
   }
 
-  self == other
+  @flight == other.flight
+    and @sleeps.all(sleep => other.sleeps.has(sleep))
+    and other.sleeps.all(sleep => @sleeps.has(sleep))
 }
 
 pub fn Plan.trip(self) -> Span { Span(@flight, trip_length) }
