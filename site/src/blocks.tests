@@ -91,6 +91,16 @@ test "pressing Delete twice removes one sleep" {
   expect tab.count(css(".block.sleep")) == 5
 }
 
+test "Delete removes the sleep that a finger has just dragged, and not the one before" {
+  tab = open_planner()
+  tab.click("Thursday’s sleep")
+  tab.finger_down("Tuesday’s sleep", 50.0, 20.0)
+  tab.finger_move("Tuesday’s sleep", 104.0, 20.0)
+  tab.finger_up()
+  tab.press("delete")
+  expect tab.is_visible("Thursday’s sleep") and not tab.is_visible("Tuesday’s sleep")
+}
+
 test "the buttons change the chosen block" {
   tab = open_planner()
   tab.click("Thursday’s sleep")

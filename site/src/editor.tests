@@ -70,6 +70,15 @@ test "an idea lets go of the chosen sleep, whose index may now be another's" {
   expect not tab.is_visible("Remove")
 }
 
+test "Delete after an Undo doesn't remove the sleep that came back" {
+  tab = open_planner()
+  tab.press_in("Tuesday’s sleep", "delete")
+  tab.click("Thursday’s sleep")
+  tab.press("ctrl+z")
+  tab.press("delete")
+  expect tab.is_visible("Tuesday’s sleep")
+}
+
 test "the plan outlasts a reload" {
   tab = open_planner()
   tab.press_in("Flight home", "right")
