@@ -101,6 +101,28 @@ test "Delete removes the sleep that a finger has just dragged, and not the one b
   expect tab.is_visible("Thursday’s sleep") and not tab.is_visible("Tuesday’s sleep")
 }
 
+test "the arrows move whichever part a finger last dragged" {
+  set_time_limit(120s)
+  tab = open_planner()
+  tab.click("Sleep longer by day")
+  tab.click("Nap before the first night")
+  tab.click("Tuesday’s sleep")
+  window = drawn_span(tab, css("#timeline"))
+
+  // Each goes an hour by finger. Thursday's sleep is partly out of sight, and mustn't scroll.
+  for (name, time) in [
+    ("Start of Wednesday’s nap", "Wed 15:15"),
+    ("Thursday’s sleep", "Thu 08:45"),
+    ("End of Tuesday’s sleep", "Wed 07:15"),
+  ] {
+    tab.finger_down(name, 6.0, 20.0)
+    tab.finger_move(name, 33.0, 20.0)
+    tab.finger_up()
+    tab.press("right")
+    expect time_of(tab, name) == time and drawn_span(tab, css("#timeline")) == window
+  }
+}
+
 test "the buttons change the chosen block" {
   tab = open_planner()
   tab.click("Thursday’s sleep")

@@ -113,8 +113,8 @@ fn make_edit(tab: BrowserTab, kind: Edit) {
   match kind {
     :drag => drag_by(tab, "Tuesday’s sleep", 60)
     :nudge => tab.press_in("Flight home", "right")
-    :nap => tab.click("Add a nap, Wed 06:00–17:30")
-    :remove => tab.press_in("Tuesday’s sleep", "delete")
+    :nap => tab.press_in("Add a nap, Thu 13:00–17:30", "enter")
+    :remove => tab.press_in("Monday’s sleep", "delete")
     :idea => tab.click("Sleep longer by day")
     :reset => tab.click("Back to the sample")
     :undo => tab.click("Undo")
@@ -165,6 +165,41 @@ test "no edit replaces a saved plan that this tab hasn't shown, and the tab catc
 
   tab.press_in("Flight home", "right")
   expect tab.stored(:local, "plan") == `{"sleeps":[{"from":0,"to":600}],"flight":8055}`
+}
+
+// Focuses each sleep in turn, and then has the plan change under it, and change back.
+fn expect_focus_never_strays(tab: BrowserTab, change: fn(), change_back: fn()) {
+  for name in ["Sunday’s sleep", "End of Thursday’s sleep", "Start of Saturday’s sleep"] {
+    tab.focus(name)
+    change()
+    expect tab.is_focused(name) or tab.is_focused("The week’s timeline")
+    tab.focus(name)
+    change_back()
+    expect tab.is_focused(name) or tab.is_focused("The week’s timeline")
+  }
+}
+
+test "no Undo or Redo hands the focus from one sleep to another" {
+  set_time_limit(120s)
+  tab = open_planner()
+  tab.click("Stay up, then sleep in")
+  make_edit(tab, each(Edit.nudge, :nap, :remove, :idea, :reset))
+  expect_focus_never_strays(tab, () => tab.press("ctrl+z"), () => tab.press("ctrl+shift+z"))
+}
+
+test "no change in another tab hands the focus from one sleep to another" {
+  tab = open_planner()
+  other = open_tab("/")
+  other.press_in("Monday’s sleep", "delete")
+  expect_focus_never_strays(tab, () => other.click("Undo"), () => other.click("Redo"))
+}
+
+test "the keys stay with a sleep while its moves are undone and redone" {
+  tab = open_planner()
+  tab.press_in("Thursday’s sleep", "right")
+  for key in ["right", "ctrl+z", "ctrl+z", "ctrl+shift+z", "right"] { tab.press(key) }
+
+  expect time_of(tab, "Thursday’s sleep") == "Thu 08:00"
 }
 
 test "a saved plan that sleeps through a shift gives way to the sample" {
