@@ -25,7 +25,10 @@ pub view Blocks() {
     for bus in buses key bus.from {
       <Over span={whole_week} part={bus} class="block bus"><span>"Bus"</span></Over>
     }
-    for index, sleep in editor.shown.sleeps key index { <SleepBlock index={index} sleep={sleep}/> }
+    // An element that passed to another sleep would take the focus, and so the keys, with it.
+    for index, sleep in editor.shown.sleeps key (editor.numbering, index) {
+      <SleepBlock index={index} sleep={sleep}/>
+    }
     <TripBlock/>
     for gap in @gaps key gap.span.from { <FreeTime gap={gap.span}/> }
   </div>
@@ -56,13 +59,7 @@ view SleepBlock(index: Int, sleep: Span) {
 
   <Over span={whole_week} part={sleep} class="block sleep" class.chosen={@is_chosen}>
     <Handle grip={:bedtime(index)} label="Start of {@name}" class="edge start"/>
-    <Handle
-      grip={:sleep(index)}
-      label={@name}
-      id="sleep-{index}"
-      class="body"
-      on.keydown={if event.key is "Delete" | "Backspace" { editor.remove_sleep(index) }}
-    >
+    <Handle grip={:sleep(index)} label={@name} id="sleep-{index}" class="body">
       <Icon name={icons.moon}/>
       <span>{words.duration(sleep.length())}</span>
     </Handle>
@@ -87,6 +84,9 @@ view TripBlock() {
 view Handle(grip: Grip, label: Str, children: view(), ...div) {
   live minute = position(editor.shown, grip)
 
+  // A finger's drag chooses a part without moving the focus, so the keys go by what's chosen.
+  live keyed = editor.chosen else grip
+
   <div
     role="slider"
     tabindex="0"
@@ -104,8 +104,13 @@ view Handle(grip: Grip, label: Str, children: view(), ...div) {
     on.pointerup={editor.finish_drag(event.id)}
     on.pointercancel={editor.cancel_drag()}
     on.focus={editor.choose(grip)}
-    on.keydown.left.prevent={editor.nudge(grip, :earlier)}
-    on.keydown.right.prevent={editor.nudge(grip, :later)}
+    on.keydown={
+      if event.key is "Delete" | "Backspace" and @keyed is :sleep(index) {
+        editor.remove_sleep(index)
+      }
+    }
+    on.keydown.left.prevent={editor.nudge(@keyed, :earlier)}
+    on.keydown.right.prevent={editor.nudge(@keyed, :later)}
     on.keydown.escape={editor.cancel_drag()}
     ...
   >

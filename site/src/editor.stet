@@ -10,9 +10,17 @@ import ./week { Span }
 // `minutes` is how far the pointer has gone from the minute where it took hold.
 data Drag { grip: Grip, pointer: Int, start: Int, minutes: Int = 0 }
 
+// What Undo and Redo bring back.
+pub type Version { plan: Plan, numbering: Int }
+
 live saved = storage.slot("plan", sample, on.outside_change: follow_other_tab())
 live kept = @saved.value
-pub var history = undo.History<Plan>.new()
+
+// This changes whenever an index may have come to mean a different sleep.
+pub var numbering = 0
+
+live version = Version { plan: @kept, numbering: @numbering }
+pub var history = undo.History<Version>.new()
 var drag: Drag? = none
 pub var chosen: Grip? = none
 
@@ -49,7 +57,7 @@ fn save(next: Plan) -> ignorable Bool {
 fn keep(next: Plan) -> ignorable Bool {
   @drag = none
   if next.is_same_as(@kept) { return true }
-  @history.record(@kept)
+  @history.record(@version)
   save(next)
 }
 
@@ -62,24 +70,30 @@ fn let_go() {
 // Undo would otherwise erase what the other tab did.
 fn follow_other_tab() {
   let_go()
+  @numbering += 1
   @history.clear()
 }
 
 pub fn replace_plan(next: Plan) {
   keep(next)
   let_go()
+  @numbering += 1
+}
+
+fn restore(version: Version) {
+  if save(version.plan) { @numbering = version.numbering }
 }
 
 pub fn undo_step() {
   let_go()
-  var restored = copy @kept
-  if @history.undo(edit restored) { save(restored) }
+  var restored = copy @version
+  if @history.undo(edit restored) { restore(restored) }
 }
 
 pub fn redo_step() {
   let_go()
-  var restored = copy @kept
-  if @history.redo(edit restored) { save(restored) }
+  var restored = copy @version
+  if @history.redo(edit restored) { restore(restored) }
 }
 
 pub fn start_drag(grip: Grip, pointer: Int, minute: Int) {
@@ -120,6 +134,6 @@ pub fn add_nap(gap: Span, middle: Int) {
 pub fn remove_sleep(index: Int) {
   replace_plan(moves.without_sleep(@shown, index))
 
-  // The next sleep takes over this one's element, where a second Delete would remove it too.
+  // Whatever was pressed has gone with the sleep.
   Window.focus("timeline")
 }
