@@ -1,5 +1,5 @@
 // The figures expected here came from a separate floating-point version of the model.
-import test_tabs { css, open_tab, wait }
+import test_tabs { BrowserTab, css, open_tab, wait }
 import ./helpers { drawn_level, drawn_span, open_planner, readout }
 import ./week { Span, at }
 
@@ -60,6 +60,17 @@ test "ideas add up, and are undone one at a time" {
   expect tab.texts(css("#week .pin")) == ["28", "30", "29"]
   tab.click("Undo")
   expect tab.texts(css("#week .pin")) == ["20", "29", "28"]
+}
+
+fn hint(tab: BrowserTab) -> Text { tab.texts(css("#hint")).join("") }
+
+test "an idea's hint doesn't come back after a return to the sample" {
+  tab = open_planner()
+  question = hint(tab)
+  tab.click("Sleep, then fly")
+  tab.click("Back to the sample")
+  tab.press_in("Flight home", "right")
+  expect hint(tab) == question
 }
 
 test "a signpost leads to the lowest hour once it's out of sight" {
