@@ -1,6 +1,7 @@
 // The figures expected here came from a separate floating-point version of the model.
 import test_tabs { BrowserTab, css, open_tab, wait }
 import ./helpers { drawn_level, drawn_span, open_planner, readout }
+import ./ideas { Idea }
 import ./week { Span, at }
 
 with test_tabs
@@ -69,6 +70,44 @@ test "an idea's hint doesn't come back after a return to the sample" {
   question = hint(tab)
   tab.click("Sleep, then fly")
   tab.click("Back to the sample")
+  tab.press_in("Flight home", "right")
+  expect hint(tab) == question
+}
+
+test "each plan in the history keeps the hint of the last idea that went into it" {
+  set_time_limit(120s)
+  tab = open_planner()
+  question = hint(tab)
+  tab.press_in("Flight home", "right")
+  var hints: List<Text> = [question, question]
+  for idea in Idea.all {
+    tab.click(idea.label)
+    tab.press_in("Monday’s sleep", "left")
+    hints.grow_by(2, idea.hint())
+  }
+
+  tab.click("Back to the sample")
+  tab.press_in("Flight home", "right")
+  hints.grow_by(2, question)
+
+  for expected in reverse hints[1..] {
+    expect hint(tab) == expected
+    tab.click("Undo")
+  }
+
+  for expected in hints[1..] {
+    tab.click("Redo")
+    expect hint(tab) == expected
+  }
+}
+
+test "a hint goes when its idea is taken out by hand, or another tab changes the plan" {
+  tab = open_planner()
+  question = hint(tab)
+  tab.click("Nap before the first night")
+  expect hint(tab) == Idea.nap.hint()
+  remover = if each(true, false) { tab } else { open_tab("/") }
+  remover.press_in("Wednesday’s nap", "delete")
   tab.press_in("Flight home", "right")
   expect hint(tab) == question
 }
