@@ -1,6 +1,7 @@
 // The reader's plan, the ways to change it, and what follows from it.
 import storage
 import extra/undo
+import ./ideas { Idea }
 import ./moves { Direction, Grip }
 import ./outlook { Outlook }
 import ./plan { Plan, sample }
@@ -11,7 +12,7 @@ import ./week { Span }
 data Drag { grip: Grip, pointer: Int, start: Int, minutes: Int = 0 }
 
 // What Undo and Redo bring back.
-pub type Version { plan: Plan, numbering: Int }
+pub type Version { plan: Plan, numbering: Int, latest_idea: Idea? }
 
 live saved = storage.slot("plan", sample, on.outside_change: follow_other_tab())
 live kept = @saved.value
@@ -19,7 +20,10 @@ live kept = @saved.value
 // This changes whenever an index may have come to mean a different sleep.
 pub var numbering = 0
 
-live version = Version { plan: @kept, numbering: @numbering }
+// The last idea that went into the plan since it was the sample.
+pub var latest_idea: Idea? = none
+
+live version = Version { plan: @kept, numbering: @numbering, latest_idea: @latest_idea }
 pub var history = undo.History<Version>.new()
 var drag: Drag? = none
 pub var chosen: Grip? = none
@@ -58,6 +62,7 @@ fn keep(next: Plan) -> ignorable Bool {
   @drag = none
   if next.is_same_as(@kept) { return true }
   @history.record(@version)
+  if next.is_same_as(sample) { @latest_idea = none }
   save(next)
 }
 
@@ -71,17 +76,27 @@ fn let_go() {
 fn follow_other_tab() {
   let_go()
   @numbering += 1
+  @latest_idea = none
   @history.clear()
 }
 
-pub fn replace_plan(next: Plan) {
-  keep(next)
+pub fn replace_plan(next: Plan) -> ignorable Bool {
+  is_kept = keep(next)
   let_go()
   @numbering += 1
+  is_kept
+}
+
+pub fn try_idea(idea: Idea) {
+  if not replace_plan(idea.applied_to(@shown)) { return }
+  @latest_idea = idea
+  viewport.show(idea.scene())
 }
 
 fn restore(version: Version) {
-  if save(version.plan) { @numbering = version.numbering }
+  if not save(version.plan) { return }
+  @numbering = version.numbering
+  @latest_idea = version.latest_idea
 }
 
 pub fn undo_step() {
