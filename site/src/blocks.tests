@@ -37,6 +37,15 @@ test "the figures follow a drag, and Escape takes it back" {
   expect readout(tab, "first-night-low")[0] == "Thu 04:48–05:48"
 }
 
+test "Escape takes back a finger's drag too" {
+  tab = open_planner()
+  tab.finger_down("Tuesday’s sleep", 50.0, 20.0)
+  tab.finger_move("Tuesday’s sleep", 104.0, 20.0)
+  tab.press("escape")
+  tab.finger_up()
+  expect time_of(tab, "Tuesday’s sleep") == "Tue 21:30"
+}
+
 test "a touch that's interrupted changes nothing" {
   tab = open_planner()
   tab.finger_down("Tuesday’s sleep", 50.0, 20.0)
@@ -82,6 +91,13 @@ test "a nap can be added, moved and removed by the keys" {
   expect time_of(tab, "Wednesday’s nap") == "Wed 11:15"
   tab.press("delete")
   expect not tab.is_visible("Wednesday’s nap")
+}
+
+test "Delete removes a sleep whose end has just been dragged" {
+  tab = open_planner()
+  drag_by(tab, "End of Tuesday’s sleep", 60)
+  tab.press("delete")
+  expect tab.count(css(".block.sleep")) == 5 and not tab.is_visible("Tuesday’s sleep")
 }
 
 test "pressing Delete twice removes one sleep" {

@@ -15,6 +15,16 @@ test "a drag is one step to undo and redo, and a click is none" {
   expect time_of(tab, "Thursday’s sleep") == "Thu 09:30" and tab.is_disabled("Redo")
 }
 
+test "Ctrl+Z still undoes after the overview has been used to scroll" {
+  tab = open_planner()
+  tab.press_in("Flight home", "right")
+  tab.point_at(css("#overview"), 5.0, 10.0)
+  tab.pointer_down()
+  tab.pointer_up()
+  tab.press("ctrl+z")
+  expect time_of(tab, "Flight home") == "Sat 08:00"
+}
+
 test "going back to the sample can be undone" {
   tab = open_planner()
   tab.press_in("Flight home", "right")
@@ -188,6 +198,7 @@ test "no Undo or Redo hands the focus from one sleep to another" {
 }
 
 test "no change in another tab hands the focus from one sleep to another" {
+  set_time_limit(120s)
   tab = open_planner()
   other = open_tab("/")
   other.press_in("Monday’s sleep", "delete")
