@@ -100,6 +100,20 @@ test "Delete removes a sleep whose end has just been dragged" {
   expect tab.count(css(".block.sleep")) == 5 and not tab.is_visible("Tuesday’s sleep")
 }
 
+test "Delete and Backspace remove a sleep from any part of it, and do nothing to the flight" {
+  set_time_limit(120s)
+  tab = open_planner()
+  for key in ["delete", "backspace"] {
+    tab.press_in("Flight home", key)
+    expect tab.is_disabled("Undo")
+    for part in ["Start of ", "", "End of "] {
+      tab.press_in("{part}Tuesday’s sleep", key)
+      expect tab.count(css(".block.sleep")) == 5 and not tab.is_visible("Tuesday’s sleep")
+      tab.click("Undo")
+    }
+  }
+}
+
 test "pressing Delete twice removes one sleep" {
   tab = open_planner()
   tab.press_in("Tuesday’s sleep", "delete")

@@ -25,6 +25,34 @@ test "Ctrl+Z still undoes after the overview has been used to scroll" {
   expect time_of(tab, "Flight home") == "Sat 08:00"
 }
 
+test "Escape, Undo and Redo are heard wherever the page was last pressed" {
+  set_time_limit(120s)
+  tab = open_planner()
+  for target in [css("h1"), css("#week-low dt"), css("#nights h2"), css("summary")] {
+    tab.click(target)
+    for is_abandoned in [true, false] {
+      tab.finger_down("Tuesday’s sleep", 50.0, 20.0)
+      tab.finger_move("Tuesday’s sleep", 104.0, 20.0)
+      if is_abandoned { tab.press("escape") }
+      tab.finger_up()
+    }
+
+    for (key, time) in [("ctrl+z", "21:30"), ("ctrl+shift+z", "23:30"), ("ctrl+z", "21:30")] {
+      tab.press(key)
+      expect time_of(tab, "Tuesday’s sleep") == "Tue {time}"
+    }
+  }
+}
+
+test "Ctrl+Z leaves the plan alone while the roster is hidden" {
+  tab = open_planner()
+  tab.press_in("Flight home", "right")
+  tab.click("Guess again")
+  tab.press("ctrl+z")
+  tab.click("Combine the curves")
+  expect time_of(tab, "Flight home") == "Sat 08:15"
+}
+
 test "going back to the sample can be undone" {
   tab = open_planner()
   tab.press_in("Flight home", "right")

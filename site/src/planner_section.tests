@@ -119,6 +119,9 @@ test "a signpost leads to the lowest hour once it's out of sight" {
   expect tab.count(css(".signpost.ahead")) == 1
   tab.click("Lowest waking hour: Sat 06:18")
   expect drawn_span(tab, css("#timeline")).covers(drawn_span(tab, css("#week .lowest-band")))
+
+  // The signpost has gone, and the keyboard's place mustn't go back to the top of the essay.
+  expect tab.is_focused(css("#planner figure"))
 }
 
 // By hand, the pressure is 65.9 at 06:15. At 06:00 the rhythm is 7.6, 122 minutes past its low.
