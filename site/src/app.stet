@@ -5,9 +5,10 @@ import ./nights_section { NightsSection }
 import ./planner_section { PlannerSection }
 import ./pressure_section { PressureSection }
 import ./rhythm_section { RhythmSection }
+import ./roster_keys
 
 view Page() {
-  <div>
+  <div on.keydown={if guess_section.is_revealed { roster_keys.press(event) }}>
     <Hero/>
     <main class="essay">
       <Opening/>

@@ -105,13 +105,12 @@ view Handle(grip: Grip, label: Str, children: view(), ...div) {
     on.pointercancel={editor.cancel_drag()}
     on.focus={editor.choose(grip)}
     on.keydown={
-      if event.key is "Delete" | "Backspace" and @keyed is :sleep(index) {
+      if event.key is "Delete" | "Backspace" and @keyed.block() is :sleep(index) {
         editor.remove_sleep(index)
       }
     }
     on.keydown.left.prevent={editor.nudge(@keyed, :earlier)}
     on.keydown.right.prevent={editor.nudge(@keyed, :later)}
-    on.keydown.escape={editor.cancel_drag()}
     ...
   >
     children()

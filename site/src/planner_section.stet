@@ -1,15 +1,11 @@
 // The roster that the reader rearranges.
-import widgets/shortcuts
 import ./chart { LineKey }
-import ./editor
 import ./history_buttons { HistoryButtons }
 import ./idea_buttons { IdeaButtons }
 import ./inspector { Inspector }
 import ./overview { Overview }
 import ./readouts { Readouts }
 import ./timeline { Timeline }
-
-type Shortcut = undo | redo
 
 pub view PlannerSection() {
   <section id="planner">
@@ -26,21 +22,8 @@ pub view PlannerSection() {
 }
 
 view Planner() {
-  var listener = shortcuts.Listener()
-  live commands = [
-    shortcuts.Command { id: Shortcut.undo, label: "Undo", keys: "mod+z" },
-    shortcuts.Command { id: Shortcut.redo, label: "Redo", keys: "mod+shift+z" },
-  ]
-
-  fn press(event: KeyEvent) {
-    match @listener.press(event, @commands) {
-      some(:undo) => editor.undo_step()
-      some(:redo) => editor.redo_step()
-      none => {}
-    }
-  }
-
-  <figure class="panel dark" on.keydown={press(event)}>
+  // The tabindex catches the focus when a button in here goes.
+  <figure class="panel dark" tabindex="-1">
     <IdeaButtons/>
     <header>
       <div class="keys">
