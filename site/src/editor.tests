@@ -100,6 +100,15 @@ test "removing a sleep while it's being dragged doesn't hand the drag to the nex
   expect tab.count(css(".block.sleep")) == 5 and time_of(tab, "Thursday’s sleep") == "Thu 07:30"
 }
 
+test "a drag doesn't outlast the roster's closing" {
+  tab = open_planner()
+  pull(tab, "Tuesday’s sleep", 120)
+  tab.press_in("Guess again", "enter")
+  tab.pointer_up()
+  tab.click("Combine the curves")
+  expect time_of(tab, "Tuesday’s sleep") == "Tue 21:30"
+}
+
 test "an idea lets go of the chosen sleep, whose index may now be another's" {
   tab = open_planner()
   tab.click("Tuesday’s sleep")
