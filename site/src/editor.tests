@@ -1,4 +1,4 @@
-import test_tabs { BrowserTab, css, open_tab }
+import test_tabs { BrowserTab, css, open_tab, wait }
 import ./helpers { drag_by, open_planner, pull, time_of }
 import ./ideas { Idea }
 
@@ -107,6 +107,30 @@ test "a drag doesn't outlast the roster's closing" {
   tab.pointer_up()
   tab.click("Combine the curves")
   expect time_of(tab, "Tuesday’s sleep") == "Tue 21:30"
+}
+
+test "whatever takes a sleep from under a finger, the next finger drags from the saved plan" {
+  set_time_limit(120s)
+  tab = open_planner()
+  other = open_tab("/")
+  tab.finger_down("Tuesday’s sleep", 50.0, 20.0)
+  tab.finger_move("Tuesday’s sleep", 104.0, 20.0)
+  presser = if each(true, false) { tab } else { other }
+  labels: List<Text> = if each(true, false) {
+    ["Guess again", "Combine the curves"]
+  } else {
+    ["Nap before the first night", "Back to the sample"]
+  }
+
+  for label in labels { presser.press_in(label, "enter") }
+
+  tab.finger_up()
+  wait(100ms)
+  tab.finger_down("Tuesday’s sleep", 50.0, 20.0, finger: 2)
+  tab.finger_move("Tuesday’s sleep", 77.0, 20.0, finger: 2)
+  tab.finger_up(finger: 2)
+  expect time_of(tab, "Tuesday’s sleep") == "Tue 22:30"
+  expect time_of(other, "Tuesday’s sleep") == "Tue 22:30"
 }
 
 test "an idea lets go of the chosen sleep, whose index may now be another's" {
