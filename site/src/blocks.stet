@@ -12,6 +12,9 @@ import ./words
 pub view Blocks() {
   live gaps = runs_in(editor.current.activities, whole_week).filter(run => run.activity == :free)
 
+  // If the roster closed during a drag, nothing was left to hear the pointer let go.
+  task end_old_drag { editor.cancel_drag() }
+
   <div class="blocks">
     for shift in shifts key shift.from {
       <Over span={whole_week} part={shift} class="block work">
