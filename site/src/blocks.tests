@@ -21,6 +21,15 @@ test "each end of a sleep moves by itself, and stops at the bus" {
   expect drawn_span(tab, "Tuesday’s sleep") == Span(at(:tuesday, 21, minutes: 30), 630)
 }
 
+test "a bedtime that's been moved to the start of the week can be pulled back" {
+  tab = open_planner()
+  for _ in 0..14 { tab.press_in("Start of Sunday’s sleep", "left") }
+
+  expect time_of(tab, "Start of Sunday’s sleep") == "Sun 18:00"
+  drag_by(tab, "Start of Sunday’s sleep", 120)
+  expect time_of(tab, "Start of Sunday’s sleep") == "Sun 20:00"
+}
+
 test "the drive home moves with the flight" {
   tab = open_planner()
   drag_by(tab, "Flight home", 180)
