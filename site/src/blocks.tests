@@ -1,5 +1,7 @@
+import json
 import test_tabs { css }
 import ./helpers { drag_by, drawn_span, open_planner, pull, readout, time_of }
+import ./plan { Plan }
 import ./week { at }
 
 with test_tabs
@@ -28,6 +30,26 @@ test "a bedtime that's been moved to the start of the week can be pulled back" {
   expect time_of(tab, "Start of Sunday’s sleep") == "Sun 18:00"
   drag_by(tab, "Start of Sunday’s sleep", 120)
   expect time_of(tab, "Start of Sunday’s sleep") == "Sun 20:00"
+}
+
+test "a pointer can reach every part of the chosen sleep, whatever it rests against" {
+  set_time_limit(120s)
+  tab = open_planner()
+
+  // These touch the week's start, a bus, each other, the trip and the week's end.
+  starts = [0, at(:monday, 5, minutes: 15), 300, 315, at(:saturday, 7, minutes: 45), week_end - 15]
+  naps = starts.map(from => Span(from, 15))
+  tab.store(:local, "plan", json.encode(Plan.checked(naps, at(:saturday, 8)) else panic("it fits")))
+  for index in 0..naps.size {
+    tab.focus(css("#sleep-{index}"))
+    for part in ["start", "body", "finish"] {
+      target = css(".chosen .{part}")
+      tab.point_at(target, tab.bounding_box(target).width / 2.0, 20.0)
+      tab.pointer_down()
+      tab.pointer_up()
+      expect tab.is_focused(target)
+    }
+  }
 }
 
 test "the drive home moves with the flight" {
