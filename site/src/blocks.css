@@ -48,4 +48,10 @@
 .finish { left: 100%; }
 .finish::after { left: 4px; }
 
+/* At an end of the week there's no outside. */
+.inside { z-index: 1; max-width: 30%; overflow: clip; }
+.inside::after { background: var(--night); }
+.start.inside { right: auto; left: 0; }
+.finish.inside { left: auto; right: 0; }
+
 @media (pointer: coarse) { .chosen .edge { width: 26px; } }

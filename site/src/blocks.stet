@@ -61,12 +61,22 @@ view SleepBlock(index: Int, sleep: Span) {
   live name = words.sleep_name(sleep)
 
   <Over span={whole_week} part={sleep} class="block sleep" class.chosen={@is_chosen}>
-    <Handle grip={:bedtime(index)} label="Start of {@name}" class="edge start"/>
+    <Handle
+      grip={:bedtime(index)}
+      label="Start of {@name}"
+      class="edge start"
+      class.inside={sleep.from == 0}
+    />
     <Handle grip={:sleep(index)} label={@name} id="sleep-{index}" class="body">
       <Icon name={icons.moon}/>
       <span>{words.duration(sleep.length())}</span>
     </Handle>
-    <Handle grip={:waking(index)} label="End of {@name}" class="edge finish"/>
+    <Handle
+      grip={:waking(index)}
+      label="End of {@name}"
+      class="edge finish"
+      class.inside={sleep.to == week_end}
+    />
   </Over>
 }
 
