@@ -118,3 +118,33 @@ pub proof fn free_time_overlaps_nothing(plan: Plan, span: Span) {
   claim every bus in buses { bus.is_apart_from(span) }
   claim plan.trip().is_apart_from(span)
 }
+
+// A move's claims take "room" to mean whatever a Plan allows. These three say what that is.
+
+pub proof fn no_two_sleeps_share_a_minute(plan: Plan, minute: Int) {
+  claim every i, first in plan.sleeps {
+    every j, second in plan.sleeps {
+      i == j or not (first.from <= minute < first.to and second.from <= minute < second.to)
+    }
+  }
+}
+
+pub proof fn any_free_time_has_room_for_sleep(plan: Plan, span: Span, sleeps: [Span]) {
+  require 0 <= span.from and span.from + 15 <= span.to <= week_end
+  require every minute in span.from..span.to { plan.activity_at(minute) == :free }
+  claim if sleeps == plan.sleeps + [span] { is_possible(sleeps, plan.flight) }
+
+  free_time_overlaps_nothing(plan, span)
+}
+
+pub proof fn only_sleep_stands_in_the_trips_way(plan: Plan, flight: Int) {
+  require earliest_flight <= flight and flight + trip_length <= week_end
+  require every minute in flight..flight + trip_length { plan.activity_at(minute) != :sleep }
+  claim is_possible(plan.sleeps, flight)
+
+  // A sleep that overlapped the trip would share the later of their first minutes.
+  prove every sleep in plan.sleeps { sleep.to <= flight or flight + trip_length <= sleep.from } by {
+    first = max(sleep.from, flight)
+    prove if first < sleep.to { plan.activity_at(first) == :sleep }
+  }
+}
