@@ -102,6 +102,10 @@ fn expect_no_all_clear(tab: BrowserTab) {
   expect_no_verdict(tab)
   expect tab.has_text(css("#planner"), "a higher curve is no reason to work or drive")
   expect tab.count(css("#week .lowest-band")) == 1
+
+  // A color or an icon beside a figure could be a verdict too, so the figures are plain text.
+  expect tab.count(css("#planner dl dd")) == 9
+  expect tab.count(css("#planner dl :is([style], [class]:not([class=when]), svg, img)")) == 0
 }
 
 test "the page calls nobody fit before the guess is revealed" with test_tabs {
