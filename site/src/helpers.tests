@@ -1,11 +1,37 @@
+import json
+import random { Rng }
 import test_tabs { BrowserTab, css, open_tab, wait }
-import ./week { Span, week_end }
+import ./plan { Plan }
+import ./roster { earliest_flight, trip_length }
+import ./runs { runs_in }
+import ./week { Span, week_end, whole_week }
 
 pub fn open_planner() -> BrowserTab {
   tab = open_tab("/")
   tab.click("Combine the curves")
   wait(100ms)
   tab
+}
+
+pub fn show_plan(tab: BrowserTab, plan: Plan) { tab.store(:local, "plan", json.encode(plan)) }
+
+// The flight is at any time, and anything from none to all of the time off is slept.
+pub fn random_plan(edit rng: Rng) -> Plan {
+  flight = earliest_flight + 15 * rng.below((week_end - trip_length - earliest_flight) / 15 + 1)
+  sleepless = Plan.checked([], flight) else panic("it fits")
+  share_asleep = rng.float()
+  var sleeps = List<Span>()
+  for run in runs_in(sleepless.activities(), whole_week) {
+    var from = run.span.from
+    while run.activity == :free and from < run.span.to {
+      to = min(from + 15 * (1 + rng.below(32)), run.span.to)
+      if rng.chance(share_asleep) { sleeps.push(Span { from, to }) }
+      from = to
+    }
+  }
+
+  rng.shuffle(edit sleeps)
+  Plan.checked(sleeps, flight) else panic("it fits")
 }
 
 pub fn readout(tab: BrowserTab, id: Str) -> List<Text> { tab.texts(css("#{id} dd")) }

@@ -1,6 +1,9 @@
-// The drive card, whose figures were worked out by hand.
+import random
 import test_tabs { css }
-import ./helpers { open_planner, readout }
+import ./helpers { open_planner, random_plan, readout, show_plan }
+import ./ideas { Idea }
+import ./plan { Plan }
+import ./week { Span, hour }
 
 with test_tabs
 
@@ -28,4 +31,37 @@ test "the hint says what the camp sleep does, with it there or removed" {
   expect tab.texts(css("#hint")) == [hint]
   tab.press_in(css("#sleep-6"), "delete")
   expect tab.texts(css("#hint")) == [hint]
+}
+
+test "no hint tells the reader to give up a sleep" {
+  hint = Idea.all[each(0..Idea.all.size)].hint().lower_ascii()
+  expect ["remove", "delete", "skip", "drop", "stay up"].filter(order => hint.contains(order)) == []
+}
+
+// A plain model of the card, which goes by the plan's sleeps and never looks at the curve.
+fn expected_drive_card(plan: Plan) -> List<Text> {
+  home = plan.flight + 210
+  earlier = plan.sleeps.filter(sleep => sleep.to <= home)
+  woke = earlier.map(sleep => sleep.to).max() else (-12 * hour)
+  slept = [24, 48].map(hours => {
+    earlier.sum(sleep => max(0, sleep.to - max(sleep.from, home - hours * hour)))
+  })
+
+  drive_card(
+    words.day_and_times(Span(home - hour, hour)),
+    words.duration(home - woke),
+    words.duration(slept[0]),
+    words.duration(slept[1]),
+  )
+}
+
+test "whatever the plan, the drive card has its times, hours awake and sleep, and nothing else" {
+  set_time_limit(120s)
+  tab = open_planner()
+  var rng = random.new(1)
+  for _ in 0..40 {
+    plan = random_plan(edit rng)
+    show_plan(tab, plan)
+    expect readout(tab, "drive-home") == expected_drive_card(plan)
+  }
 }
