@@ -12,7 +12,7 @@ test "dragging Tuesday's sleep later moves the first night's dip later" {
   expect drawn_span(tab, "Tuesday’s sleep") == Span(at(:wednesday, 1), 510)
   expect readout(tab, "first-night-low")
     == ["Thu 05:47–06:47", "Curve at 23, 3 above the sample", "Awake 21 h 17 min by the end"]
-  expect readout(tab, "drive-home")[1] == "Curve at 26, 3 below the sample"
+  expect readout(tab, "drive-home")[1] == "Awake 22 h 30 min by the end"
 }
 
 test "each end of a sleep moves by itself, and stops at the bus" {
@@ -56,7 +56,7 @@ test "the drive home moves with the flight" {
   tab = open_planner()
   drag_by(tab, "Flight home", 180)
   expect readout(tab, "drive-home")[0] == "Sat 13:30–14:30"
-  expect readout(tab, "drive-home")[2] == "Awake 25 h 30 min by the end"
+  expect readout(tab, "drive-home")[1] == "Awake 25 h 30 min by the end"
 }
 
 test "the figures follow a drag, and Escape takes it back" {

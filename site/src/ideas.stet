@@ -17,7 +17,7 @@ pub fn Idea.hint(self) -> Str {
       "Late sleep pulls the body clock later. Does the dip go away, or just catch the bus?"
     :longer_days => "Pressure that’s left when you wake is carried into the next night."
     :later_flight =>
-      "Now remove the camp sleep. The rhythm props the curve up, but look at the hours awake."
+      "A sleep at camp lets out pressure before the trip. Waiting up only adds hours awake."
   }
 }
 

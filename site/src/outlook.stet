@@ -3,7 +3,7 @@ import ./body { Body, Level, follow, is_time_since_sleep }
 import ./dip { is_waking_stretch, lowest_stretch, stretch_length, stretch_total }
 import ./plan { Activity, Plan }
 import ./roster { shifts, trip_length }
-import ./week { Span, day, week_end, whole_week }
+import ./week { Span, day, hour, week_end, whole_week }
 
 // There's an activity for each minute. The body and its alertness are also given as the week ends.
 pub type Outlook {
@@ -22,6 +22,10 @@ pub type Outlook {
 
 // A stretch of time, the curve's average over it, and the body as it ends.
 pub data Reading { span: Span, level: Int, body: Body }
+
+// The drive home, and the minutes awake and asleep as it ends. It has no level, since the rhythm
+// can lift the curve for someone who has only stayed up longer.
+pub data Drive { span: Span, minutes_awake: Int, sleep_in_24_hours: Int, sleep_in_48_hours: Int }
 
 pub fn Outlook.new(plan: Plan) -> Outlook {
   claim result.plan == plan
@@ -106,14 +110,68 @@ pub fn Outlook.lowest_from(self, shift: Span) -> Reading {
   @lowest_in(Span(shift.from, day)) else panic("a shift was spent asleep")
 }
 
+// How many of the minutes in the `hours` before `end` are in one of these sleeps.
+spec fn minutes_slept(sleeps: [Span], end: Int, hours: Int) -> Int {
+  range_list(end - hours * 60, end)
+    .count(minute => sleeps.any(sleep => sleep.from <= minute < sleep.to))
+}
+
+fn Outlook.sleep_before(self, end: Int, hours: Int) -> Int {
+  require 0 <= hours * hour <= end <= week_end
+  claim result == minutes_slept(@plan.sleeps, end, hours)
+
+  @activities[end - hours * hour..end].count(activity => activity == :sleep)
+}
+
 // The last hour of the trip home.
-pub fn Outlook.drive_home(self) -> Reading {
-  claim result.span.from == @plan.trip().to - 60 and result.span.to == @plan.trip().to
-  claim @agrees_with(result)
+pub fn Outlook.drive_home(self) -> Drive {
+  spec home = @plan.trip().to
+  claim result.span.from == home - 60 and result.span.to == home
+  claim is_time_since_sleep(result.minutes_awake, @activities, home)
+  claim result.sleep_in_24_hours == minutes_slept(@plan.sleeps, home, 24)
+  claim result.sleep_in_48_hours == minutes_slept(@plan.sleeps, home, 48)
 
   // The hours awake take in the whole trip, since nobody sleeps on the plane.
-  claim result.body.minutes_awake >= trip_length
+  claim result.minutes_awake >= trip_length
   claim never panics
 
-  @reading(@plan.drive())
+  span = @plan.drive()
+  Drive {
+    span,
+    minutes_awake: @bodies[span.to].minutes_awake,
+    sleep_in_24_hours: @sleep_before(span.to, 24),
+    sleep_in_48_hours: @sleep_before(span.to, 48),
+  }
+}
+
+// With each minute awake, the hours that are counted lose their first minute and gain no sleep.
+proof fn waking_adds_no_sleep(sleeps: [Span], from: Int, to: Int, hours: Int) {
+  require from <= to and hours > 0
+  require every sleep in sleeps { sleep.to <= from or to <= sleep.from }
+  claim minutes_slept(sleeps, to, hours) <= minutes_slept(sleeps, from, hours)
+  decreases to - from
+
+  if from < to {
+    waking_adds_no_sleep(sleeps, from, to - 1, hours)
+    first = to - 1 - hours * 60
+    prove range_list(first, to) == range_list(first, to - 1) + [to - 1]
+    prove range_list(first, to) == [first] + range_list(first + 1, to)
+  }
+}
+
+// Staying up for a later flight never makes any of the drive's figures look better.
+pub proof fn putting_off_the_flight_gains_nothing(sooner: Outlook, later: Outlook) {
+  require sooner.plan.flight <= later.plan.flight
+  require sooner.plan.sleeps == later.plan.sleeps
+  require every sleep in later.plan.sleeps {
+    sleep.to <= sooner.plan.flight or later.plan.flight <= sleep.from
+  }
+
+  claim later.drive_home().minutes_awake
+    == sooner.drive_home().minutes_awake + (later.plan.flight - sooner.plan.flight)
+  claim later.drive_home().sleep_in_24_hours <= sooner.drive_home().sleep_in_24_hours
+  claim later.drive_home().sleep_in_48_hours <= sooner.drive_home().sleep_in_48_hours
+
+  waking_adds_no_sleep(later.plan.sleeps, sooner.plan.trip().to, later.plan.trip().to, 24)
+  waking_adds_no_sleep(later.plan.sleeps, sooner.plan.trip().to, later.plan.trip().to, 48)
 }

@@ -47,9 +47,9 @@ test "a night's dip is sought in just the 24 hours from the start of its shift" 
 test "the hours awake run from the shortest nap, or with no sleep from before the week began" {
   nap = Span(sample.flight - 15, 15)
   napping = Plan.checked([nap], sample.flight) else panic("it fits")
-  expect Outlook(napping).drive_home().body.minutes_awake == 210
+  expect Outlook(napping).drive_home().minutes_awake == 210
 
   // This is from Sunday 06:00 to Saturday 11:30.
   sleepless = Plan.checked([], sample.flight) else panic("it fits")
-  expect Outlook(sleepless).drive_home().body.minutes_awake == 149 * 60 + 30
+  expect Outlook(sleepless).drive_home().minutes_awake == 149 * 60 + 30
 }

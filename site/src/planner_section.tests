@@ -21,8 +21,6 @@ test "the sample plan's figures" {
     "Awake 23 h 48 min by the end",
   ]
   expect readout(tab, "week-low") == first_night and readout(tab, "first-night-low") == first_night
-  expect readout(tab, "drive-home")
-    == ["Sat 10:30–11:30", "Curve at 29, as in the sample", "Awake 22 h 30 min by the end"]
   expect tab.texts(css("#week .pin")) == ["20", "24", "23"]
 }
 
@@ -42,16 +40,11 @@ test "pressing the overview scrolls the timeline there" {
   expect drawn_span(tab, css("#timeline")).from == 0
 }
 
-test "sleeping before a later flight lifts the drive, and leaves the first night alone" {
+test "sleeping before a later flight leaves the first night alone, and brings the trip into view" {
   tab = open_planner()
   tab.click("Sleep, then fly")
-  expect readout(tab, "drive-home")
-    == ["Sat 17:30–18:30", "Curve at 71, 42 above the sample", "Awake 5 h 30 min by the end"]
   expect readout(tab, "week-low")[0] == "Thu 04:48–05:48"
   expect drawn_span(tab, css("#timeline")).covers(drawn_span(tab, "Flight home"))
-
-  tab.press_in(css("#sleep-6"), "delete")
-  expect readout(tab, "drive-home")[2] == "Awake 29 h 30 min by the end"
 }
 
 test "ideas add up, and are undone one at a time" {

@@ -1,6 +1,6 @@
-// The figures under the timeline. They compare a plan with the sample, and never pass or fail it.
+// The figures under the timeline. They never pass or fail a plan.
 import ./editor
-import ./outlook { Reading }
+import ./outlook { Drive, Reading }
 import ./roster { first_night }
 import ./words
 
@@ -18,12 +18,7 @@ pub view Readouts() {
       now={editor.current.lowest_from(first_night)}
       before={editor.usual.lowest_from(first_night)}
     />
-    <Readout
-      id="drive-home"
-      title="The drive home"
-      now={editor.current.drive_home()}
-      before={editor.usual.drive_home()}
-    />
+    <DriveReadout drive={editor.current.drive_home()}/>
   </dl>
 }
 
@@ -36,6 +31,21 @@ view Readout(title: Str, now: Reading, before: Reading, ...div) {
       <b>"{words.points(now.level)}"</b>
       ", {words.against_sample(now.level, before.level)}"
     </dd>
-    <dd>"Awake " <b>{words.duration(now.body.minutes_awake)}</b> " by the end"</dd>
+    <TimeAwake minutes={now.body.minutes_awake}/>
   </div>
+}
+
+// The shortest nap resets the hours awake, so the sleep is given too.
+view DriveReadout(drive: Drive) {
+  <div id="drive-home">
+    <dt>"The drive home"</dt>
+    <dd class="when">{words.day_and_times(drive.span)}</dd>
+    <TimeAwake minutes={drive.minutes_awake}/>
+    <dd>"Slept " <b>{words.duration(drive.sleep_in_24_hours)}</b> " in the last 24 hours"</dd>
+    <dd>"Slept " <b>{words.duration(drive.sleep_in_48_hours)}</b> " in the last 48 hours"</dd>
+  </div>
+}
+
+view TimeAwake(minutes: Int) {
+  <dd>"Awake " <b>{words.duration(minutes)}</b> " by the end"</dd>
 }

@@ -1,9 +1,9 @@
 import random
 import test_tabs { css }
-import ./helpers { open_planner, random_plan, readout, show_plan }
+import ./helpers { drag_by, open_planner, pull, random_plan, readout, show_plan }
 import ./ideas { Idea }
-import ./plan { Plan }
-import ./week { Span, hour }
+import ./plan { Plan, sample }
+import ./week { Span, at, hour }
 
 with test_tabs
 
@@ -16,12 +16,41 @@ fn drive_card(times: Str, awake: Str, in_24_hours: Str, in_48_hours: Str) -> Lis
   ]
 }
 
+test "the sample's drive counts only the part of a sleep that's in its 24 or 48 hours" {
+  tab = open_planner()
+  expect readout(tab, "drive-home")
+    == drive_card("Sat 10:30–11:30", "22 h 30 min", "1 h 30 min", "7 h")
+}
+
 test "a later flight without the camp sleep doesn't read as the better drive" {
   tab = open_planner()
   tab.click("Sleep, then fly")
+  expect readout(tab, "drive-home")
+    == drive_card("Sat 17:30–18:30", "5 h 30 min", "5 h 30 min", "11 h")
   tab.press_in(css("#sleep-6"), "delete")
   expect readout(tab, "drive-home")
     == drive_card("Sat 17:30–18:30", "29 h 30 min", "0 h", "5 h 30 min")
+}
+
+test "the shortest nap resets the hours awake, and adds only itself to the sleep" {
+  tab = open_planner()
+  nap = Span(at(:saturday, 7), 15)
+  show_plan(tab, Plan.checked(sample.sleeps + [nap], sample.flight) else panic("it fits"))
+  expect readout(tab, "drive-home")
+    == drive_card("Sat 10:30–11:30", "4 h 15 min", "1 h 45 min", "7 h 15 min")
+}
+
+test "the latest flight's drive ends with the week" {
+  tab = open_planner()
+  show_plan(tab, Plan.checked(sample.sleeps, at(:sunday, 14)) else panic("it fits"))
+  drag_by(tab, "Flight home", hour)
+  expect readout(tab, "drive-home") == drive_card("Sun 17:00–18:00", "11 h", "11 h", "11 h")
+}
+
+test "the drive's figures follow a drag before it's let go" {
+  tab = open_planner()
+  pull(tab, "Flight home", hour)
+  expect readout(tab, "drive-home") == drive_card("Sat 11:30–12:30", "23 h 30 min", "30 min", "6 h")
 }
 
 test "the hint says what the camp sleep does, with it there or removed" {

@@ -104,7 +104,7 @@ fn expect_no_all_clear(tab: BrowserTab) {
   expect tab.count(css("#week .lowest-band")) == 1
 
   // A color or an icon beside a figure could be a verdict too, so the figures are plain text.
-  expect tab.count(css("#planner dl dd")) == 9
+  expect tab.count(css("#planner dl dd")) == 10
   expect tab.count(css("#planner dl :is([style], [class]:not([class=when]), svg, img)")) == 0
 }
 

@@ -123,6 +123,7 @@ Curve at # as in the sample
 Awake # by the end
 The first night’s dip
 The drive home
+Slept # in the last # hours
 A simplified illustration on a made-up scale.
 There’s no pass mark: a higher curve is no reason to work or drive.
 The dip moves, but it doesn’t leave
@@ -149,8 +150,8 @@ Late sleep pulls the body clock later.
 Does the dip go away, or just catch the bus?
 Curve at # below the sample
 Pressure that’s left when you wake is carried into the next night.
-Now remove the camp sleep.
-The rhythm props the curve up, but look at the hours awake.
+A sleep at camp lets out pressure before the trip.
+Waiting up only adds hours awake.
 As the last night shift starts, the body clock hasn’t moved.
 The trip home
 Flight earlier
