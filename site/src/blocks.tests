@@ -124,6 +124,17 @@ test "a nap can be added, moved and removed by the keys" {
   expect not tab.is_visible("Wednesday’s nap")
 }
 
+test "an arrow with Ctrl, Cmd or Alt leaves the plan alone, and a plain one moves the sleep" {
+  tab = open_planner()
+  for key in ["ctrl+left", "meta+right", "alt+left"] {
+    tab.press_in("Tuesday’s sleep", key)
+    expect time_of(tab, "Tuesday’s sleep") == "Tue 21:30" and tab.is_disabled("Undo")
+  }
+
+  tab.press("left")
+  expect drawn_span(tab, "Tuesday’s sleep") == Span(at(:tuesday, 21, minutes: 15), 510)
+}
+
 test "Delete removes a sleep whose end has just been dragged" {
   tab = open_planner()
   drag_by(tab, "End of Tuesday’s sleep", 60)
