@@ -135,6 +135,26 @@ test "an arrow with Ctrl, Cmd or Alt leaves the plan alone, and a plain one move
   expect drawn_span(tab, "Tuesday’s sleep") == Span(at(:tuesday, 21, minutes: 15), 510)
 }
 
+// Ctrl+Shift+Delete, for one, is the browser's way to clear its history.
+test "no key that's pressed with Alt, Ctrl or Cmd changes any part of a block" {
+  set_time_limit(120s)
+  tab = open_planner()
+  for part in [
+    "Start of Tuesday’s sleep",
+    "Tuesday’s sleep",
+    "End of Tuesday’s sleep",
+    "Flight home",
+  ] {
+    tab.focus(part)
+    for held in ["alt", "ctrl", "meta", "ctrl+alt", "alt+shift", "ctrl+shift", "meta+shift"] {
+      for key in ["left", "right", "up", "down", "delete", "backspace"] {
+        tab.press("{held}+{key}")
+        expect tab.is_disabled("Undo") and tab.is_focused(part)
+      }
+    }
+  }
+}
+
 test "Delete removes a sleep whose end has just been dragged" {
   tab = open_planner()
   drag_by(tab, "End of Tuesday’s sleep", 60)
