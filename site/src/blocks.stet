@@ -4,6 +4,7 @@ import ./chart { Over }
 import ./editor
 import ./moves { Grip, position }
 import ./roster { buses, drive_length, flight_length, night_shifts, shifts }
+import ./roster_keys
 import ./runs { runs_in }
 import ./viewport
 import ./week { Span, week_end, whole_week }
@@ -117,13 +118,7 @@ view Handle(grip: Grip, label: Str, children: view(), ...div) {
     on.pointerup={editor.finish_drag(event.id)}
     on.pointercancel={editor.cancel_drag()}
     on.focus={editor.choose(grip)}
-    on.keydown={
-      if event.key is "Delete" | "Backspace" and @keyed.block() is :sleep(index) {
-        editor.remove_sleep(index)
-      }
-    }
-    on.keydown.left.prevent={editor.nudge(@keyed, :earlier)}
-    on.keydown.right.prevent={editor.nudge(@keyed, :later)}
+    on.keydown={roster_keys.press_on(@keyed, event)}
     ...
   >
     children()

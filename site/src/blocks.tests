@@ -1,5 +1,5 @@
 import json
-import test_tabs { css }
+import test_tabs { css, wait }
 import ./helpers { drag_by, drawn_span, open_planner, pull, readout, time_of }
 import ./plan { Plan }
 import ./week { at }
@@ -133,6 +133,17 @@ test "an arrow with Ctrl, Cmd or Alt leaves the plan alone, and a plain one move
 
   tab.press("left")
   expect drawn_span(tab, "Tuesday’s sleep") == Span(at(:tuesday, 21, minutes: 15), 510)
+}
+
+test "a plain arrow doesn't scroll the timeline too, and one with Shift moves nothing" {
+  tab = open_planner()
+  tab.focus("Tuesday’s sleep")
+  shown = drawn_span(tab, css("#timeline"))
+  for key in ["shift+left", "right", "right", "left", "shift+left"] { tab.press(key) }
+
+  wait(1s)
+  expect time_of(tab, "Tuesday’s sleep") == "Tue 21:45"
+    and drawn_span(tab, css("#timeline")) == shown
 }
 
 // Ctrl+Shift+Delete, for one, is the browser's way to clear its history.

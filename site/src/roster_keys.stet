@@ -1,6 +1,7 @@
-// The roster's keys that work wherever the focus is.
+// The roster's keys.
 import widgets/shortcuts
 import ./editor
+import ./moves { Grip }
 
 type Shortcut = undo | redo
 
@@ -11,11 +12,25 @@ live commands = [
   shortcuts.Command { id: Shortcut.redo, label: "Redo", keys: "mod+shift+z" },
 ]
 
+// These work wherever the focus is.
 pub fn press(event: KeyEvent) {
   if event.key == "Escape" { editor.cancel_drag() }
   match @listener.press(event, @commands) {
     some(:undo) => editor.undo_step()
     some(:redo) => editor.redo_step()
     none => {}
+  }
+}
+
+// These work on a part of a block. With Alt, Ctrl or Cmd they're the browser's, as Alt+Left is.
+pub fn press_on(grip: Grip, event: KeyEvent) {
+  if event.alt or event.ctrl or event.meta { return }
+  match event.key {
+    "Delete" | "Backspace" => if grip.block() is :sleep(index) { editor.remove_sleep(index) }
+    "ArrowLeft" | "ArrowRight" if not event.shift => {
+      event.prevent_default()
+      editor.nudge(grip, if event.key == "ArrowLeft" { :earlier } else { :later })
+    }
+    else => {}
   }
 }
