@@ -1,8 +1,9 @@
 // What a press on the roster takes hold of.
-import test_tabs { BrowserTab, open_blank_tab, wait }
+import test_tabs { BrowserTab, css, open_blank_tab, wait }
 import ./helpers { drawn_span, show_plan }
 import ./plan { Plan, sample }
-import ./week { Span, at }
+import ./roster { trip_length }
+import ./week { Span, at, week_end }
 
 with test_tabs
 
@@ -48,4 +49,56 @@ test "a short nap that touches the chosen sleep is dragged by its middle" {
   press_middle(tab, pointer, "Wednesday’s nap", pixels: two_hours)
   expect drawn_span(tab, "Wednesday’s nap") == Span(at(:wednesday, 8), 30)
   expect drawn_span(tab, "Tuesday’s sleep") == Span(at(:tuesday, 21, minutes: 30), 510)
+}
+
+fn expect_press_chooses(tab: BrowserTab, pointer: Pointer, block: Str) {
+  press_middle(tab, pointer, css(block))
+  expect tab.count(css("{block}:is(.chosen *)")) == 1 and tab.is_focused(css(block))
+}
+
+fn expect_ends_within_reach(tab: BrowserTab, pointer: Pointer) {
+  for end in [css(".chosen .start"), css(".chosen .finish")] {
+    box = tab.bounding_box(end)
+    expect box.width >= 14.0 and box.height >= 24.0
+    press_middle(tab, pointer, end)
+    expect tab.is_focused(end)
+  }
+}
+
+test "a press on a block's middle takes that block, and the chosen sleep's ends can be pressed" {
+  set_time_limit(120s)
+  pointer = each(Pointer.mouse, :finger)
+  tab = open_for(pointer, sample)
+  (length, gap) = each((15, 0), (15, 15), (30, 75), (90, 90), (165, 0), (180, 0), (180, 30))
+
+  // This sleep is the gap away from each end of the week, from the trip, and from the shortest nap.
+  flight = at(:saturday, 15)
+  sleeps = [
+    Span(gap, length),
+    Span(2 * gap + length, 15),
+    Span(flight - 2 * gap - length - 15, 15),
+    Span(flight - gap - length, length),
+    Span(flight + trip_length + gap, length),
+    Span(week_end - 2 * gap - length - 15, 15),
+    Span(week_end - gap - length, length),
+  ]
+  show_plan(tab, Plan.checked(sleeps, flight) else panic("it fits"))
+
+  trip = ".trip .body"
+  rows: List<List<Text>> = [
+    ["#sleep-0", "#sleep-1"],
+    ["#sleep-2", "#sleep-3", trip, "#sleep-4"],
+    ["#sleep-5", "#sleep-6"],
+  ]
+  for row in rows {
+    for chosen in row {
+      for other in row.filter(block => block != chosen) {
+        expect_press_chooses(tab, pointer, chosen)
+        expect_press_chooses(tab, pointer, other)
+      }
+
+      expect_press_chooses(tab, pointer, chosen)
+      if chosen != trip { expect_ends_within_reach(tab, pointer) }
+    }
+  }
 }
