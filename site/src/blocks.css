@@ -1,4 +1,4 @@
-.blocks { position: relative; isolation: isolate; height: 3rem; margin-top: 4px; background: var(--free); font-size: 0.8125rem; font-weight: 600; }
+.blocks { position: relative; z-index: 1; height: 3rem; margin-top: 4px; background: var(--free); font-size: 0.8125rem; font-weight: 600; }
 .block, .body { display: flex; align-items: center; justify-content: center; height: 100%; white-space: nowrap; }
 .work { background: var(--work); color: white; }
 .bus { background: var(--travel); color: var(--night); font-size: 0.625rem; }
@@ -48,10 +48,17 @@
 .finish { left: 100%; }
 .finish::after { left: 4px; }
 
-/* At an end of the week there's no outside. */
+/* Where there's no room for that, handles.stet picks one of these. */
 .inside { z-index: 1; max-width: 30%; overflow: clip; }
-.inside::after { background: var(--night); }
-.start.inside { right: auto; left: 0; }
-.finish.inside { left: auto; right: 0; }
+.edge.inside::after { background: var(--night); }
+.above { inset-block: -1.75rem 100%; }
+.below { inset-block: 100% -1.5rem; background: var(--night); }
+:is(.above, .below)::after { inset-block: 4px; }
+
+/* A handle that's below is at an end of the week, so it turns inward too. */
+.start:is(.inside, .below) { right: auto; left: 0; }
+.finish:is(.inside, .below) { left: auto; right: 0; }
+.start:is(.inside, .below)::after { right: auto; left: 4px; }
+.finish:is(.inside, .below)::after { left: auto; right: 4px; }
 
 @media (pointer: coarse) { .chosen .edge { width: 26px; } }

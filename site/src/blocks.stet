@@ -2,6 +2,7 @@
 import icons { Icon }
 import ./chart { Over }
 import ./editor
+import ./handles { bedtime_place, waking_place }
 import ./moves { Grip, position }
 import ./roster { buses, drive_length, flight_length, night_shifts, shifts }
 import ./roster_keys
@@ -65,8 +66,7 @@ view SleepBlock(index: Int, sleep: Span) {
     <Handle
       grip={:bedtime(index)}
       label="Start of {@name}"
-      class="edge start"
-      class.inside={sleep.from == 0}
+      class="edge start {bedtime_place(editor.shown, sleep).name}"
     />
     <Handle grip={:sleep(index)} label={@name} id="sleep-{index}" class="body">
       <Icon name={icons.moon}/>
@@ -75,8 +75,7 @@ view SleepBlock(index: Int, sleep: Span) {
     <Handle
       grip={:waking(index)}
       label="End of {@name}"
-      class="edge finish"
-      class.inside={sleep.to == week_end}
+      class="edge finish {waking_place(editor.shown, sleep).name}"
     />
   </Over>
 }

@@ -1,0 +1,27 @@
+// Where the handle for an end of a sleep is drawn, so that it covers no other sleep, nor the trip.
+import ./plan { Plan }
+import ./week { Span, hour, whole_week }
+
+// On a phone, the widest handle takes up nearly this many minutes of the timeline.
+const handle_length = 90
+
+// A shorter sleep is too narrow to hold two handles and still have a middle.
+const roomy_length = 3 * hour
+
+pub type Place = beside | inside | above | below
+
+pub fn bedtime_place(plan: Plan, sleep: Span) -> Place {
+  place_for(plan, sleep, Span(sleep.from - handle_length, handle_length))
+}
+
+pub fn waking_place(plan: Plan, sleep: Span) -> Place {
+  place_for(plan, sleep, Span(sleep.to, handle_length))
+}
+
+fn place_for(plan: Plan, sleep: Span, beside: Span) -> Place {
+  is_in_week = whole_week.covers(beside)
+  is_clear = (plan.sleeps + [plan.trip()]).all(block => block.is_apart_from(beside))
+  if is_in_week and is_clear { return :beside }
+  if sleep.length() >= roomy_length { return :inside }
+  if is_in_week { :above } else { :below }
+}
