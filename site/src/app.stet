@@ -33,8 +33,8 @@ view Opening() {
   <div class="prose">
     <p>
       "Say you drive a haul truck, two hours’ flight north of Perth. On Monday and Tuesday you work "
-      "days, six to six. Then comes the changeover: 24 hours off, and back in the cab on Wednesday "
-      "evening for the first of three nights."
+      "days, six to six. Then comes the changeover: 24\u{a0}hours off, and back in the cab on "
+      "Wednesday evening for the first of three nights."
     </p>
     <p>
       "A whole day off sounds generous. Yet fly-in crews often find that first night the hardest "

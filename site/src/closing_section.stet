@@ -37,14 +37,15 @@ view Method() {
       "awake, so there’s no dozing on the plane."
     </p>
     <p>
-      "Pressure rises toward 100 with a time constant of 18.2 hours, and falls toward 0 with one of "
-      "4.2 hours. The rhythm is a smooth daily wave whose low starts at 04:00. Sleeping late pulls "
-      "it later and sleeping early pulls it earlier, by at most eight minutes for each hour asleep."
+      "Pressure rises toward 100 with a time constant of 18.2\u{a0}hours, and falls toward 0 "
+      "with one of 4.2\u{a0}hours. The rhythm is a smooth daily wave whose low starts at 04:00. "
+      "Sleeping late pulls it later and sleeping early pulls it earlier, by at most eight minutes "
+      "for each hour asleep."
     </p>
     <p>
       "The combined curve is ¾ × (100 − pressure) + ¼ × rhythm. Those weights and the clock’s pace "
       "were chosen for this illustration, and weren’t measured on anyone. The lowest waking hour is "
-      "the unbroken 60 minutes awake over which that curve has its lowest average."
+      "the unbroken 60\u{a0}minutes awake over which that curve has its lowest average."
     </p>
   </details>
 }

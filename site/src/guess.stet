@@ -17,6 +17,6 @@ pub fn verdict(minute: Int, lowest: Span) -> Text {
   "is {words.duration(minute - lowest.to)} after it"
 }
 
-expect verdict(99, Span(100, 60)) == "is 1 min before it"
+expect verdict(99, Span(100, 60)) == "is 1\u{a0}min before it"
 expect verdict(each(100, 160), Span(100, 60)) == "is right in it"
-expect verdict(161, Span(100, 60)) == "is 1 min after it"
+expect verdict(161, Span(100, 60)) == "is 1\u{a0}min after it"

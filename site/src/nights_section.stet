@@ -38,7 +38,7 @@ pub view NightsSection() {
         <span class="mark"><i class="clock"></i>"The body clock’s low"</span>
       </div>
       <p class="finding">
-        "The roster moved by 12 h. As the last night shift starts, the body clock "
+        "The roster moved by 12\u{a0}h. As the last night shift starts, the body clock "
         "{words.clock_shift(editor.current.bodies[last_night.from].clock_lag())}."
       </p>
       <NightsTable nights={@nights}/>

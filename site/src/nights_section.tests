@@ -14,13 +14,19 @@ test "each night's lowest hour is listed, and its 24 hours are accounted for" {
     "Friday Sat 06:30–07:30 23 0 h 12 h 4 h 8 h",
     "Saturday Sat 19:00–20:00 35 11 h 0 h 0 h 13 h",
   ]
-  expect tab.has_text(css("#nights .finding"), "the body clock has moved 1 h 39 min later.")
+  expect tab.has_text(
+    css("#nights .finding"),
+    "the body clock has moved 1\u{a0}h\u{a0}39\u{a0}min later.",
+  )
 }
 
 test "the stacked nights follow the reader's plan" {
   tab = open_planner()
   tab.click("Stay up, then sleep in")
-  expect tab.has_text(css("#nights .finding"), "the body clock has moved 2 h 27 min later.")
+  expect tab.has_text(
+    css("#nights .finding"),
+    "the body clock has moved 2\u{a0}h\u{a0}27\u{a0}min later.",
+  )
 
   // On Wednesday night the clock's low is at 04:59, and the lowest hour starts at 05:47.
   strip = tab.bounding_boxes(css(".strip"))[3]

@@ -65,7 +65,7 @@ view PressureFigure() {
     </label>
     <p class="finding" role="status">
       "Up at {words.time(shown.from)} and in bed at {words.time(@bedtime)}: "
-      "after {@hours_awake} hours awake, the pressure has reached {words.points(@peak)}."
+      "after {@hours_awake}\u{a0}hours awake, the pressure has reached {words.points(@peak)}."
     </p>
   </figure>
 }

@@ -41,8 +41,8 @@ view DriveReadout(drive: Drive) {
     <dt>"The drive home"</dt>
     <dd class="when">{words.day_and_times(drive.span)}</dd>
     <TimeAwake minutes={drive.minutes_awake}/>
-    <dd>"Slept " <b>{words.duration(drive.sleep_in_24_hours)}</b> " in the last 24 hours"</dd>
-    <dd>"Slept " <b>{words.duration(drive.sleep_in_48_hours)}</b> " in the last 48 hours"</dd>
+    <dd>"Slept " <b>{words.duration(drive.sleep_in_24_hours)}</b> " in the last 24\u{a0}hours"</dd>
+    <dd>"Slept " <b>{words.duration(drive.sleep_in_48_hours)}</b> " in the last 48\u{a0}hours"</dd>
   </div>
 }
 

@@ -7,13 +7,14 @@ import ./week { Span, at, hour }
 
 with test_tabs
 
+// A tab reads a no-break space as a plain one.
 fn drive_card(times: Str, awake: Str, in_24_hours: Str, in_48_hours: Str) -> List<Text> {
   [
     times,
     "Awake {awake} by the end",
     "Slept {in_24_hours} in the last 24 hours",
     "Slept {in_48_hours} in the last 48 hours",
-  ]
+  ].map(line => line.replace("\u{a0}", " "))
 }
 
 test "the sample's drive counts only the part of a sleep that's in its 24 or 48 hours" {

@@ -67,7 +67,7 @@ view RhythmFigure() {
         "While you sleep at night, the low stays at {words.time(@low)}, and you sleep through it."
       } else {
         "Bedtime has moved by {words.duration(day_sleep.from - night_sleep.from)}. "
-        "After {@days.with_noun("day", "days")}, the low has moved by "
+        "After {words.unbroken(@days.with_noun("day", "days"))}, the low has moved by "
         "{words.duration(@shifted.clock_lag())}, to {words.time(@low)}."
       }
     </p>

@@ -65,7 +65,7 @@ fn is_figure(word: Str) -> Bool {
 
 // The sentences and labels on a screen, with a # for each run of figures.
 fn phrases_in(screen: Str) -> List<Text> {
-  var text: Text = screen
+  var text = screen.replace("\u{a0}", " ")
   for mark in `[]<>()"`.chars { text = text.replace("{mark}", "\n") }
 
   var phrases = List<Text>()

@@ -14,10 +14,13 @@ pub fn times(span: Span) -> Text { "{time(span.from)}–{time(span.to)}" }
 
 pub fn day_and_times(span: Span) -> Text { "{weekday_of(span.from).short} {times(span)}" }
 
+// No-break spaces keep a length on one line.
+pub fn unbroken(length: Str) -> Text { length.replace(" ", "\u{a0}") }
+
 pub fn duration(minutes: Int) -> Text {
-  if minutes % hour == 0 { return "{minutes / hour} h" }
-  if minutes < hour { return "{minutes} min" }
-  "{minutes / hour} h {minutes % hour} min"
+  if minutes % hour == 0 { return unbroken("{minutes / hour} h") }
+  if minutes < hour { return unbroken("{minutes} min") }
+  unbroken("{minutes / hour} h {minutes % hour} min")
 }
 
 // A sleep that starts in the small hours belongs to the evening before.
@@ -40,10 +43,10 @@ pub fn clock_shift(lag: Int) -> Text {
   "has moved {duration(lag.abs())} {if lag > 0 { "later" } else { "earlier" }}"
 }
 
-expect clock_shift(-70) == "has moved 1 h 10 min earlier"
+expect clock_shift(-70) == "has moved {unbroken("1 h 10 min")} earlier"
 expect against_sample(204_000, 196_000) == "as in the sample"
 expect against_sample(206_000, 204_000) == "1 above the sample"
 expect against_sample(100_000, 200_000) == "10 below the sample"
 expect day_and_times(Span(week.at(:monday, 23, minutes: 5), hour)) == "Mon 23:05–00:05"
-expect duration(45) == "45 min" and duration(120) == "2 h" and duration(1505) == "25 h 5 min"
+expect [45, 120, 1505].map(duration) == ["45 min", "2 h", "25 h 5 min"].map(unbroken)
 expect points(194_999) == 19 and points(195_000) == 20
