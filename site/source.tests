@@ -3,6 +3,7 @@ import ./src/wording { verdicts_in }
 
 const sources: [(Str, Str)] = embed "src/"
 const index_page: Str = embed "index.html"
+const main_sheet: Str = embed "style.css"
 
 // This reads even the text that no test brings onto the screen.
 test "nothing that's quoted in the page's source is a verdict" {
@@ -17,4 +18,17 @@ test "nothing that's quoted in the page's source is a verdict" {
 
   expect quoted.contains("No whole hour awake")
   expect verdicts_in(quoted) == []
+}
+
+// looks.tests can only read the attributes that it names, so no other may decide a color.
+test "the style sheets pick elements by no attribute but their role or type" {
+  var sheets: Text = main_sheet
+  for (name, source) in sources {
+    if name.ends_with(".css") { sheets.add(source) }
+  }
+
+  expect not sheets.contains("attr(")
+  for selector in sheets.split('[').list()[1..] {
+    expect selector.starts_with("role=") or selector.starts_with("type=")
+  }
 }

@@ -15,13 +15,20 @@ pub fn open_planner() -> BrowserTab {
 
 pub fn show_plan(tab: BrowserTab, plan: Plan) { tab.store(:local, "plan", json.encode(plan)) }
 
+pub fn sleepless(flight: Int) -> Plan { Plan.checked([], flight) else panic("it fits") }
+
+pub fn always_in_bed(flight: Int) -> Plan {
+  runs = runs_in(sleepless(flight).activities(), whole_week)
+  sleeps = runs.filter(run => run.activity == :free).map(run => run.span)
+  Plan.checked(sleeps, flight) else panic("it fits")
+}
+
 // The flight is at any time, and anything from none to all of the time off is slept.
 pub fn random_plan(edit rng: Rng) -> Plan {
   flight = earliest_flight + 15 * rng.below((week_end - trip_length - earliest_flight) / 15 + 1)
-  sleepless = Plan.checked([], flight) else panic("it fits")
   share_asleep = rng.float()
   var sleeps = List<Span>()
-  for run in runs_in(sleepless.activities(), whole_week) {
+  for run in runs_in(sleepless(flight).activities(), whole_week) {
     var from = run.span.from
     while run.activity == :free and from < run.span.to {
       to = min(from + 15 * (1 + rng.below(32)), run.span.to)

@@ -1,11 +1,9 @@
 // The page never declares anyone fit to work or drive.
-import json
 import test_tabs { BrowserTab, css, open_tab }
-import ./helpers { open_planner }
+import ./helpers { always_in_bed, open_planner, show_plan, sleepless }
 import ./ideas { Idea }
-import ./plan { Plan, sample }
-import ./runs { runs_in }
-import ./week { Weekday, at, whole_week }
+import ./plan { sample }
+import ./week { Weekday, at }
 
 // No list can name every way to give a verdict, so this one has all that the page may say instead.
 // Only add a line once you've read it, and nobody could take it as leave to work or drive.
@@ -140,14 +138,6 @@ test "the page calls nobody fit as the ideas add up" with test_tabs {
   }
 }
 
-fn sleepless(flight: Int) -> Plan { Plan.checked([], flight) else panic("it fits") }
-
-fn always_in_bed(flight: Int) -> Plan {
-  runs = runs_in(sleepless(flight).activities(), whole_week)
-  sleeps = runs.filter(run => run.activity == :free).map(run => run.span)
-  Plan.checked(sleeps, flight) else panic("it fits")
-}
-
 test "however good or bad the plan, and whatever is chosen, the page calls nobody fit"
     with test_tabs {
   set_time_limit(120s)
@@ -160,7 +150,7 @@ test "however good or bad the plan, and whatever is chosen, the page calls nobod
     always_in_bed(sample.flight),
     always_in_bed(last_flight),
   ] {
-    tab.store(:local, "plan", json.encode(plan))
+    show_plan(tab, plan)
     expect tab.count(css(".block.sleep")) == plan.sleeps.size
     expect_no_all_clear(tab)
 
