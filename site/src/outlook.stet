@@ -151,12 +151,7 @@ proof fn waking_adds_no_sleep(sleeps: [Span], from: Int, to: Int, hours: Int) {
   claim minutes_slept(sleeps, to, hours) <= minutes_slept(sleeps, from, hours)
   decreases to - from
 
-  if from < to {
-    waking_adds_no_sleep(sleeps, from, to - 1, hours)
-    first = to - 1 - hours * 60
-    prove range_list(first, to) == range_list(first, to - 1) + [to - 1]
-    prove range_list(first, to) == [first] + range_list(first + 1, to)
-  }
+  if from < to { waking_adds_no_sleep(sleeps, from, to - 1, hours) }
 }
 
 // Staying up for a later flight never makes any of the drive's figures look better.
