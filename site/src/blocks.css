@@ -55,7 +55,7 @@
 .below { inset-block: 100% -1.5rem; background: var(--night); }
 :is(.above, .below)::after { inset-block: 4px; }
 
-/* A handle that's below is at an end of the week, so it turns inward too. */
+/* A handle that's below is at an end of the timeline, so it turns inward too. */
 .start:is(.inside, .below) { right: auto; left: 0; }
 .finish:is(.inside, .below) { left: auto; right: 0; }
 .start:is(.inside, .below)::after { right: auto; left: 4px; }

@@ -4,31 +4,32 @@ import ./chart { Over }
 import ./editor
 import ./handles { bedtime_place, waking_place }
 import ./moves { Grip, position }
-import ./roster { buses, drive_length, flight_length, night_shifts, shifts }
+import ./roster { flight_length }
 import ./roster_keys
 import ./runs { runs_in }
 import ./viewport
-import ./week { Span, week_end, whole_week }
+import ./week { Span }
 import ./words
 
 pub view Blocks() {
-  live gaps = runs_in(editor.current.activities, whole_week).filter(run => run.activity == :free)
+  live gaps =
+    runs_in(editor.current.activities, editor.timeline).filter(run => run.activity == :free)
 
   // If the roster closed during a drag, nothing was left to hear the pointer let go.
   task end_old_drag { editor.cancel_drag() }
 
   <div class="blocks">
-    for shift in shifts key shift.from {
-      <Over span={whole_week} part={shift} class="block work">
-        if night_shifts.find(shift) is some(index) {
+    for shift in editor.roster.shifts() key shift.from {
+      <Over span={editor.timeline} part={shift} class="block work">
+        if editor.roster.night_shifts().find(shift) is some(index) {
           "Night shift {index + 1}"
         } else {
           "Day shift"
         }
       </Over>
     }
-    for bus in buses key bus.from {
-      <Over span={whole_week} part={bus} class="block bus"><span>"Bus"</span></Over>
+    for bus in editor.roster.buses() key bus.from {
+      <Over span={editor.timeline} part={bus} class="block bus"><span>"Bus"</span></Over>
     }
     // An element that passed to another sleep would take the focus, and so the keys, with it.
     for index, sleep in editor.shown.sleeps key (editor.numbering, index) {
@@ -40,7 +41,7 @@ pub view Blocks() {
 }
 
 view FreeTime(gap: Span) {
-  <Over span={whole_week} part={gap} class="block">
+  <Over span={editor.timeline} part={gap} class="block">
     <button
       class="plain free"
       aria-label="Add a nap, {words.day_and_times(gap)}"
@@ -62,7 +63,7 @@ view SleepBlock(index: Int, sleep: Span) {
   live is_chosen = editor.chosen?.block() == Grip.sleep(index)
   live name = words.sleep_name(sleep)
 
-  <Over span={whole_week} part={sleep} class="block sleep" class.chosen={@is_chosen}>
+  <Over span={editor.timeline} part={sleep} class="block sleep" class.chosen={@is_chosen}>
     <Handle
       grip={:bedtime(index)}
       label="Start of {@name}"
@@ -82,14 +83,14 @@ view SleepBlock(index: Int, sleep: Span) {
 
 view TripBlock() {
   <Over
-    span={whole_week}
+    span={editor.timeline}
     part={editor.shown.trip()}
     class="block trip"
     class.chosen={editor.chosen == Grip.flight}
   >
     <Handle grip={:flight} label="Flight home" class="body">
       <div style.flex-grow="{flight_length}"><Icon name={icons.plane}/></div>
-      <div style.flex-grow="{drive_length}"><Icon name={icons.car}/></div>
+      <div style.flex-grow="{editor.roster.drive_length}"><Icon name={icons.car}/></div>
     </Handle>
   </Over>
 }
@@ -105,7 +106,7 @@ view Handle(grip: Grip, label: Str, children: view(), ...div) {
     tabindex="0"
     aria-label={label}
     aria-valuemin="0"
-    aria-valuemax={week_end}
+    aria-valuemax={editor.roster.end()}
     aria-valuenow={@minute}
     aria-valuetext={words.day_and_time(@minute)}
     on.pointerdown={

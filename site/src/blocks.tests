@@ -2,7 +2,8 @@ import json
 import test_tabs { css, wait }
 import ./helpers { drag_by, drawn_span, open_planner, pull, readout, time_of }
 import ./plan { Plan }
-import ./week { at }
+import ./roster { original }
+import ./week { at, week_end }
 
 with test_tabs
 
@@ -39,7 +40,11 @@ test "a pointer can reach every part of the chosen sleep, whatever it rests agai
   // These touch the week's start, a bus, each other, the trip and the week's end.
   starts = [0, at(:monday, 5, minutes: 15), 300, 315, at(:saturday, 7, minutes: 45), week_end - 15]
   naps = starts.map(from => Span(from, 15))
-  tab.store(:local, "plan", json.encode(Plan.checked(naps, at(:saturday, 8)) else panic("it fits")))
+  tab.store(
+    :local,
+    "plan",
+    json.encode(Plan.checked(original, naps, at(:saturday, 8)) else panic("it fits")),
+  )
   for index in 0..naps.size {
     tab.focus(css("#sleep-{index}"))
     for part in ["start", "body", "finish"] {

@@ -1,7 +1,8 @@
 // A simplified two-process model of alertness. It uses whole numbers, so that its rules can be
 // proved exactly.
 import ./plan { Activity }
-import ./week { day, hour, time_of_day, week_end }
+import ./roster { longest_swing }
+import ./week { day, hour, time_of_day }
 
 // Each curve runs from 0 to 100 points, and is kept in ten-thousandths of a point.
 pub const point = 10_000
@@ -24,7 +25,7 @@ const turning_point = 1 * hour + 20
 // `clock_lag_ms` is how far the body clock has fallen behind the clock on the wall.
 pub data Body { pressure: Level, clock_lag_ms: Int = 0, minutes_awake: Int = 0 }
 
-// The week begins at 18:00, twelve hours after a good night's sleep.
+// The swing begins at 18:00, twelve hours after a good night's sleep.
 pub const on_arrival = Body { pressure: 53 * point, minutes_awake: 12 * hour }
 
 // Pressure closes a fixed share of its gap each minute: to the top while awake, and to zero asleep.
@@ -92,17 +93,17 @@ fn Body.after(self, minute: Int, is_asleep: Bool) -> Body {
   }
 }
 
-// Whether `minute` starts `count` minutes after the last sleep ended. Before the week's first
-// sleep, that's the one that ended twelve hours before the week began.
+// Whether `minute` starts `count` minutes after the last sleep ended. Before the swing's first
+// sleep, that's the one that ended twelve hours before the swing began.
 pub spec fn is_time_since_sleep(count: Int, activities: [Activity], minute: Int) -> Bool {
   woke = minute - count
   (woke == -12 * 60 or (0 < woke <= minute and activities[woke - 1] == :sleep))
     and every since in max(woke, 0)..minute { activities[since] != :sleep }
 }
 
-// The body at the start of each minute from the week's first, and then at the end of the last.
+// The body at the start of each minute from the swing's first, and then at the end of the last.
 pub fn follow(activities: [Activity]) -> List<Body> {
-  require activities.size <= week_end
+  require activities.size <= longest_swing
   claim result.size == activities.size + 1 and result[0] == on_arrival
 
   // Each minute's pressure comes from the one before by the same rule, whatever the time.
@@ -135,7 +136,7 @@ pub fn follow(activities: [Activity]) -> List<Body> {
     is_time_since_sleep(result[i].minutes_awake, activities, i)
   }
 
-  claim every body in result { body.clock_lag_ms.abs() <= 8000 * week_end }
+  claim every body in result { body.clock_lag_ms.abs() <= 8000 * longest_swing }
   claim never panics
 
   var bodies: List<Body> = [on_arrival]

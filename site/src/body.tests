@@ -1,4 +1,4 @@
-import ./plan { sample }
+import ./samples { sample }
 import ./week { at }
 
 fn in_points(level: Int) -> F64 { F64(level) / F64(point) }

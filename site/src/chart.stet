@@ -1,5 +1,5 @@
 // The parts of a chart. Lines are SVG, stretched to fit, and words are HTML, which keeps them
-// readable at any width. In the SVG, x is the minute of the week.
+// readable at any width. In the SVG, x is the minute of the swing.
 import ./body { full }
 import ./outlook { Reading }
 import ./plan { Activity }

@@ -4,7 +4,8 @@ import extra/undo
 import ./ideas { Idea }
 import ./moves { Direction, Grip }
 import ./outlook { Outlook }
-import ./plan { Plan, sample }
+import ./plan { Plan }
+import ./samples { is_sample, sample, sample_for }
 import ./viewport
 import ./week { Span }
 
@@ -16,6 +17,8 @@ pub type Version { plan: Plan, numbering: Int, latest_idea: Idea? }
 
 live saved = storage.slot("plan", sample, on.outside_change: follow_other_tab())
 live kept = @saved.value
+pub live roster = @kept.roster
+pub live timeline = @roster.timeline()
 
 // This changes whenever an index may have come to mean a different sleep.
 pub var numbering = 0
@@ -41,7 +44,7 @@ pub live shown = if @drag is some(drag) {
 
 pub live current = Outlook(@shown)
 pub live lowest = @current.lowest()
-pub live usual = Outlook(sample)
+pub live usual = Outlook(sample_for(@roster))
 pub live usual_lowest = @usual.lowest()
 
 // A tab that was frozen may have missed another's save. Its edit was then made to an old plan, so
@@ -62,7 +65,7 @@ fn keep(next: Plan) -> ignorable Bool {
   @drag = none
   if next.is_same_as(@kept) { return true }
   @history.record(@version)
-  if next.is_same_as(sample) { @latest_idea = none }
+  if is_sample(next) { @latest_idea = none }
   save(next)
 }
 

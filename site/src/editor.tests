@@ -235,7 +235,9 @@ test "no edit replaces a saved plan that this tab hasn't shown, and the tab catc
   expect tab.count(css(".block.sleep")) == 1 and tab.is_disabled("Undo") and tab.is_disabled("Redo")
 
   tab.press_in("Flight home", "right")
-  expect tab.stored(:local, "plan") == `{"sleeps":[{"from":0,"to":600}],"flight":8055}`
+  settings = `{"days":2,"nights":3,"day_start":360,"bus_length":30,"drive_length":60}`
+  expect tab.stored(:local, "plan")
+    == `{"sleeps":[{"from":0,"to":600}],"flight":8055,"roster":` + settings + "}"
 }
 
 // Focuses each sleep in turn, and then has the plan change under it, and change back.

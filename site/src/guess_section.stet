@@ -1,17 +1,19 @@
 // Asks for a guess, and only then draws the combined curve.
 import storage
 import ./chart { Axis, Curve, Lane, LineKey, LowestBand, Plot, line_points, percent_along }
-import ./editor
 import ./guess { Guess, long_day, verdict }
 import ./moves { step }
+import ./outlook { Outlook }
+import ./samples { sample }
 import ./words
 
 live saved = storage.slot("guess", Guess {})
 live guessed = @saved.value.minute
 pub live is_revealed = @saved.value.is_revealed
 
-live usual = editor.usual
-live lowest = editor.usual_lowest
+// The essay keeps the original roster, whichever the reader has chosen below.
+live usual = Outlook(sample)
+live lowest = @usual.lowest()
 
 pub view GuessSection() {
   <section id="guess">

@@ -1,6 +1,6 @@
 // Where the handle for an end of a sleep is drawn, so that it covers no other sleep, nor the trip.
 import ./plan { Plan }
-import ./week { Span, hour, whole_week }
+import ./week { Span, hour }
 
 // On a phone, the widest handle takes up nearly this many minutes of the timeline.
 const handle_length = 90
@@ -19,9 +19,9 @@ pub fn waking_place(plan: Plan, sleep: Span) -> Place {
 }
 
 fn place_for(plan: Plan, sleep: Span, beside: Span) -> Place {
-  is_in_week = whole_week.covers(beside)
+  is_on_timeline = plan.roster.timeline().covers(beside)
   is_clear = (plan.sleeps + [plan.trip()]).all(block => block.is_apart_from(beside))
-  if is_in_week and is_clear { return :beside }
+  if is_on_timeline and is_clear { return :beside }
   if sleep.length() >= roomy_length { return :inside }
-  if is_in_week { :above } else { :below }
+  if is_on_timeline { :above } else { :below }
 }

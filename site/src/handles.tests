@@ -1,8 +1,9 @@
 // What a press on the roster takes hold of.
 import test_tabs { BrowserTab, css, open_blank_tab, wait }
 import ./helpers { drawn_span, show_plan }
-import ./plan { Plan, sample }
-import ./roster { trip_length }
+import ./plan { Plan }
+import ./roster { original }
+import ./samples { sample }
 import ./week { Span, at, week_end }
 
 with test_tabs
@@ -43,7 +44,10 @@ fn press_middle(tab: BrowserTab, pointer: Pointer, target: Str, pixels: F64 = 0.
 test "a short nap that touches the chosen sleep is dragged by its middle" {
   pointer = each(Pointer.mouse, :finger)
   nap = Span(at(:wednesday, 6), 30)
-  tab = open_for(pointer, Plan.checked(sample.sleeps + [nap], sample.flight) else panic("it fits"))
+  tab = open_for(
+    pointer,
+    Plan.checked(original, sample.sleeps + [nap], sample.flight) else panic("it fits"),
+  )
   tab.click("Tuesday’s sleep")
   two_hours = tab.bounding_box("Wednesday’s nap").width * 4.0
   press_middle(tab, pointer, "Wednesday’s nap", pixels: two_hours)
@@ -78,11 +82,11 @@ test "a press on a block's middle takes that block, and the chosen sleep's ends 
     Span(2 * gap + length, 15),
     Span(flight - 2 * gap - length - 15, 15),
     Span(flight - gap - length, length),
-    Span(flight + trip_length + gap, length),
+    Span(flight + original.trip_length() + gap, length),
     Span(week_end - 2 * gap - length - 15, 15),
     Span(week_end - gap - length, length),
   ]
-  show_plan(tab, Plan.checked(sleeps, flight) else panic("it fits"))
+  show_plan(tab, Plan.checked(original, sleeps, flight) else panic("it fits"))
 
   trip = ".trip .body"
   rows: List<List<Text>> = [

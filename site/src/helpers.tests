@@ -2,9 +2,20 @@ import json
 import random { Rng }
 import test_tabs { BrowserTab, css, open_tab, wait }
 import ./plan { Plan }
-import ./roster { earliest_flight, trip_length }
+import ./roster { Roster, original }
 import ./runs { runs_in }
-import ./week { Span, week_end, whole_week }
+import ./week { Span }
+
+pub const longest = Roster { ..original, days: 7, nights: 7 }
+pub const shortest = Roster { days: 1, nights: 1, day_start: 240, bus_length: 60, drive_length: 15 }
+
+pub const four_and_four = Roster {
+  days: 4,
+  nights: 4,
+  day_start: 300,
+  bus_length: 45,
+  drive_length: 180,
+}
 
 pub fn open_planner() -> BrowserTab {
   tab = open_tab("/")
@@ -15,20 +26,23 @@ pub fn open_planner() -> BrowserTab {
 
 pub fn show_plan(tab: BrowserTab, plan: Plan) { tab.store(:local, "plan", json.encode(plan)) }
 
-pub fn sleepless(flight: Int) -> Plan { Plan.checked([], flight) else panic("it fits") }
+pub fn sleepless(flight: Int, roster: Roster = original) -> Plan {
+  Plan.checked(roster, [], flight) else panic("it fits")
+}
 
-pub fn always_in_bed(flight: Int) -> Plan {
-  runs = runs_in(sleepless(flight).activities(), whole_week)
+pub fn always_in_bed(flight: Int, roster: Roster = original) -> Plan {
+  runs = runs_in(sleepless(flight, roster: roster).activities(), roster.timeline())
   sleeps = runs.filter(run => run.activity == :free).map(run => run.span)
-  Plan.checked(sleeps, flight) else panic("it fits")
+  Plan.checked(roster, sleeps, flight) else panic("it fits")
 }
 
 // The flight is at any time, and anything from none to all of the time off is slept.
-pub fn random_plan(edit rng: Rng) -> Plan {
-  flight = earliest_flight + 15 * rng.below((week_end - trip_length - earliest_flight) / 15 + 1)
+pub fn random_plan(edit rng: Rng, roster: Roster = original) -> Plan {
+  earliest = roster.earliest_flight()
+  flight = earliest + 15 * rng.below((roster.latest_flight() - earliest) / 15 + 1)
   share_asleep = rng.float()
   var sleeps = List<Span>()
-  for run in runs_in(sleepless(flight).activities(), whole_week) {
+  for run in runs_in(sleepless(flight, roster: roster).activities(), roster.timeline()) {
     var from = run.span.from
     while run.activity == :free and from < run.span.to {
       to = min(from + 15 * (1 + rng.below(32)), run.span.to)
@@ -38,22 +52,27 @@ pub fn random_plan(edit rng: Rng) -> Plan {
   }
 
   rng.shuffle(edit sleeps)
-  Plan.checked(sleeps, flight) else panic("it fits")
+  Plan.checked(roster, sleeps, flight) else panic("it fits")
 }
 
 pub fn readout(tab: BrowserTab, id: Str) -> List<Text> { tab.texts(css("#{id} dd")) }
 
+fn timeline_end(tab: BrowserTab) -> Int {
+  tab.attribute("Flight home", "aria-valuemax")?.to_int() else panic("no end")
+}
+
 // The minutes that an element covers, going by where it's drawn on the timeline.
 pub fn drawn_span(tab: BrowserTab, target: Str) -> Span {
   (track, box) = (tab.bounding_box(css("#week")), tab.bounding_box(target))
-  from = (box.x - track.x) / track.width * F64(week_end)
-  length = box.width / track.width * F64(week_end)
-  Span(from.round().to_int_clamped(0, week_end), length.round().to_int_clamped(0, week_end))
+  end = timeline_end(tab)
+  from = (box.x - track.x) / track.width * F64(end)
+  length = box.width / track.width * F64(end)
+  Span(from.round().to_int_clamped(0, end), length.round().to_int_clamped(0, end))
 }
 
 // Takes hold of a target and moves it along the timeline, without letting go.
 pub fn pull(tab: BrowserTab, target: Str, minutes: Int) {
-  pixels = F64(minutes) / F64(week_end) * tab.bounding_box(css("#week")).width
+  pixels = F64(minutes) / F64(timeline_end(tab)) * tab.bounding_box(css("#week")).width
   tab.point_at(target, 6.0, 20.0)
   tab.pointer_down()
   tab.point_at(target, 6.0 + pixels, 20.0)

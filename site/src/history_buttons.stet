@@ -1,6 +1,6 @@
 import icons { Icon }
 import ./editor
-import ./plan { sample }
+import ./samples { is_sample, sample_for }
 
 pub view HistoryButtons() {
   <div class="row" style.gap="0.25rem">
@@ -20,8 +20,8 @@ pub view HistoryButtons() {
     </button>
     <button
       class="ghost small"
-      disabled={editor.shown.is_same_as(sample)}
-      on.click={editor.replace_plan(sample)}
+      disabled={is_sample(editor.shown)}
+      on.click={editor.replace_plan(sample_for(editor.roster))}
     >
       "Back to the sample"
     </button>

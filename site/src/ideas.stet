@@ -1,6 +1,5 @@
 // Ready-made changes to try. Each goes on top of the reader's plan, so they can be combined.
 import ./plan { Plan }
-import ./roster { trip_length }
 import ./week { Span, at, hour }
 
 pub table Idea | label: Str {
@@ -52,14 +51,14 @@ pub fn Idea.applied_to(self, plan: Plan) -> Plan {
   claim every sleep in plan.sleeps {
     result.sleeps.has(sleep)
       or @sleeps().any(other => other.from < sleep.to and sleep.from < other.to)
-      or (result.flight < sleep.to and sleep.from < result.flight + trip_length)
+      or (result.flight < sleep.to and sleep.from < result.trip().to)
   }
 
   claim never panics
 
   added = @sleeps()
   flight = if self == :later_flight { at(:saturday, 15) } else { plan.flight }
-  taken = added + [Span(flight, trip_length)]
+  taken = added + [Span(flight, plan.roster.trip_length())]
   kept = plan.sleeps.filter(sleep => taken.all(span => span.is_apart_from(sleep)))
-  Plan.checked(kept + added, flight) else panic("an idea overlaps the roster")
+  Plan.checked(plan.roster, kept + added, flight) else panic("an idea overlaps the roster")
 }

@@ -1,5 +1,6 @@
 import ./moves
-import ./plan { sample }
+import ./roster { original }
+import ./samples { sample }
 
 test "an idea fits any plan, and keeps the sleeps that aren't in its way" (
   steps: [(u8, i8, Idea); 6],
@@ -26,7 +27,7 @@ test "trying an idea twice is the same as once" (idea: Idea) {
 
 test "the later flight replaces a sleep that's in the trip's way, but not one that touches it" {
   (in_way, touching) = (Span(at(:saturday, 18), 30), Span(at(:saturday, 18, minutes: 30), hour))
-  before = Plan.checked([in_way, touching], sample.flight) else panic("it fits")
+  before = Plan.checked(original, [in_way, touching], sample.flight) else panic("it fits")
   expect Idea.later_flight.applied_to(before).sleeps
     == [touching, Span(at(:saturday, 7, minutes: 30), 330)]
 }

@@ -5,9 +5,11 @@ import test_tabs { BrowserTab, css }
 import ./handles { Place }
 import ./helpers { always_in_bed, open_planner, random_plan, show_plan, sleepless }
 import ./ideas { Idea }
-import ./plan { Plan, sample }
+import ./plan { Plan }
+import ./roster { original }
+import ./samples { sample }
 import ./runs { runs_in }
-import ./week { Span, at, day, nights_in_week, whole_week }
+import ./week { Span, at, day }
 
 with test_tabs
 
@@ -110,7 +112,7 @@ test "sleeping before a later flight leaves the trip's colors and icons as in th
 // These take the curve from its lowest to its highest over each shift, sleep, night and drive.
 fn extreme_plans() -> List<Plan> {
   last_flight = at(:sunday, 14, minutes: 30)
-  one_nap = Plan.checked([Span(at(:sunday, 4), 15)], at(:sunday, 0)) else panic("it fits")
+  one_nap = Plan.checked(original, [Span(at(:sunday, 4), 15)], at(:sunday, 0)) else panic("it fits")
   [sample, one_nap, always_in_bed(at(:saturday, 15)), always_in_bed(last_flight)]
 }
 
@@ -135,8 +137,8 @@ test "whatever the plan and whatever is chosen, the curve's level decides no col
     if chosen != "" { tab.click(css(chosen)) }
     expect tab.count(css(".chosen")) == Int(chosen != "")
     expect_same_looks(tab, edit seen, "body", "body")
-    expect_true_colors(tab, "#overview", plan, whole_week)
-    for night in 0..nights_in_week {
+    expect_true_colors(tab, "#overview", plan, plan.roster.timeline())
+    for night in 0..plan.roster.rows() {
       expect_true_colors(tab, ":nth-child({night + 1} of .strip)", plan, Span(night * day, day))
     }
   }

@@ -1,6 +1,7 @@
 // What dragging, nudging, adding and removing do to a plan.
 import ./plan { Plan, free_time_overlaps_nothing }
-import ./week { Span, week_end }
+import ./roster { longest_swing }
+import ./week { Span }
 
 // Everything moves in quarters of an hour.
 pub const step = 15
@@ -26,7 +27,7 @@ pub fn Grip.is_in(self, plan: Plan) -> Bool {
 
 pub type Direction = earlier | later
 
-// The part that's held, in minutes since the week began.
+// The part that's held, in minutes since the timeline began.
 pub fn position(plan: Plan, grip: Grip) -> Int {
   match grip {
     :sleep(index) | :bedtime(index) => plan.sleeps[index].from
@@ -37,7 +38,8 @@ pub fn position(plan: Plan, grip: Grip) -> Int {
 
 // Whether `after` is `before` with the held part moved by `minutes`, and nothing else changed.
 spec fn is_moved(before: Plan, after: Plan, grip: Grip, minutes: Int) -> Bool {
-  after.flight == before.flight + (if grip == :flight { minutes } else { 0 })
+  after.roster == before.roster
+    and after.flight == before.flight + (if grip == :flight { minutes } else { 0 })
     and after.sleeps.size == before.sleeps.size
     and every i in 0..before.sleeps.size {
       moves_start = grip == :sleep(i) or grip == :bedtime(i)
@@ -47,7 +49,7 @@ spec fn is_moved(before: Plan, after: Plan, grip: Grip, minutes: Int) -> Bool {
     }
 }
 
-// No Plan overlaps itself or leaves the week, so there's room for a move if some Plan is its
+// No Plan overlaps itself or leaves the timeline, so there's room for a move if some Plan is its
 // result.
 spec fn has_room(plan: Plan, grip: Grip, minutes: Int) -> Bool {
   any after: Plan { is_moved(plan, after, grip, minutes) }
@@ -66,7 +68,7 @@ fn shifted(plan: Plan, grip: Grip, minutes: Int) -> Plan? {
     :flight => flight += minutes
   }
 
-  Plan.checked(sleeps, flight)
+  Plan.checked(plan.roster, sleeps, flight)
 }
 
 // Whether `gone` is the closest to `asked` of the moves, in quarter hours, that there's room for.
@@ -82,7 +84,7 @@ spec fn is_nearest_room(plan: Plan, grip: Grip, asked: Int, gone: Int) -> Bool {
 // Moves the held part to the nearest place where it fits. So it rests against whatever is in its
 // way, and then hops over once the far side is closer.
 pub fn dragged(plan: Plan, grip: Grip, minutes: Int) -> Plan {
-  require grip.is_in(plan) and -week_end <= minutes <= week_end
+  require grip.is_in(plan) and -longest_swing <= minutes <= longest_swing
   spec asked = snap(minutes)
   claim is_moved(plan, result, grip, position(result, grip) - position(plan, grip))
   claim is_nearest_room(plan, grip, asked, position(result, grip) - position(plan, grip))
@@ -134,7 +136,7 @@ pub fn nudged(plan: Plan, grip: Grip, direction: Direction) -> Plan? {
 
   claim never panics
 
-  for distance in step..week_end by step {
+  for distance in step..plan.roster.end() by step {
     minutes = if direction == :earlier { -distance } else { distance }
     if shifted(plan, grip, minutes) is some(moved) { return moved }
   }
@@ -155,11 +157,12 @@ spec fn is_nap_near(nap: Span, gap: Span, middle: Int) -> Bool {
 
 // Adds a nap, as the last of the sleeps, as near to `middle` as the free time `gap` allows.
 pub fn with_nap(plan: Plan, gap: Span, middle: Int) -> Plan? {
-  require 0 <= gap.from <= gap.to <= week_end and 0 <= middle <= week_end
+  require 0 <= gap.from <= gap.to <= plan.roster.end() and 0 <= middle <= plan.roster.end()
   spec is_free = every minute in gap.from..gap.to { plan.activity_at(minute) == :free }
   claim if is_free { (result is not none) == (gap.to - gap.from >= 15) }
   claim if result is some(after) {
-    after.flight == plan.flight
+    after.roster == plan.roster
+      and after.flight == plan.flight
       and after.sleeps.size == plan.sleeps.size + 1
       and after.sleeps[..plan.sleeps.size] == plan.sleeps
       and is_nap_near(after.sleeps[plan.sleeps.size], gap, middle)
@@ -170,18 +173,18 @@ pub fn with_nap(plan: Plan, gap: Span, middle: Int) -> Plan? {
   length = min(nap_length, gap.length())
   from = snap(middle - length / 2).clamp(gap.from, gap.to - length)
   proof if is_free and length > 0 { free_time_overlaps_nothing(plan, Span(from, length)) }
-  Plan.checked(plan.sleeps + [Span(from, length)], plan.flight)
+  Plan.checked(plan.roster, plan.sleeps + [Span(from, length)], plan.flight)
 }
 
 pub fn without_sleep(plan: Plan, index: Int) -> Plan {
   require 0 <= index < plan.sleeps.size
   claim result.sleeps == plan.sleeps[..index] + plan.sleeps[index + 1..]
-  claim result.flight == plan.flight
+  claim result.roster == plan.roster and result.flight == plan.flight
   claim never panics
 
   var sleeps = plan.sleeps
   _ = sleeps.remove(index)
-  Plan.checked(sleeps, plan.flight) else panic("removing a sleep made an overlap")
+  Plan.checked(plan.roster, sleeps, plan.flight) else panic("removing a sleep made an overlap")
 }
 
 pub fn snap(minutes: Int) -> Int {

@@ -1,4 +1,4 @@
-import ./plan { sample }
+import ./samples { sample }
 import ./week { at, hour }
 
 const wednesday_off = Span { from: at(:wednesday, 6), to: at(:wednesday, 17, minutes: 30) }

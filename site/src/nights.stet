@@ -1,7 +1,7 @@
-// The week cut into seven days that run from 18:00 to 18:00, so that each holds one whole night.
+// The swing cut into days that run from 18:00 to 18:00, so that each holds one whole night.
 import ./outlook { Outlook, Reading }
 import ./plan { Activity }
-import ./week { Span, day, nights_in_week, week_end }
+import ./week { Span, day }
 
 // How many minutes go to each activity.
 pub data Tally { sleep: Int = 0, work: Int = 0, travel: Int = 0, free: Int = 0 }
@@ -36,7 +36,7 @@ spec fn is_clock_low(low: Int, outlook: Outlook, span: Span) -> Bool {
 }
 
 fn clock_low_in(outlook: Outlook, span: Span) -> Int {
-  require 0 <= span.from < span.to <= week_end
+  require 0 <= span.from < span.to <= outlook.plan.roster.end()
   claim is_clock_low(result, outlook, span)
 
   minutes = List.filled_by(span.length(), offset => span.from + offset)
@@ -70,8 +70,8 @@ fn night_of(outlook: Outlook, span: Span) -> Night {
 }
 
 pub fn nights_of(outlook: Outlook) -> List<Night> {
-  claim result.size == 7
-  claim every index in 0..7 {
+  claim result.size == outlook.plan.roster.days + outlook.plan.roster.nights + 2
+  claim every index in 0..result.size {
     night = result[index]
     night.span.from == index * 24 * 60
       and night.span.to == (index + 1) * 24 * 60
@@ -84,5 +84,5 @@ pub fn nights_of(outlook: Outlook) -> List<Night> {
 
   claim never panics
 
-  List.filled_by(nights_in_week, index => night_of(outlook, Span(index * day, day)))
+  List.filled_by(outlook.plan.roster.rows(), index => night_of(outlook, Span(index * day, day)))
 }

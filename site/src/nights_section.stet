@@ -1,11 +1,10 @@
-// The reader's week with its nights stacked, which shows the dip drifting from one to the next.
+// The reader's swing with its nights stacked, which shows the dip drifting from one to the next.
 import ./body
 import ./chart { ActivityKey, Axis, Lane, Over, Pin }
 import ./editor
 import ./nights { Night, nights_of }
 import ./nights_table { NightsTable }
 import ./plan { Activity }
-import ./roster { last_night }
 import ./week { weekday_of }
 import ./words
 
@@ -39,7 +38,7 @@ pub view NightsSection() {
       </div>
       <p class="finding">
         "The roster moved by 12\u{a0}h. As the last night shift starts, the body clock "
-        "{words.clock_shift(editor.current.bodies[last_night.from].clock_lag())}."
+        "{words.clock_shift(editor.current.bodies[editor.roster.last_night().from].clock_lag())}."
       </p>
       <NightsTable nights={@nights}/>
       <p class="note">

@@ -2,21 +2,20 @@
 import ./body { Body, Level, follow, is_time_since_sleep }
 import ./dip { is_waking_stretch, lowest_stretch, stretch_length, stretch_total }
 import ./plan { Activity, Plan }
-import ./roster { shifts, trip_length }
-import ./week { Span, day, hour, week_end, whole_week }
+import ./week { Span, day, hour }
 
-// There's an activity for each minute. The body and its alertness are also given as the week ends.
+// There's an activity for each minute. The body and its alertness are also given as the swing ends.
 pub type Outlook {
   pub readonly plan: Plan,
   pub readonly activities: List<Activity>,
   pub readonly bodies: List<Body>,
   pub readonly alertness: List<Level>,
 }
-  claim @activities.size == week_end and @bodies.size == week_end + 1
-  claim @alertness.size == week_end + 1
-  claim every minute in 0..week_end { @activities[minute] == @plan.activity_at(minute) }
-  claim every shift in shifts { is_waking_stretch(@activities, shift.from) }
-  claim every minute in 0..=week_end {
+  claim @activities.size == @plan.roster.end() and @bodies.size == @activities.size + 1
+  claim @alertness.size == @activities.size + 1
+  claim every minute in 0..@activities.size { @activities[minute] == @plan.activity_at(minute) }
+  claim every shift in @plan.roster.shifts() { is_waking_stretch(@activities, shift.from) }
+  claim every minute in 0..=@activities.size {
     is_time_since_sleep(@bodies[minute].minutes_awake, @activities, minute)
   }
 
@@ -30,7 +29,7 @@ pub data Drive { span: Span, minutes_awake: Int, sleep_in_24_hours: Int, sleep_i
 pub fn Outlook.new(plan: Plan) -> Outlook {
   claim result.plan == plan
   claim result.bodies == follow(result.activities)
-  claim every minute in 0..=week_end {
+  claim every minute in 0..=plan.roster.end() {
     result.alertness[minute] == result.bodies[minute].alertness(minute)
   }
 
@@ -45,7 +44,7 @@ pub fn Outlook.new(plan: Plan) -> Outlook {
 // Whether the figures in `reading` are the ones for its own span.
 pub spec fn Outlook.agrees_with(self, reading: Reading) -> Bool {
   (from, to) = (reading.span.from, reading.span.to)
-  0 <= from < to <= week_end
+  0 <= from < to <= @plan.roster.end()
     and reading.level == @alertness[from..to].sum() / (to - from)
     and reading.body == @bodies[to]
     and is_time_since_sleep(reading.body.minutes_awake, @activities, to)
@@ -72,7 +71,7 @@ pub spec fn Outlook.is_lowest_hour(self, reading: Reading, from: Int, to: Int) -
 }
 
 pub fn Outlook.reading(self, span: Span) -> Reading {
-  require 0 <= span.from < span.to <= week_end
+  require 0 <= span.from < span.to <= @plan.roster.end()
   claim result.span == span and @agrees_with(result)
   claim never panics
 
@@ -81,29 +80,29 @@ pub fn Outlook.reading(self, span: Span) -> Reading {
 }
 
 pub fn Outlook.lowest_in(self, within: Span) -> Reading? {
-  require 0 <= within.from <= within.to <= week_end
+  require 0 <= within.from <= within.to <= @plan.roster.end()
   claim (result is not none) == @has_waking_hour(within.from, within.to)
   claim if result is some(lowest) { @is_lowest_hour(lowest, within.from, within.to) }
   claim never panics
 
-  // No plan gets an all-clear: the week always has a lowest stretch.
-  claim if within == whole_week { result is not none }
+  // No plan gets an all-clear: the swing always has a lowest stretch.
+  claim if within == @plan.roster.timeline() { result is not none }
 
   start = try lowest_stretch(@alertness, @activities, within)
   @reading(Span(start, stretch_length))
 }
 
-// The lowest waking stretch of the week.
+// The lowest waking stretch of the swing.
 pub fn Outlook.lowest(self) -> Reading {
-  claim @is_lowest_hour(result, 0, week_end)
+  claim @is_lowest_hour(result, 0, @plan.roster.end())
   claim never panics
 
-  @lowest_in(whole_week) else panic("a shift was spent asleep")
+  @lowest_in(@plan.roster.timeline()) else panic("a shift was spent asleep")
 }
 
 // The lowest waking stretch in the 24 hours from a shift's start. It may come after the shift ends.
 pub fn Outlook.lowest_from(self, shift: Span) -> Reading {
-  require shifts.has(shift)
+  require @plan.roster.shifts().has(shift)
   claim @is_lowest_hour(result, shift.from, shift.from + 24 * 60)
   claim never panics
 
@@ -117,22 +116,22 @@ spec fn minutes_slept(sleeps: [Span], end: Int, hours: Int) -> Int {
 }
 
 fn Outlook.sleep_before(self, end: Int, hours: Int) -> Int {
-  require 0 <= hours * hour <= end <= week_end
+  require 0 <= hours * hour <= end <= @plan.roster.end()
   claim result == minutes_slept(@plan.sleeps, end, hours)
 
   @activities[end - hours * hour..end].count(activity => activity == :sleep)
 }
 
-// The last hour of the trip home.
+// All of the trip home that comes after the flight.
 pub fn Outlook.drive_home(self) -> Drive {
   spec home = @plan.trip().to
-  claim result.span.from == home - 60 and result.span.to == home
+  claim result.span.from == home - @plan.roster.drive_length and result.span.to == home
   claim is_time_since_sleep(result.minutes_awake, @activities, home)
   claim result.sleep_in_24_hours == minutes_slept(@plan.sleeps, home, 24)
   claim result.sleep_in_48_hours == minutes_slept(@plan.sleeps, home, 48)
 
   // The hours awake take in the whole trip, since nobody sleeps on the plane.
-  claim result.minutes_awake >= trip_length
+  claim result.minutes_awake >= @plan.roster.trip_length()
   claim never panics
 
   span = @plan.drive()
@@ -156,6 +155,7 @@ proof fn waking_adds_no_sleep(sleeps: [Span], from: Int, to: Int, hours: Int) {
 
 // Staying up for a later flight never makes any of the drive's figures look better.
 pub proof fn putting_off_the_flight_gains_nothing(sooner: Outlook, later: Outlook) {
+  require sooner.plan.roster == later.plan.roster
   require sooner.plan.flight <= later.plan.flight
   require sooner.plan.sleeps == later.plan.sleeps
   require every sleep in later.plan.sleeps {

@@ -1,23 +1,23 @@
-import ./plan { sample }
-import ./roster { first_night }
-import ./week { at }
+import ./roster { original }
+import ./samples { sample }
+import ./week { at, week_end }
 
 test "the sample week is lowest late in the first night, after the clock's own low" {
   lowest = Outlook(sample).lowest()
-  expect at(:thursday, 4, minutes: 30) < lowest.span.from < first_night.to
+  expect at(:thursday, 4, minutes: 30) < lowest.span.from < original.first_night().to
   expect lowest.body.minutes_awake == lowest.span.to - at(:wednesday, 6)
 }
 
 test "an afternoon nap makes the first night's dip shallower" {
   nap = Span(at(:wednesday, 14), 90)
-  napping = Plan.checked(sample.sleeps + [nap], sample.flight) else panic("it fits")
-  before = Outlook(sample).lowest_in(first_night) else panic("it's a shift")
-  after = Outlook(napping).lowest_in(first_night) else panic("it's a shift")
+  napping = Plan.checked(original, sample.sleeps + [nap], sample.flight) else panic("it fits")
+  before = Outlook(sample).lowest_in(original.first_night()) else panic("it's a shift")
+  after = Outlook(napping).lowest_in(original.first_night()) else panic("it's a shift")
   expect after.level > before.level + 3 * body.point
 }
 
 test "a week with no sleep at all still has a lowest hour" {
-  sleepless = Plan.checked([], sample.flight) else panic("it fits")
+  sleepless = Plan.checked(original, [], sample.flight) else panic("it fits")
   expect Outlook(sleepless).lowest().level < body.point
 }
 
@@ -40,16 +40,16 @@ test "of two hours that are as low, the week's lowest is the earlier" {
 test "a night's dip is sought in just the 24 hours from the start of its shift" {
   inside = Span(each(at(:wednesday, 18), at(:thursday, 17)), 60)
   (before, after) = (Span(at(:wednesday, 16), 119), Span(at(:thursday, 18, minutes: 1), 119))
-  dip = with_troughs([(before, 0), (inside, 5), (after, 0)]).lowest_from(first_night)
+  dip = with_troughs([(before, 0), (inside, 5), (after, 0)]).lowest_from(original.first_night())
   expect dip.span == inside and dip.level == 5
 }
 
 test "the hours awake run from the shortest nap, or with no sleep from before the week began" {
   nap = Span(sample.flight - 15, 15)
-  napping = Plan.checked([nap], sample.flight) else panic("it fits")
+  napping = Plan.checked(original, [nap], sample.flight) else panic("it fits")
   expect Outlook(napping).drive_home().minutes_awake == 210
 
   // This is from Sunday 06:00 to Saturday 11:30.
-  sleepless = Plan.checked([], sample.flight) else panic("it fits")
+  sleepless = Plan.checked(original, [], sample.flight) else panic("it fits")
   expect Outlook(sleepless).drive_home().minutes_awake == 149 * 60 + 30
 }

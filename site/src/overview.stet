@@ -1,15 +1,16 @@
-// The week in miniature, which serves as the timeline's scroll bar.
+// The swing in miniature, which serves as the timeline's scroll bar.
 import ./chart { Curve, Lane, LowestBand, Over, Plot, line_points, percent_along }
 import ./editor
 import ./viewport
-import ./week { Weekday, at, week_end, whole_week }
+import ./week { on_day, weekday_of }
 
 pub view Overview() {
   var is_held = false
-  live alertness = line_points(whole_week, minute => editor.current.alertness[minute])
+  live alertness = line_points(editor.timeline, minute => editor.current.alertness[minute])
 
   fn scroll_to(event: PointerEvent) {
-    viewport.center_on((event.x / event.width * F64(week_end)).to_int_clamped(0, week_end))
+    end = editor.roster.end()
+    viewport.center_on((event.x / event.width * F64(end)).to_int_clamped(0, end))
   }
 
   <div
@@ -25,15 +26,16 @@ pub view Overview() {
     on.pointercancel={@is_held = false}
   >
     <div class="plot">
-      <Plot span={whole_week} label="The whole week">
+      <Plot span={editor.timeline} label="The whole week">
         <Curve line={:alertness} points={@alertness} is_faint={true}/>
       </Plot>
-      <LowestBand span={whole_week} lowest={editor.lowest}/>
+      <LowestBand span={editor.timeline} lowest={editor.lowest}/>
     </div>
-    <Lane span={whole_week} activities={editor.current.activities} has_labels={false}/>
-    for weekday in Weekday.all {
-      <span style.left="{percent_along(whole_week, at(weekday, 11))}%">{weekday.short}</span>
+    <Lane span={editor.timeline} activities={editor.current.activities} has_labels={false}/>
+    for number in 1..=editor.roster.rows() {
+      minute = on_day(number, 11)
+      <span style.left="{percent_along(editor.timeline, minute)}%">{weekday_of(minute).short}</span>
     }
-    <Over span={whole_week} part={viewport.visible} class="window"/>
+    <Over span={editor.timeline} part={viewport.visible} class="window"/>
   </div>
 }

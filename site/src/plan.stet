@@ -1,7 +1,7 @@
-// The part of the week that the reader decides, and the rule that nothing in it overlaps.
+// The part of the swing that the reader decides, and the rule that nothing in it overlaps.
 import json { Json }
-import ./roster { buses, earliest_flight, shifts, trip_length }
-import ./week { Span, at, hour, week_end }
+import ./roster { Roster, flight_length, original }
+import ./week { Span }
 
 pub const shortest_sleep = 15
 
@@ -13,24 +13,27 @@ pub table Activity | label: Str {
 }
 
 // `flight` is when the trip home starts. The sleeps are in no particular order, so that each keeps
-// its index while it's moved.
-pub type Plan { pub readonly sleeps: List<Span>, pub readonly flight: Int }
-  claim is_possible(@sleeps, @flight)
+// its index while it's moved. A plan that was saved without a roster was made for the original.
+pub type Plan {
+  pub readonly sleeps: List<Span>,
+  pub readonly flight: Int,
+  pub readonly roster: Roster = original,
+}
+  claim is_possible(@roster, @sleeps, @flight)
 
 pub Plan is Json
 
-fn is_possible(sleeps: [Span], flight: Int) -> Bool {
-  earliest_flight <= flight <= week_end - trip_length
-    and sleeps.all(sleep => is_in_time_off(sleep, flight))
+fn is_possible(roster: Roster, sleeps: [Span], flight: Int) -> Bool {
+  roster.earliest_flight() <= flight <= roster.latest_flight()
+    and sleeps.all(sleep => is_in_time_off(roster, sleep, flight))
     and are_all_apart(sleeps)
 }
 
-fn is_in_time_off(sleep: Span, flight: Int) -> Bool {
-  0 <= sleep.from < sleep.to <= week_end
+fn is_in_time_off(roster: Roster, sleep: Span, flight: Int) -> Bool {
+  0 <= sleep.from < sleep.to <= roster.end()
     and sleep.length() >= shortest_sleep
-    and shifts.all(shift => shift.is_apart_from(sleep))
-    and buses.all(bus => bus.is_apart_from(sleep))
-    and (sleep.to <= flight or flight + trip_length <= sleep.from)
+    and roster.is_off_duty(sleep)
+    and (sleep.to <= flight or flight + roster.trip_length() <= sleep.from)
 }
 
 fn are_all_apart(spans: [Span]) -> Bool {
@@ -45,68 +48,77 @@ fn are_all_apart(spans: [Span]) -> Bool {
   true
 }
 
-// This is none if anything would overlap or leave the week.
-pub fn Plan.checked(take sleeps: List<Span>, flight: Int) -> Plan? {
-  claim (result is not none) == is_possible(sleeps, flight)
-  claim if result is some(plan) { plan.sleeps == sleeps and plan.flight == flight }
+// This is none if anything would overlap or leave the timeline.
+pub fn Plan.checked(roster: Roster, take sleeps: List<Span>, flight: Int) -> Plan? {
+  claim (result is not none) == is_possible(roster, sleeps, flight)
+  claim if result is some(plan) {
+    plan.roster == roster and plan.sleeps == sleeps and plan.flight == flight
+  }
 
-  if is_possible(sleeps, flight) { Plan { sleeps, flight } } else { none }
+  if is_possible(roster, sleeps, flight) { Plan { sleeps, flight, roster } } else { none }
 }
-
-pub const sample = Plan.checked(
-  [
-    Span(at(:sunday, 21, minutes: 30), 7 * hour),
-    Span(at(:monday, 21, minutes: 30), 7 * hour),
-    Span(at(:tuesday, 21, minutes: 30), 8 * hour + 30),
-    Span(at(:thursday, 7, minutes: 30), 5 * hour + 30),
-    Span(at(:friday, 7, minutes: 30), 5 * hour + 30),
-    Span(at(:saturday, 20), 11 * hour),
-  ],
-  at(:saturday, 8),
-) else panic("the sample plan overlaps itself")
 
 // Whether the reader would see the same roster.
 pub fn Plan.is_same_as(self, other: Plan) -> Bool {
-  claim if @flight == other.flight and is_permutation(@sleeps, other.sleeps) { result }
+  spec has_same_travel = @roster == other.roster and @flight == other.flight
+  claim if has_same_travel and is_permutation(@sleeps, other.sleeps) { result }
 
   // An edit that's taken for no change is dropped, so it mustn't have changed anything.
-  claim if result { @flight == other.flight }
+  claim if result { has_same_travel }
   claim if result {
-    every minute in 0..week_end { @activity_at(minute) == other.activity_at(minute) }
+    every minute in 0..@roster.end() { @activity_at(minute) == other.activity_at(minute) }
   }
 
-  @flight == other.flight
+  @roster == other.roster
+    and @flight == other.flight
     and @sleeps.all(sleep => other.sleeps.has(sleep))
     and other.sleeps.all(sleep => @sleeps.has(sleep))
 }
 
-pub fn Plan.trip(self) -> Span { Span(@flight, trip_length) }
+pub fn Plan.trip(self) -> Span { Span(@flight, @roster.trip_length()) }
 
-pub fn Plan.drive(self) -> Span { Span(@flight + roster.flight_length, roster.drive_length) }
+pub fn Plan.drive(self) -> Span { Span(@flight + flight_length, @roster.drive_length) }
 
 pub fn Plan.activity_at(self, minute: Int) -> Activity {
   // Each of these goes both ways, so no minute can be in two of them, or in none.
   spec is_asleep = @sleeps.any(sleep => sleep.from <= minute < sleep.to)
-  spec is_working = shifts.any(shift => shift.from <= minute < shift.to)
-  spec is_on_bus = buses.any(bus => bus.from <= minute < bus.to)
-  spec is_traveling = is_on_bus or @flight <= minute < @flight + trip_length
+  spec is_working = @roster.shifts().any(shift => shift.from <= minute < shift.to)
+  spec is_on_bus = @roster.buses().any(bus => bus.from <= minute < bus.to)
+  spec is_traveling = is_on_bus or @flight <= minute < @flight + @roster.trip_length()
   claim (result == :sleep) == is_asleep
   claim (result == :work) == is_working
   claim (result == :travel) == is_traveling
   claim (result == :free) == not (is_asleep or is_working or is_traveling)
 
   if @sleeps.any(sleep => sleep.has(minute)) { return :sleep }
-  if shifts.any(shift => shift.has(minute)) { return :work }
-  if buses.any(bus => bus.has(minute)) or @trip().has(minute) { return :travel }
+  if @roster.shifts().any(shift => shift.has(minute)) { return :work }
+  if @roster.buses().any(bus => bus.has(minute)) or @trip().has(minute) { return :travel }
   :free
 }
 
-// What each minute of the week is spent on.
+// What each minute of the swing is spent on.
 pub fn Plan.activities(self) -> List<Activity> {
-  claim result.size == week_end
-  claim every minute in 0..week_end { result[minute] == @activity_at(minute) }
+  claim result.size == @roster.end()
+  claim every minute in 0..@roster.end() { result[minute] == @activity_at(minute) }
 
-  List.filled_by(week_end, minute => @activity_at(minute))
+  // A drag asks for this at every step, and the longest swing has too many minutes to look up.
+  var activities = List.filled(@roster.end(), Activity.free)
+  mark(edit activities, @roster.shifts(), :work)
+  mark(edit activities, @roster.buses(), :travel)
+  mark(edit activities, [@trip()], :travel)
+  mark(edit activities, @sleeps, :sleep)
+  activities
+}
+
+fn mark(edit activities: List<Activity>, spans: [Span], activity: Activity) {
+  require every span in spans { 0 <= span.from <= span.to <= activities.size }
+  claim activities.size == old activities.size
+  claim every minute in 0..activities.size {
+    is_marked = spans.any(span => span.has(minute))
+    activities[minute] == if is_marked { activity } else { (old activities)[minute] }
+  }
+
+  for span in spans { activities[span.from..span.to].fill(activity) }
 }
 
 // Two spans that overlap share the later of their first minutes, which wouldn't be free.
@@ -114,8 +126,7 @@ pub proof fn free_time_overlaps_nothing(plan: Plan, span: Span) {
   require span.from < span.to
   require every minute in span.from..span.to { plan.activity_at(minute) == :free }
   claim every sleep in plan.sleeps { sleep.is_apart_from(span) }
-  claim every shift in shifts { shift.is_apart_from(span) }
-  claim every bus in buses { bus.is_apart_from(span) }
+  claim plan.roster.is_off_duty(span)
   claim plan.trip().is_apart_from(span)
 }
 
@@ -130,17 +141,20 @@ pub proof fn no_two_sleeps_share_a_minute(plan: Plan, minute: Int) {
 }
 
 pub proof fn any_free_time_has_room_for_sleep(plan: Plan, span: Span, sleeps: [Span]) {
-  require 0 <= span.from and span.from + 15 <= span.to <= week_end
+  require 0 <= span.from and span.from + 15 <= span.to <= plan.roster.end()
   require every minute in span.from..span.to { plan.activity_at(minute) == :free }
-  claim if sleeps == plan.sleeps + [span] { is_possible(sleeps, plan.flight) }
+  claim if sleeps == plan.sleeps + [span] { is_possible(plan.roster, sleeps, plan.flight) }
 
   free_time_overlaps_nothing(plan, span)
 }
 
 pub proof fn only_sleep_stands_in_the_trips_way(plan: Plan, flight: Int) {
-  require earliest_flight <= flight and flight + trip_length <= week_end
+  spec trip_length = plan.roster.trip_length()
+
+  require plan.roster.earliest_flight() <= flight and flight + trip_length <= plan.roster.end()
   require every minute in flight..flight + trip_length { plan.activity_at(minute) != :sleep }
-  claim is_possible(plan.sleeps, flight)
+
+  claim is_possible(plan.roster, plan.sleeps, flight)
 
   // A sleep that overlapped the trip would share the later of their first minutes.
   prove every sleep in plan.sleeps { sleep.to <= flight or flight + trip_length <= sleep.from } by {

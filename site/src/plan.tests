@@ -1,3 +1,6 @@
+import ./samples { sample }
+import ./week { at, hour, week_end }
+
 test "each activity starts on its first minute, and ends before the next one's" {
   expect sample.activity_at(at(:thursday, 5, minutes: 59)) == :work
   expect sample.activity_at(at(:thursday, 6)) == :travel
@@ -23,17 +26,17 @@ test "sleep can't overlap a shift, a bus, the trip, another sleep or an end of t
     -1,
     week_end - 59,
   )
-  expect Plan.checked(sample.sleeps + [Span(from, hour)], sample.flight) is none
+  expect Plan.checked(original, sample.sleeps + [Span(from, hour)], sample.flight) is none
 }
 
 test "sleep may end just as the bus leaves" {
   nap = Span(at(:wednesday, 16, minutes: 30), hour)
-  expect Plan.checked(sample.sleeps + [nap], sample.flight) is not none
+  expect Plan.checked(original, sample.sleeps + [nap], sample.flight) is not none
 }
 
 test "the trip home starts after the last bus, and ends within the week" {
-  expect Plan.checked([], at(:saturday, 6, minutes: 29)) is none
-  expect Plan.checked([], at(:saturday, 6, minutes: 30)) is not none
-  expect Plan.checked([], at(:sunday, 14, minutes: 30)) is not none
-  expect Plan.checked([], at(:sunday, 14, minutes: 31)) is none
+  expect Plan.checked(original, [], at(:saturday, 6, minutes: 29)) is none
+  expect Plan.checked(original, [], at(:saturday, 6, minutes: 30)) is not none
+  expect Plan.checked(original, [], at(:sunday, 14, minutes: 30)) is not none
+  expect Plan.checked(original, [], at(:sunday, 14, minutes: 31)) is none
 }

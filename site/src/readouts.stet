@@ -1,7 +1,6 @@
 // The figures under the timeline. They never pass or fail a plan.
 import ./editor
 import ./outlook { Drive, Reading }
-import ./roster { first_night }
 import ./words
 
 pub view Readouts() {
@@ -15,8 +14,8 @@ pub view Readouts() {
     <Readout
       id="first-night-low"
       title="The first night’s dip"
-      now={editor.current.lowest_from(first_night)}
-      before={editor.usual.lowest_from(first_night)}
+      now={editor.current.lowest_from(editor.roster.first_night())}
+      before={editor.usual.lowest_from(editor.roster.first_night())}
     />
     <DriveReadout drive={editor.current.drive_home()}/>
   </dl>

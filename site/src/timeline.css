@@ -1,6 +1,6 @@
 .frame { --plot-height: clamp(12rem, 32vh, 20rem); --hour-width: clamp(18px, 2.2vw, 27px); position: relative; }
 #timeline { overflow-x: auto; overscroll-behavior-x: contain; scrollbar-width: none; }
-#week { width: calc(168 * var(--hour-width)); padding-top: 1.5rem; overflow: clip; user-select: none; }
+#week { width: calc(var(--rows) * 24 * var(--hour-width)); padding-top: 1.5rem; overflow: clip; user-select: none; }
 
 .scale {
   position: absolute;

@@ -1,12 +1,10 @@
-// The whole week's curves above its roster, in a frame that scrolls sideways.
+// The whole swing's curves above its roster, in a frame that scrolls sideways.
 import icons { Icon }
 import ./blocks { Blocks }
 import ./chart { Axis, Curve, LowestBand, Pin, Plot, line_points }
 import ./editor
 import ./ideas { Idea }
-import ./roster { night_shifts }
 import ./viewport
-import ./week { whole_week }
 import ./words
 
 pub view Timeline() {
@@ -27,10 +25,10 @@ pub view Timeline() {
       tabindex="0"
       on.scroll={viewport.measure()}
     >
-      <div id="week">
+      <div id="week" style.--rows="{editor.roster.rows()}">
         <Curves/>
         <Blocks/>
-        <Axis span={whole_week} hours_apart={3} names_days={true}/>
+        <Axis span={editor.timeline} hours_apart={3} names_days={true}/>
       </div>
     </div>
     <LowestSignpost/>
@@ -57,15 +55,15 @@ view LowestSignpost() {
 }
 
 view Curves() {
-  live pressure = line_points(whole_week, minute => editor.current.bodies[minute].pressure)
-  live rhythm = line_points(whole_week, minute => editor.current.bodies[minute].rhythm(minute))
-  live alertness = line_points(whole_week, minute => editor.current.alertness[minute])
-  live before = line_points(whole_week, minute => editor.usual.alertness[minute])
-  live dips = night_shifts.map(shift => editor.current.lowest_from(shift))
+  live pressure = line_points(editor.timeline, minute => editor.current.bodies[minute].pressure)
+  live rhythm = line_points(editor.timeline, minute => editor.current.bodies[minute].rhythm(minute))
+  live alertness = line_points(editor.timeline, minute => editor.current.alertness[minute])
+  live before = line_points(editor.timeline, minute => editor.usual.alertness[minute])
+  live dips = editor.roster.night_shifts().map(shift => editor.current.lowest_from(shift))
 
   <div class="plot">
     <Plot
-      span={whole_week}
+      span={editor.timeline}
       label="The week’s curves, lowest {words.day_and_times(editor.lowest.span)}"
     >
       <Curve line={:pressure} points={@pressure} is_faint={true}/>
@@ -73,10 +71,10 @@ view Curves() {
       <Curve line={:before} points={@before}/>
       <Curve line={:alertness} points={@alertness}/>
     </Plot>
-    <LowestBand span={whole_week} lowest={editor.lowest} label="Lowest waking hour"/>
+    <LowestBand span={editor.timeline} lowest={editor.lowest} label="Lowest waking hour"/>
     for i, dip in @dips key i {
       <Pin
-        span={whole_week}
+        span={editor.timeline}
         minute={dip.span.middle()}
         level={dip.level}
         line={:alertness}

@@ -1,14 +1,15 @@
-// Which part of the week the timeline is scrolled to.
+// Which part of the swing the timeline is scrolled to.
 import page
-import ./week { Span, day, week_end }
+import ./editor
+import ./week { Span, day }
 
 pub var visible = Span(0, day)
 
-// The minute of the week at this distance from the window's left, kept to the part that shows.
+// The minute of the swing at this distance from the window's left, kept to the part that shows.
 pub fn minute_at(client_x: F64) -> Int {
   (some(frame), some(track)) = (page.rect("#timeline"), page.rect("#week")) else return 0
   x = client_x.clamp(frame.x, frame.x + frame.width) - track.x
-  (x / track.width * F64(week_end)).round().to_int_clamped(0, week_end)
+  (x / track.width * F64(editor.roster.end())).round().to_int_clamped(0, editor.roster.end())
 }
 
 pub fn measure() {
@@ -18,7 +19,7 @@ pub fn measure() {
 
 pub fn center_on(minute: Int) {
   (some(frame), some(track)) = (page.rect("#timeline"), page.rect("#week")) else return
-  left = F64(minute) / F64(week_end) * track.width - frame.width / 2.0
+  left = F64(minute) / F64(editor.roster.end()) * track.width - frame.width / 2.0
   Window.scroll("timeline", left.round().to_int() else 0, 0)
 }
 

@@ -1,10 +1,10 @@
-// Time on the sample roster. A moment is a count of minutes since the week began, at 18:00 on
+// Time on a roster. A moment is a count of minutes since the timeline began, at 18:00 on a
 // Sunday. Starting in the evening keeps each night in one piece.
 import json { Json }
 
 pub const hour = 60
 pub const day = 24 * hour
-pub const nights_in_week = 7
+const nights_in_week = 7
 pub const week_end = nights_in_week * day
 
 const starting_time = 18 * hour
@@ -19,23 +19,27 @@ pub table Weekday | short: Str | full: Str {
   saturday        | "Sat"      | "Saturday"
 }
 
-// The week has a Sunday at each end: its evening comes first, and the rest of it last.
+// A moment in the first week, which is all of the original roster. It has a Sunday at each end: its
+// evening comes first, and the rest of it last.
 pub fn at(weekday: Weekday, hours: Int, minutes: Int = 0) -> Int {
   (Int(weekday) * day + hours * hour + minutes - starting_time).floor_mod(week_end)
 }
 
+// The first Monday is day 1, so the timeline begins on day 0.
+pub fn on_day(number: Int, hours: Int, minutes: Int = 0) -> Int {
+  number * day + hours * hour + minutes - starting_time
+}
+
+pub fn day_number(minute: Int) -> Int { (minute + starting_time).floor_div(day) }
+
 // Minutes since midnight.
 pub fn time_of_day(minute: Int) -> Int { (minute + starting_time).floor_mod(day) }
 
-pub fn weekday_of(minute: Int) -> Weekday {
-  Weekday.all[(minute + starting_time).floor_div(day).floor_mod(7)]
-}
+pub fn weekday_of(minute: Int) -> Weekday { Weekday.all[day_number(minute).floor_mod(7)] }
 
 // The minutes from `from` up to `to`, which is left out. So spans that touch share no minute.
 pub data Span { from: Int, to: Int }
 pub Span is Json
-
-pub const whole_week = Span { from: 0, to: week_end }
 
 pub fn Span.new(from: Int, length: Int) -> Span { Span { from, to: from + length } }
 

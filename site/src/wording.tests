@@ -2,7 +2,7 @@
 import test_tabs { BrowserTab, css, open_tab }
 import ./helpers { always_in_bed, open_planner, show_plan, sleepless }
 import ./ideas { Idea }
-import ./plan { sample }
+import ./samples { sample }
 import ./week { Weekday, at }
 
 // No list can name every way to give a verdict, so this one has all that the page may say instead.
