@@ -93,7 +93,7 @@ pub fn replace_plan(next: Plan) -> ignorable Bool {
 pub fn try_idea(idea: Idea) {
   if not replace_plan(idea.applied_to(@shown)) { return }
   @latest_idea = idea
-  viewport.show(idea.scene())
+  viewport.show(idea.scene(@roster))
 }
 
 fn restore(version: Version) {

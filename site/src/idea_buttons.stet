@@ -6,6 +6,7 @@ pub view IdeaButtons() {
     <div class="choices" role="group" aria-label="Ideas to try">
       <span>"Try"</span>
       for idea in Idea.all {
+        if not idea.suits(editor.roster) { continue }
         <button class="small" on.click={editor.try_idea(idea)}>{idea.label}</button>
       }
     </div>

@@ -1,6 +1,8 @@
 // Ready-made changes to try. Each goes on top of the reader's plan, so they can be combined.
-import ./plan { Plan }
-import ./week { Span, at, hour }
+import ./plan { Plan, shortest_sleep }
+import ./roster { Roster }
+import ./samples { day_sleep }
+import ./week { Span, hour, on_day }
 
 pub table Idea | label: Str {
   nap          | "Nap before the first night"
@@ -20,45 +22,82 @@ pub fn Idea.hint(self) -> Str {
   }
 }
 
-// The part of the week in which to see the change and its effect.
-pub fn Idea.scene(self) -> Span {
+// With one night shift, there's no sleep by day to lengthen.
+pub fn Idea.suits(self, roster: Roster) -> Bool { self != :longer_days or roster.nights > 1 }
+
+// The part of the swing in which to see the change and its effect.
+pub fn Idea.scene(self, roster: Roster) -> Span {
+  first_night = roster.first_night()
   match self {
-    :nap | :sleep_in => Span { from: at(:tuesday, 23), to: at(:thursday, 8) }
-    :longer_days => Span { from: at(:thursday, 6), to: at(:friday, 16) }
-    :later_flight => Span { from: at(:friday, 18), to: at(:saturday, 21) }
+    :nap | :sleep_in => Span { from: first_night.from - 19 * hour, to: first_night.to + 2 * hour }
+    :longer_days => Span(first_night.to, 34 * hour)
+    :later_flight => Span { from: roster.last_night().from, to: later_trip(roster).to + 150 }
   }
 }
 
-fn Idea.sleeps(self) -> List<Span> {
+fn camp_sleep(roster: Roster) -> Span { day_sleep(roster, roster.nights - 1) }
+
+fn later_trip(roster: Roster) -> Span {
+  Span(camp_sleep(roster).to + 2 * hour, roster.trip_length())
+}
+
+fn Idea.sleeps(self, roster: Roster) -> List<Span> {
   match self {
-    :nap => [Span(at(:wednesday, 14), 2 * hour)]
-    :sleep_in => [Span(at(:wednesday, 1), 8 * hour + 30)]
-    :longer_days => [
-      Span(at(:thursday, 7, minutes: 30), 7 * hour + 30),
-      Span(at(:friday, 7, minutes: 30), 7 * hour + 30),
-    ]
-    :later_flight => [Span(at(:saturday, 7, minutes: 30), 5 * hour + 30)]
+    :nap => [Span(roster.duty(roster.days).from - 90 - 2 * hour, 2 * hour)]
+    :sleep_in => [Span(on_day(roster.days + 1, 1), 8 * hour + 30)]
+    :longer_days =>
+      List.filled_by(roster.nights - 1, night => Span(day_sleep(roster, night).from, 7 * hour + 30))
+    :later_flight => [camp_sleep(roster)]
   }
+}
+
+// Whether `part` is all of `sleep` that comes after the trip has ended in the middle of it.
+spec fn is_rest_after_trip(part: Span, sleep: Span, trip: Span) -> Bool {
+  sleep.from < trip.to and part.from == trip.to and part.to == sleep.to
 }
 
 // Sleeps that are in the idea's way are replaced, and the rest are kept.
 pub fn Idea.applied_to(self, plan: Plan) -> Plan {
-  claim result.flight == if self == :later_flight { at(:saturday, 15) } else { plan.flight }
-  claim every sleep in @sleeps() { result.sleeps.has(sleep) }
-  claim every sleep in result.sleeps { plan.sleeps.has(sleep) or @sleeps().has(sleep) }
+  spec own_sleeps = @sleeps(plan.roster)
+  claim result.roster == plan.roster
+
+  // The later flight is an hour, a sleep of five and a half, and two more after the last bus.
+  claim result.flight
+    == if self == :later_flight { plan.roster.earliest_flight() + 510 } else { plan.flight }
+  claim every sleep in own_sleeps { result.sleeps.has(sleep) }
+  claim every sleep in result.sleeps {
+    plan.sleeps.has(sleep)
+      or own_sleeps.has(sleep)
+      or any whole in plan.sleeps { is_rest_after_trip(sleep, whole, result.trip()) }
+  }
 
   // The reader only loses a sleep that shares a minute with one of the idea's, or with the trip.
   claim every sleep in plan.sleeps {
     result.sleeps.has(sleep)
-      or @sleeps().any(other => other.from < sleep.to and sleep.from < other.to)
+      or own_sleeps.any(other => other.from < sleep.to and sleep.from < other.to)
       or (result.flight < sleep.to and sleep.from < result.trip().to)
+  }
+
+  // Even then, he keeps a quarter of an hour or more that runs past the trip's end.
+  claim every sleep in plan.sleeps {
+    if sleep.from < result.trip().to <= sleep.to - 15 {
+      any part in result.sleeps { is_rest_after_trip(part, sleep, result.trip()) }
+    }
   }
 
   claim never panics
 
-  added = @sleeps()
-  flight = if self == :later_flight { at(:saturday, 15) } else { plan.flight }
-  taken = added + [Span(flight, plan.roster.trip_length())]
-  kept = plan.sleeps.filter(sleep => taken.all(span => span.is_apart_from(sleep)))
-  Plan.checked(plan.roster, kept + added, flight) else panic("an idea overlaps the roster")
+  added = @sleeps(plan.roster)
+  trip = if self == :later_flight { later_trip(plan.roster) } else { plan.trip() }
+  taken = added + [trip]
+  kept = plan.sleeps
+    .map(sleep => starting_after(trip, sleep))
+    .filter(sleep => taken.all(span => span.is_apart_from(sleep)))
+  Plan.checked(plan.roster, kept + added, trip.from) else panic("an idea overlaps the roster")
+}
+
+// A sleep that runs far enough past the trip's end starts there instead.
+fn starting_after(trip: Span, sleep: Span) -> Span {
+  runs_past = sleep.from < trip.to <= sleep.to - shortest_sleep
+  if runs_past { Span { ..sleep, from: trip.to } } else { sleep }
 }

@@ -57,3 +57,26 @@ test "the longest swing is drawn to its end, and can be dragged there" {
   tab.click("Back to the sample")
   expect drawn_span(tab, css("#sleep-14")) == Span(on_day(15, 20), 660)
 }
+
+test "with a long drive, sleeping before the flight keeps the rest of the night at home" {
+  tab = open_planner()
+  show_plan(tab, sample_for(Roster { ..original, drive_length: 180 }))
+  tab.click("Sleep, then fly")
+  expect drawn_span(tab, css("#sleep-6")) == Span(on_day(6, 7, minutes: 30), 330)
+  expect drawn_span(tab, css("#sleep-5")) == Span(on_day(6, 20, minutes: 30), 630)
+  expect time_of(tab, "Flight home") == "Sat 15:00"
+  expect readout(tab, "drive-home") == [
+    "Sat 17:30–20:30",
+    "Awake 7 h 30 min by the end",
+    "Slept 5 h 30 min in the last 24 hours",
+    "Slept 11 h in the last 48 hours",
+  ]
+}
+
+test "longer day sleeps aren't offered with one night shift" {
+  tab = open_planner()
+  expect tab.is_visible("Sleep longer by day")
+  show_plan(tab, sample_for(helpers.shortest))
+  expect tab.texts(css(".ideas button"))
+    == ["Nap before the first night", "Stay up, then sleep in", "Sleep, then fly"]
+}

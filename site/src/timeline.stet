@@ -10,7 +10,7 @@ import ./words
 pub view Timeline() {
   task follow_size {
     _ = await Window.next_frame()
-    viewport.show(Idea.nap.scene())
+    viewport.show(Idea.nap.scene(editor.roster))
     loop {
       await Window.wait_for(["resize"])
       viewport.measure()
