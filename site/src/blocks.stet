@@ -44,7 +44,7 @@ view FreeTime(gap: Span) {
   <Over span={editor.timeline} part={gap} class="block">
     <button
       class="plain free"
-      aria-label="Add a nap, {words.day_and_times(gap)}"
+      aria-label="Add a nap, {words.day_and_times(editor.roster, gap)}"
       on.click={
         is_by_key = event.click_count == 0
         editor.add_nap(
@@ -61,7 +61,7 @@ view FreeTime(gap: Span) {
 
 view SleepBlock(index: Int, sleep: Span) {
   live is_chosen = editor.chosen?.block() == Grip.sleep(index)
-  live name = words.sleep_name(sleep)
+  live name = words.sleep_name(editor.roster, sleep)
 
   <Over span={editor.timeline} part={sleep} class="block sleep" class.chosen={@is_chosen}>
     <Handle
@@ -108,7 +108,7 @@ view Handle(grip: Grip, label: Str, children: view(), ...div) {
     aria-valuemin="0"
     aria-valuemax={editor.roster.end()}
     aria-valuenow={@minute}
-    aria-valuetext={words.day_and_time(@minute)}
+    aria-valuetext={words.day_and_time(editor.roster, @minute)}
     on.pointerdown={
       if event.button == 0 {
         editor.start_drag(grip, event.id, viewport.minute_at(event.client_x))

@@ -3,8 +3,9 @@
 import ./body { full }
 import ./outlook { Reading }
 import ./plan { Activity }
+import ./roster { Roster }
 import ./runs { runs_in }
-import ./week { Span, hour, time_of_day, weekday_of }
+import ./week { Span, hour, time_of_day }
 import ./words
 
 const plot_height = 1000
@@ -95,13 +96,14 @@ pub view LowestBand(span: Span, lowest: Reading, label: Str = "") {
   <Over span={span} part={lowest.span} class="lowest-band"><span>{label}</span></Over>
 }
 
-pub view Axis(span: Span, hours_apart: Int = 6, names_days: Bool = false) {
+// Given a roster, it names the days too.
+pub view Axis(span: Span, hours_apart: Int = 6, days_of: Roster? = none) {
   <div class="axis" aria-hidden="true">
     for minute in hours_in(span) {
       if time_of_day(minute) % (hours_apart * hour) != 0 { continue }
       <span class.first={minute == span.from} style.left="{percent_along(span, minute)}%">
-        if names_days and time_of_day(minute) % (12 * hour) == 0 {
-          <b>"{weekday_of(minute).short} "</b>
+        if days_of is some(roster) and time_of_day(minute) % (12 * hour) == 0 {
+          <b>"{words.day_label(roster, minute)} "</b>
         }
         {words.time(minute)}
       </span>

@@ -100,7 +100,7 @@ view GuessPlot() {
       id="guess-slider"
       type="range"
       aria-label="Your guess"
-      aria-valuetext={words.day_and_time(@guessed)}
+      aria-valuetext={words.day_and_time(sample.roster, @guessed)}
       min={long_day.from}
       max={long_day.to}
       step={step}

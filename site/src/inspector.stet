@@ -23,7 +23,7 @@ pub view Inspector() {
 view SleepTimes(index: Int) {
   sleep = editor.shown.sleeps.get(index) else return
 
-  <h3>"{words.sleep_name(sleep)}, {words.duration(sleep.length())}"</h3>
+  <h3>"{words.sleep_name(editor.roster, sleep)}, {words.duration(sleep.length())}"</h3>
   <Stepper grip={:bedtime(index)} label="Bed"/>
   <Stepper grip={:waking(index)} label="Up"/>
   <button class="ghost small remove" on.click={editor.remove_sleep(index)}>

@@ -1,4 +1,5 @@
-.stack-of-nights { display: grid; grid-template-columns: 2.5rem minmax(0, 1fr); align-items: center; gap: 3px 0; font-size: 0.8125rem; }
+.stack-of-nights { display: grid; grid-template-columns: minmax(2.5rem, max-content) minmax(0, 1fr); align-items: center; gap: 3px 0; font-size: 0.8125rem; }
+.stack-of-nights > span { padding-right: 0.5rem; }
 .strip { position: relative; padding-bottom: 4px; }
 .lowest { inset-block: 1px; border: 3px solid var(--lowest); border-radius: 5px; box-shadow: 0 0 0 1px var(--night); }
 

@@ -5,7 +5,6 @@ import ./editor
 import ./nights { Night, nights_of }
 import ./nights_table { NightsTable }
 import ./plan { Activity }
-import ./week { weekday_of }
 import ./words
 
 pub view NightsSection() {
@@ -40,7 +39,7 @@ pub view NightsSection() {
         "The roster moved by 12\u{a0}h. As the last night shift starts, the body clock "
         "{words.clock_shift(editor.current.bodies[editor.roster.last_night().from].clock_lag())}."
       </p>
-      <NightsTable nights={@nights}/>
+      <NightsTable roster={editor.roster} nights={@nights}/>
       <p class="note">
         "Each row runs from 18:00 to 18:00, and every minute in it is counted once. "
         "The times come from a simplified model, and aren’t a forecast for you."
@@ -50,7 +49,7 @@ pub view NightsSection() {
 }
 
 view NightStrip(night: Night) {
-  <span aria-hidden="true">{weekday_of(night.span.from).short}</span>
+  <span aria-hidden="true">{words.day_label(editor.roster, night.span.from)}</span>
   <div class="strip">
     <Lane span={night.span} activities={editor.current.activities} has_labels={false}/>
     if night.lowest is some(lowest) {

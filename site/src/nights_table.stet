@@ -1,7 +1,7 @@
 import fields
 import extra/data_table
 import ./nights { Night }
-import ./week { weekday_of }
+import ./roster { Roster }
 import ./words
 
 pub data NightRow {
@@ -16,10 +16,11 @@ pub data NightRow {
 
 pub NightRow is fields.Fields
 
-fn row_for(night: Night) -> NightRow {
+fn row_for(roster: Roster, night: Night) -> NightRow {
   NightRow {
-    night: weekday_of(night.span.from).full,
-    lowest: night.lowest.map(lowest => words.day_and_times(lowest.span)) else "No whole hour awake",
+    night: words.day_name(roster, night.span.from),
+    lowest: night.lowest.map(lowest => words.day_and_times(roster, lowest.span))
+      else "No whole hour awake",
     curve: night.lowest.map(lowest => "{words.points(lowest.level)}") else "–",
     sleep: words.duration(night.tally.sleep),
     work: words.duration(night.tally.work),
@@ -28,7 +29,7 @@ fn row_for(night: Night) -> NightRow {
   }
 }
 
-pub view NightsTable(nights: [Night]) {
+pub view NightsTable(roster: Roster, nights: [Night]) {
   live columns = [
     data_table.column("night", "Night of", sortable: false),
     data_table.column("lowest", "Lowest waking hour", sortable: false),
@@ -38,7 +39,8 @@ pub view NightsTable(nights: [Night]) {
     data_table.column("travel", "Travel", sortable: false, numeric: true),
     data_table.column("free", "Free time", sortable: false, numeric: true),
   ]
-  live table = data_table.table(nights.map(row_for), row => row.night, @columns)
+  live rows = nights.map(night => row_for(roster, night))
+  live table = data_table.table(@rows, row => row.night, @columns)
 
   <data_table.Table
     table={@table}

@@ -8,5 +8,7 @@
   user-select: none;
 }
 
-span { position: absolute; bottom: 0; translate: -50%; color: var(--night-muted); font-size: 0.75rem; }
+#overview:has(small) { padding-bottom: 2.125rem; }
+.day { position: absolute; bottom: 0; translate: -50%; color: var(--night-muted); font-size: 0.75rem; text-align: center; }
+small { display: block; color: inherit; font-size: inherit; line-height: 0.875rem; }
 .window { inset-block: -3px; border: 1.5px solid var(--night-muted); border-radius: 6px; background: #ffffff12; }

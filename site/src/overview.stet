@@ -3,6 +3,7 @@ import ./chart { Curve, Lane, LowestBand, Over, Plot, line_points, percent_along
 import ./editor
 import ./viewport
 import ./week { on_day, weekday_of }
+import ./words
 
 pub view Overview() {
   var is_held = false
@@ -32,10 +33,21 @@ pub view Overview() {
       <LowestBand span={editor.timeline} lowest={editor.lowest}/>
     </div>
     <Lane span={editor.timeline} activities={editor.current.activities} has_labels={false}/>
-    for number in 1..=editor.roster.rows() {
-      minute = on_day(number, 11)
-      <span style.left="{percent_along(editor.timeline, minute)}%">{weekday_of(minute).short}</span>
-    }
+    for number in 1..=editor.roster.rows() { <DayLabel number={number}/> }
     <Over span={editor.timeline} part={viewport.visible} class="window"/>
   </div>
+}
+
+view DayLabel(number: Int) {
+  minute = on_day(number, 11)
+  name = weekday_of(minute).short
+
+  <span class="day" style.left="{percent_along(editor.timeline, minute)}%">
+    if words.has_day_numbers(editor.roster) {
+      // A phone only has room for each day's first letter.
+      {name[..1]}<span class="wide-only">{name[1..]}</span><small>" {number}"</small>
+    } else {
+      {name}
+    }
+  </span>
 }

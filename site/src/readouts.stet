@@ -24,7 +24,7 @@ pub view Readouts() {
 view Readout(title: Str, now: Reading, before: Reading, ...div) {
   <div ...>
     <dt>{title}</dt>
-    <dd class="when">{words.day_and_times(now.span)}</dd>
+    <dd class="when">{words.day_and_times(editor.roster, now.span)}</dd>
     <dd>
       "Curve at "
       <b>"{words.points(now.level)}"</b>
@@ -38,7 +38,7 @@ view Readout(title: Str, now: Reading, before: Reading, ...div) {
 view DriveReadout(drive: Drive) {
   <div id="drive-home">
     <dt>"The drive home"</dt>
-    <dd class="when">{words.day_and_times(drive.span)}</dd>
+    <dd class="when">{words.day_and_times(editor.roster, drive.span)}</dd>
     <TimeAwake minutes={drive.minutes_awake}/>
     <dd>"Slept " <b>{words.duration(drive.sleep_in_24_hours)}</b> " in the last 24\u{a0}hours"</dd>
     <dd>"Slept " <b>{words.duration(drive.sleep_in_48_hours)}</b> " in the last 48\u{a0}hours"</dd>

@@ -80,7 +80,7 @@ fn expected_drive_card(plan: Plan) -> List<Text> {
   })
 
   drive_card(
-    words.day_and_times(Span(home - hour, hour)),
+    words.day_and_times(plan.roster, Span(home - hour, hour)),
     words.duration(home - woke),
     words.duration(slept[0]),
     words.duration(slept[1]),

@@ -28,7 +28,7 @@ pub view Timeline() {
       <div id="week" style.--rows="{editor.roster.rows()}">
         <Curves/>
         <Blocks/>
-        <Axis span={editor.timeline} hours_apart={3} names_days={true}/>
+        <Axis span={editor.timeline} hours_apart={3} days_of={editor.roster}/>
       </div>
     </div>
     <LowestSignpost/>
@@ -49,7 +49,7 @@ view LowestSignpost() {
       on.click={viewport.center_on(@span.middle())}
     >
       <Icon name={if @is_ahead { icons.arrow_right } else { icons.arrow_left }}/>
-      "Lowest waking hour: {words.day_and_time(@span.from)}"
+      "Lowest waking hour: {words.day_and_time(editor.roster, @span.from)}"
     </button>
   }
 }
@@ -64,7 +64,7 @@ view Curves() {
   <div class="plot">
     <Plot
       span={editor.timeline}
-      label="The week’s curves, lowest {words.day_and_times(editor.lowest.span)}"
+      label="The week’s curves, lowest {words.day_and_times(editor.roster, editor.lowest.span)}"
     >
       <Curve line={:pressure} points={@pressure} is_faint={true}/>
       <Curve line={:rhythm} points={@rhythm} is_faint={true}/>

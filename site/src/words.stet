@@ -1,6 +1,7 @@
 // How times and levels are written.
 import ./body { point }
-import ./week { Span, hour, time_of_day, weekday_of }
+import ./roster { Roster }
+import ./week { Span, day_number, hour, time_of_day, weekday_of }
 
 pub fn clock_face(minutes_since_midnight: Int) -> Text {
   "{(minutes_since_midnight / hour).zero_pad(2)}:{(minutes_since_midnight % hour).zero_pad(2)}"
@@ -8,11 +9,33 @@ pub fn clock_face(minutes_since_midnight: Int) -> Text {
 
 pub fn time(minute: Int) -> Text { clock_face(time_of_day(minute)) }
 
-pub fn day_and_time(minute: Int) -> Text { "{weekday_of(minute).short} {time(minute)}" }
+// In a swing of over a week the weekdays come round again, so each day has its number too.
+pub fn has_day_numbers(roster: Roster) -> Bool { roster.rows() > 7 }
+
+fn with_day_number(roster: Roster, name: Str, minute: Int) -> Text {
+  if has_day_numbers(roster) { "{name}, day {day_number(minute)}" } else { name }
+}
+
+pub fn day_name(roster: Roster, minute: Int) -> Text {
+  with_day_number(roster, weekday_of(minute).full, minute)
+}
+
+// This is short, to fit along the edge of a chart.
+pub fn day_label(roster: Roster, minute: Int) -> Text {
+  weekday = weekday_of(minute).short
+  if has_day_numbers(roster) { "{weekday} {day_number(minute)}" } else { weekday }
+}
+
+pub fn day_and_time(roster: Roster, minute: Int) -> Text {
+  day = with_day_number(roster, weekday_of(minute).short, minute)
+  if has_day_numbers(roster) { "{day}, {time(minute)}" } else { "{day} {time(minute)}" }
+}
 
 pub fn times(span: Span) -> Text { "{time(span.from)}–{time(span.to)}" }
 
-pub fn day_and_times(span: Span) -> Text { "{weekday_of(span.from).short} {times(span)}" }
+pub fn day_and_times(roster: Roster, span: Span) -> Text {
+  "{day_and_time(roster, span.from)}–{time(span.to)}"
+}
 
 // No-break spaces keep a length on one line.
 pub fn unbroken(length: Str) -> Text { length.replace(" ", "\u{a0}") }
@@ -24,8 +47,10 @@ pub fn duration(minutes: Int) -> Text {
 }
 
 // A sleep that starts in the small hours belongs to the evening before.
-pub fn sleep_name(sleep: Span) -> Text {
-  "{weekday_of(sleep.from - 5 * hour).full}’s {if sleep.length() <= 3 * hour { "nap" } else { "sleep" }}"
+pub fn sleep_name(roster: Roster, sleep: Span) -> Text {
+  minute = sleep.from - 5 * hour
+  kind = if sleep.length() <= 3 * hour { "nap" } else { "sleep" }
+  with_day_number(roster, "{weekday_of(minute).full}’s {kind}", minute)
 }
 
 // A level in whole points, which is as exact as an illustration should look.
@@ -47,6 +72,9 @@ expect clock_shift(-70) == "has moved {unbroken("1 h 10 min")} earlier"
 expect against_sample(204_000, 196_000) == "as in the sample"
 expect against_sample(206_000, 204_000) == "1 above the sample"
 expect against_sample(100_000, 200_000) == "10 below the sample"
-expect day_and_times(Span(week.at(:monday, 23, minutes: 5), hour)) == "Mon 23:05–00:05"
+
+expect day_and_times(roster.original, Span(week.at(:monday, 23, minutes: 5), hour))
+  == "Mon 23:05–00:05"
+
 expect [45, 120, 1505].map(duration) == ["45 min", "2 h", "25 h 5 min"].map(unbroken)
 expect points(194_999) == 19 and points(195_000) == 20

@@ -1,6 +1,9 @@
 // A length stays on one line at any width, because its spaces are no-break ones.
 import test_tabs { css }
 import ./helpers { open_planner }
+import ./roster { original }
+import ./week { day, on_day }
+import ./samples
 
 test "the essay can't break the time awake across two lines" with test_tabs {
   expect open_planner().has_text(css("#guess"), "awake for 23\u{a0}h\u{a0}48\u{a0}min,")
@@ -33,4 +36,23 @@ test "no number on the page can be parted from its unit" with test_tabs {
   tab.type("Days of sleeping by day", "3")
   tab.click("Tuesday’s sleep")
   expect breakable_lengths(tab.screen()) == []
+}
+
+test "days have numbers only with more than seven rows, and the first Monday is day 1" {
+  (seven_rows, eight_rows) =
+    (Roster { ..original, days: 4, nights: 1 }, Roster { ..original, days: 3 })
+  expect day_and_time(seven_rows, on_day(1, 0)) == "Mon 00:00"
+  expect day_and_time(eight_rows, on_day(1, 0)) == "Mon, day 1, 00:00"
+  expect day_and_time(eight_rows, on_day(1, 0) - 1) == "Sun, day 0, 23:59"
+  expect sleep_name(eight_rows, Span(on_day(8, 1), 240)) == "Sunday’s sleep, day 7"
+}
+
+test "no two rows of a roster read alike" (roster: Roster) {
+  starts = List.filled_by(roster.rows(), row => row * day)
+  expect Set.of(starts.map(minute => day_name(roster, minute))).size == starts.size
+  expect Set.of(starts.map(minute => day_label(roster, minute))).size == starts.size
+  expect Set.of(starts.map(minute => day_and_time(roster, minute))).size == starts.size
+
+  names = samples.sample_for(roster).sleeps.map(sleep => sleep_name(roster, sleep))
+  expect Set.of(names).size == names.size
 }
