@@ -5,14 +5,16 @@ import ./ideas { Idea }
 import ./moves { Direction, Grip }
 import ./outlook { Outlook }
 import ./plan { Plan }
+import ./refit { refit }
 import ./samples { is_sample, sample, sample_for }
+import ./settings { Setting }
 import ./viewport
 import ./week { Span }
 
 // `minutes` is how far the pointer has gone from the minute where it took hold.
 data Drag { grip: Grip, pointer: Int, start: Int, minutes: Int = 0 }
 
-// What Undo and Redo bring back.
+// What Undo and Redo bring back. The roster is a part of the plan.
 pub type Version { plan: Plan, numbering: Int, latest_idea: Idea? }
 
 live saved = storage.slot("plan", sample, on.outside_change: follow_other_tab())
@@ -25,6 +27,9 @@ pub var numbering = 0
 
 // The last idea that went into the plan since it was the sample.
 pub var latest_idea: Idea? = none
+
+// The minutes that a new bus or drive took from the plan, if that was the latest change.
+pub var sleep_lost = 0
 
 live version = Version { plan: @kept, numbering: @numbering, latest_idea: @latest_idea }
 pub var history = undo.History<Version>.new()
@@ -50,6 +55,7 @@ pub live usual_lowest = @usual.lowest()
 // A tab that was frozen may have missed another's save. Its edit was then made to an old plan, so
 // it's dropped, and the tab catches up. Returns false if so.
 fn save(next: Plan) -> ignorable Bool {
+  @sleep_lost = 0
   seen = copy @kept
   is_saved = @saved.change(newest => {
     if newest != seen { return false }
@@ -80,6 +86,7 @@ fn follow_other_tab() {
   let_go()
   @numbering += 1
   @latest_idea = none
+  @sleep_lost = 0
   @history.clear()
 }
 
@@ -94,6 +101,13 @@ pub fn try_idea(idea: Idea) {
   if not replace_plan(idea.applied_to(@shown)) { return }
   @latest_idea = idea
   viewport.show(idea.scene(@roster))
+}
+
+pub fn change_setting(setting: Setting, value: Int) {
+  changed = setting.changed_in(@roster, value) else return
+  if changed == @roster { return }
+  next = refit(@kept, changed)
+  if replace_plan(next.plan) { @sleep_lost = next.sleep_lost }
 }
 
 fn restore(version: Version) {

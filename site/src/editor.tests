@@ -178,7 +178,7 @@ test "a tab that missed another's save doesn't erase it" {
   expect tab.count(css(".block.sleep")) == 1
 }
 
-type Edit = drag | nudge | nap | remove | idea | reset | undo | redo
+type Edit = drag | nudge | nap | remove | idea | reset | setting | original | undo | redo
 
 fn make_edit(tab: BrowserTab, kind: Edit) {
   match kind {
@@ -188,6 +188,8 @@ fn make_edit(tab: BrowserTab, kind: Edit) {
     :remove => tab.press_in("Monday’s sleep", "delete")
     :idea => tab.click("Sleep longer by day")
     :reset => tab.click("Back to the sample")
+    :setting => tab.type("Night shifts", "4")
+    :original => tab.click("Original roster")
     :undo => tab.click("Undo")
     :redo => tab.click("Redo")
   }
@@ -233,6 +235,7 @@ test "no edit replaces a saved plan that this tab hasn't shown, and the tab catc
   make_edit(tab, Edit.all[each(0..Edit.all.size)])
   expect tab.stored(:local, "plan") == unseen
   expect tab.count(css(".block.sleep")) == 1 and tab.is_disabled("Undo") and tab.is_disabled("Redo")
+  expect tab.value("Night shifts") == "3"
 
   tab.press_in("Flight home", "right")
   settings = `{"days":2,"nights":3,"day_start":360,"bus_length":30,"drive_length":60}`
@@ -256,7 +259,7 @@ test "no Undo or Redo hands the focus from one sleep to another" {
   set_time_limit(120s)
   tab = open_planner()
   tab.click("Stay up, then sleep in")
-  make_edit(tab, each(Edit.nudge, :nap, :remove, :idea, :reset))
+  make_edit(tab, each(Edit.nudge, :nap, :remove, :idea, :reset, :original))
   expect_focus_never_strays(tab, () => tab.press("ctrl+z"), () => tab.press("ctrl+shift+z"))
 }
 
@@ -330,4 +333,34 @@ test "the roster still works when nothing can be saved" {
   tab.click("Redo")
   tab.reload()
   expect time_of(tab, "Flight home") == "Sat 08:30"
+}
+
+test "Undo and Redo bring back each roster together with its plan, exactly" {
+  set_time_limit(120s)
+  tab = open_planner()
+  var versions = List<(Text?, List<Text>)>()
+  for (target, choice) in [
+    ("Stay up, then sleep in", ""),
+    ("Drive home", "5\u{a0}h"),
+    ("Sleep, then fly", ""),
+    ("Bus, each way", "1\u{a0}h"),
+    ("Day shifts", "7"),
+    ("Nap before the first night", ""),
+    ("Day shift starts", "07:45"),
+    ("Night shifts", "1"),
+    ("Original roster", ""),
+  ] {
+    if choice == "" { tab.click(target) } else { tab.type(target, choice) }
+    versions.push((tab.stored(:local, "plan"), nights(tab)))
+  }
+
+  for earlier in reverse versions[..versions.size - 1] {
+    tab.click("Undo")
+    expect (tab.stored(:local, "plan"), nights(tab)) == earlier
+  }
+
+  for later in versions[1..] {
+    tab.click("Redo")
+    expect (tab.stored(:local, "plan"), nights(tab)) == later
+  }
 }

@@ -18,8 +18,8 @@ const without_plan = "header:has(h1), #pressure, #rhythm, #guess, #limits"
 
 // The commonest come first, since they're tried in turn.
 const tags = """
-  div span td path svg button p dd b th tr rect line polyline circle i dt dl h2 h3 header figure
-  section main body output table thead tbody colgroup col caption
+  div span td option path svg button p dd b th tr rect line polyline circle i dt dl h2 h3 header
+  small label select figure section main body output table thead tbody colgroup col caption
   """
 
 // Besides a class and a style, these can give an element a color or a shape.
@@ -127,7 +127,7 @@ fn middling_plans() -> List<Plan> {
 }
 
 test "whatever the plan and whatever is chosen, the curve's level decides no color or icon" {
-  set_time_limit(240s)
+  set_time_limit(960s)
   tab = open_planner()
   (chosen, is_extreme) = each(("", true), ("", false), (".trip .body", true), ("#sleep-0", true))
   var seen = Map<Text, Text>()

@@ -5,6 +5,7 @@ import ./idea_buttons { IdeaButtons }
 import ./inspector { Inspector }
 import ./overview { Overview }
 import ./readouts { Readouts }
+import ./roster_settings { RosterSettings }
 import ./timeline { Timeline }
 
 pub view PlannerSection() {
@@ -12,9 +13,9 @@ pub view PlannerSection() {
     <div class="prose">
       <h2>"Now move the sleep"</h2>
       <p>
-        "Here’s the whole swing. The shifts and buses are fixed, and the rest is yours. Drag a sleep "
-        "to move it, or pull its ends to change bedtime and the alarm. Press any free time to add "
-        "a nap. The flight home moves too."
+        "Here’s the whole swing. Your roster fixes the shifts and buses, and the rest is yours. "
+        "Drag a sleep to move it, or pull its ends to change bedtime and the alarm. Press any free "
+        "time to add a nap. The flight home moves too."
       </p>
     </div>
     <Planner/>
@@ -24,6 +25,7 @@ pub view PlannerSection() {
 view Planner() {
   // The tabindex catches the focus when a button in here goes.
   <figure class="panel dark" tabindex="-1">
+    <RosterSettings/>
     <IdeaButtons/>
     <header>
       <div class="keys">

@@ -8,9 +8,16 @@ import ./viewport
 import ./words
 
 pub view Timeline() {
-  task follow_size {
+  live shifts = editor.roster.shifts()
+
+  task show_first_night {
+    restart on @shifts
+
     _ = await Window.next_frame()
     viewport.show(Idea.nap.scene(editor.roster))
+  }
+
+  task follow_size {
     loop {
       await Window.wait_for(["resize"])
       viewport.measure()

@@ -91,7 +91,7 @@ But it turns around slowly, and the pressure is still climbing, so the combined 
 By the end of its lowest hour you’ve been awake for # and you’re still in the cab.
 Now move the sleep
 Here’s the whole swing.
-The shifts and buses are fixed, and the rest is yours.
+Your roster fixes the shifts and buses, and the rest is yours.
 Drag a sleep to move it, or pull its ends to change bedtime and the alarm.
 Press any free time to add a nap.
 The flight home moves too.
@@ -168,3 +168,17 @@ Up later
 Remove
 # sleep, #
 # No whole hour awake #
+Your roster
+Original roster
+Day shifts
+Day shifts:
+Night shifts
+Night shifts:
+Day shift starts
+Day shift starts:
+A new number of shifts, or a new start, replaces your plan with that roster’s sample.
+Bus, each way
+Bus, each way:
+Drive home
+Drive home:
+These keep your changes, where there’s room.
