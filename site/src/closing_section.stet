@@ -1,3 +1,6 @@
+import ./editor
+import ./words
+
 pub view ClosingSection() {
   <section id="limits" class="prose">
     <h2>"What two curves can’t tell you"</h2>
@@ -32,9 +35,10 @@ view Method() {
   <details>
     <summary>"How the curves are worked out"</summary>
     <p>
-      "The idea is Alexander Borbély’s two-process model of sleep. The week is followed a minute at "
-      "a time, and each minute is exactly one of sleep, work, travel or free time. Travel counts as "
-      "awake, so there’s no dozing on the plane."
+      "The idea is Alexander Borbély’s two-process model of sleep. "
+      "The {words.period(editor.roster)} is followed a minute at a time, and each minute is "
+      "exactly one of sleep, work, travel or free time. Travel counts as awake, so there’s no "
+      "dozing on the plane."
     </p>
     <p>
       "Pressure rises toward 100 with a time constant of 18.2\u{a0}hours, and falls toward 0 "

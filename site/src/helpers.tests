@@ -36,6 +36,16 @@ pub fn always_in_bed(flight: Int, roster: Roster = original) -> Plan {
   Plan.checked(roster, sleeps, flight) else panic("it fits")
 }
 
+pub fn random_roster(edit rng: Rng) -> Roster {
+  Roster {
+    days: 1 + rng.below(7),
+    nights: 1 + rng.below(7),
+    day_start: 240 + 15 * rng.below(17),
+    bus_length: 15 + 15 * rng.below(4),
+    drive_length: 15 + 15 * rng.below(20),
+  }
+}
+
 // The flight is at any time, and anything from none to all of the time off is slept.
 pub fn random_plan(edit rng: Rng, roster: Roster = original) -> Plan {
   earliest = roster.earliest_flight()

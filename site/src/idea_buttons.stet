@@ -12,7 +12,7 @@ pub view IdeaButtons() {
     </div>
     <p id="hint" role="status">
       if editor.latest_idea is some(idea) {
-        {idea.hint()}
+        {idea.hint(editor.roster)}
       } else {
         "Can you lift the first night’s dip? And if you do, where does the lowest hour go?"
       }

@@ -1,6 +1,6 @@
 // Ready-made changes to try. Each goes on top of the reader's plan, so they can be combined.
 import ./plan { Plan, shortest_sleep }
-import ./roster { Roster }
+import ./roster { Roster, original }
 import ./samples { day_sleep }
 import ./week { Span, hour, on_day }
 
@@ -11,11 +11,12 @@ pub table Idea | label: Str {
   later_flight | "Sleep, then fly"
 }
 
-pub fn Idea.hint(self) -> Str {
+pub fn Idea.hint(self, roster: Roster) -> Str {
   match self {
     :nap => "A nap lets out some pressure. Drag it into the morning, when there’s less to let out."
-    :sleep_in =>
+    :sleep_in if roster == original =>
       "Late sleep pulls the body clock later. Does the dip go away, or just catch the bus?"
+    :sleep_in => "Late sleep pulls the body clock later. Does the dip go away, or just move?"
     :longer_days => "Pressure that’s left when you wake is carried into the next night."
     :later_flight =>
       "A sleep at camp lets out pressure before the trip. Waiting up only adds hours awake."

@@ -3,6 +3,7 @@ import ./moves
 import ./roster { original }
 import ./samples { sample, sample_for }
 import ./week { at }
+import ./body
 
 test "an idea fits any plan, and keeps the sleeps that aren't in its way" (
   roster: Roster,
@@ -65,4 +66,13 @@ test "every idea that's offered changes the sample, inside the scene that it sho
 ) {
   expect samples.is_sample(idea.applied_to(sample_for(roster))) == not idea.suits(roster)
   if idea.suits(roster) { expect idea.scene(roster).covers(idea.sleeps(roster)[0]) }
+}
+
+test "sleeping in pulls the clock later on every roster, as its hint says" (roster: Roster) {
+  plan = sample_for(roster)
+  lags = [plan, Idea.sleep_in.applied_to(plan)].map(it => {
+    body.follow(it.activities())[roster.first_night().from].clock_lag()
+  })
+
+  expect lags[0] < lags[1]
 }

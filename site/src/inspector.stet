@@ -11,10 +11,13 @@ pub view Inspector() {
       some(:flight) => {
         <h3>"The trip home"</h3>
         <Stepper grip={:flight} label="Flight"/>
-        <p class="note">"Then an hour’s drive, home at {words.time(editor.shown.trip().to)}."</p>
+        <p class="note">
+          "Then {words.drive(editor.roster)}, home at {words.time(editor.shown.trip().to)}."
+        </p>
       }
       else => <p class="note">
-        "Drag a sleep or the flight, or choose one and use the arrow keys. The strip above scrolls the week."
+        "Drag a sleep or the flight, or choose one and use the arrow keys. "
+        "The strip above scrolls the {words.period(editor.roster)}."
       </p>
     }
   </div>

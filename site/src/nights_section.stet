@@ -5,6 +5,7 @@ import ./editor
 import ./nights { Night, nights_of }
 import ./nights_table { NightsTable }
 import ./plan { Activity }
+import ./roster { original }
 import ./words
 
 pub view NightsSection() {
@@ -14,9 +15,15 @@ pub view NightsSection() {
     <div class="prose">
       <h2>"The dip moves, but it doesn’t leave"</h2>
       <p>
-        "Stack your nights one above another, and you can watch the clock trail after the roster. "
-        "In the sample plan the lowest hour slides out of the shift, across the bus ride and into "
-        "breakfast. By the time the clock has got going, you’re on the plane."
+        if editor.roster == original {
+          "Stack your nights one above another, and you can watch the clock trail after the roster. "
+          "In the sample plan the lowest hour slides out of the shift, across the bus ride and into "
+          "breakfast. By the time the clock has got going, you’re on the plane."
+        } else {
+          "Stack your nights one above another, and you can see how far the clock follows your "
+          "roster. In the original roster’s sample, the lowest hour slides out of the shift, across "
+          "the bus ride and into breakfast. On yours it may fall somewhere else."
+        }
       </p>
     </div>
     <figure class="panel dark">

@@ -27,7 +27,7 @@ pub view Overview() {
     on.pointercancel={@is_held = false}
   >
     <div class="plot">
-      <Plot span={editor.timeline} label="The whole week">
+      <Plot span={editor.timeline} label="The whole {words.period(editor.roster)}">
         <Curve line={:alertness} points={@alertness} is_faint={true}/>
       </Plot>
       <LowestBand span={editor.timeline} lowest={editor.lowest}/>

@@ -2,6 +2,7 @@
 import test_tabs { BrowserTab, css, open_tab, wait }
 import ./helpers { drawn_level, drawn_span, open_planner, readout }
 import ./ideas { Idea }
+import ./roster { original }
 import ./week { Span, at }
 
 with test_tabs
@@ -76,7 +77,7 @@ test "each plan in the history keeps the hint of the last idea that went into it
   for idea in Idea.all {
     tab.click(idea.label)
     tab.press_in("Monday’s sleep", "left")
-    hints.grow_by(2, idea.hint())
+    hints.grow_by(2, idea.hint(original))
   }
 
   tab.click("Back to the sample")
@@ -98,7 +99,7 @@ test "a hint goes when its idea is taken out by hand, or another tab changes the
   tab = open_planner()
   question = hint(tab)
   tab.click("Nap before the first night")
-  expect hint(tab) == Idea.nap.hint()
+  expect hint(tab) == Idea.nap.hint(original)
   remover = if each(true, false) { tab } else { open_tab("/") }
   remover.press_in("Wednesday’s nap", "delete")
   tab.press_in("Flight home", "right")

@@ -7,7 +7,7 @@ pub view Readouts() {
   <dl>
     <Readout
       id="week-low"
-      title="Lowest waking hour of the week"
+      title="Lowest waking hour of the {words.period(editor.roster)}"
       now={editor.lowest}
       before={editor.usual_lowest}
     />

@@ -1,6 +1,8 @@
 import random
 import test_tabs { css }
-import ./helpers { drag_by, open_planner, pull, random_plan, readout, show_plan }
+import ./helpers {
+  drag_by, longest, open_planner, pull, random_plan, random_roster, readout, show_plan,
+}
 import ./ideas { Idea }
 import ./plan { Plan }
 import ./roster { original }
@@ -66,13 +68,13 @@ test "the hint says what the camp sleep does, with it there or removed" {
 }
 
 test "no hint tells the reader to give up a sleep" {
-  hint = Idea.all[each(0..Idea.all.size)].hint().lower_ascii()
+  hint = Idea.all[each(0..Idea.all.size)].hint(each(original, longest)).lower_ascii()
   expect ["remove", "delete", "skip", "drop", "stay up"].filter(order => hint.contains(order)) == []
 }
 
 // A plain model of the card, which goes by the plan's sleeps and never looks at the curve.
 fn expected_drive_card(plan: Plan) -> List<Text> {
-  home = plan.flight + 210
+  home = plan.flight + 150 + plan.roster.drive_length
   earlier = plan.sleeps.filter(sleep => sleep.to <= home)
   woke = earlier.map(sleep => sleep.to).max() else (-12 * hour)
   slept = [24, 48].map(hours => {
@@ -80,7 +82,7 @@ fn expected_drive_card(plan: Plan) -> List<Text> {
   })
 
   drive_card(
-    words.day_and_times(plan.roster, Span(home - hour, hour)),
+    words.day_and_times(plan.roster, Span { from: plan.flight + 150, to: home }),
     words.duration(home - woke),
     words.duration(slept[0]),
     words.duration(slept[1]),
@@ -91,8 +93,10 @@ test "whatever the plan, the drive card has its times, hours awake and sleep, an
   set_time_limit(120s)
   tab = open_planner()
   var rng = random.new(1)
+  is_original = each(true, false)
   for _ in 0..40 {
-    plan = random_plan(edit rng)
+    plan =
+      random_plan(edit rng, roster: if is_original { original } else { random_roster(edit rng) })
     show_plan(tab, plan)
     expect readout(tab, "drive-home") == expected_drive_card(plan)
   }

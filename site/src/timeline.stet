@@ -28,7 +28,7 @@ pub view Timeline() {
     <div
       id="timeline"
       role="group"
-      aria-label="The week’s timeline"
+      aria-label="The {words.period(editor.roster)}’s timeline"
       tabindex="0"
       on.scroll={viewport.measure()}
     >
@@ -71,7 +71,7 @@ view Curves() {
   <div class="plot">
     <Plot
       span={editor.timeline}
-      label="The week’s curves, lowest {words.day_and_times(editor.roster, editor.lowest.span)}"
+      label="The {words.period(editor.roster)}’s curves, lowest {words.day_and_times(editor.roster, editor.lowest.span)}"
     >
       <Curve line={:pressure} points={@pressure} is_faint={true}/>
       <Curve line={:rhythm} points={@rhythm} is_faint={true}/>

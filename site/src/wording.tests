@@ -1,9 +1,12 @@
 // The page never declares anyone fit to work or drive.
 import test_tabs { BrowserTab, css, open_tab }
-import ./helpers { always_in_bed, open_planner, show_plan, sleepless }
+import ./helpers {
+  always_in_bed, four_and_four, longest, open_planner, shortest, show_plan, sleepless,
+}
 import ./ideas { Idea }
 import ./samples { sample }
 import ./week { Weekday, at }
+import ./words
 
 // No list can name every way to give a verdict, so this one has all that the page may say instead.
 // Only add a line once you've read it, and nobody could take it as leave to work or drive.
@@ -64,6 +67,10 @@ fn is_figure(word: Str) -> Bool {
 // The sentences and labels on a screen, with a # for each run of figures.
 fn phrases_in(screen: Str) -> List<Text> {
   var text = screen.replace("\u{a0}", " ")
+
+  // A day's number goes with its weekday, which is a figure too.
+  for number in reverse 0..=16 { text = text.replace(", day {number}", "") }
+
   for mark in `[]<>()"`.chars { text = text.replace("{mark}", "\n") }
 
   var phrases = List<Text>()
@@ -82,6 +89,7 @@ fn phrases_in(screen: Str) -> List<Text> {
 test phrases_in {
   "Awake 23 h 48 min by the end"                   => ["Awake # by the end"]
   "Home at Sat 11:30. No dramas. [Undo, disabled]" => ["Home at #", "No dramas.", "Undo"]
+  "Home on Tue, day 16, 11:30, a good day"         => ["Home on # a good day"]
   "Curve at 71 ✓"                                  => ["Curve at # ✓"]
 }
 
@@ -162,4 +170,36 @@ test "however good or bad the plan, and whatever is chosen, the page calls nobod
     expect tab.is_visible("Remove")
     expect_no_all_clear(tab)
   }
+}
+
+test "on any other roster, the page calls nobody fit, and doesn't speak of the original's week"
+    with test_tabs {
+  set_time_limit(240s)
+  tab = open_planner()
+  tab.click("How the curves are worked out")
+  roster = each(shortest, four_and_four, longest)
+  flight = roster.latest_flight()
+  for plan in [sleepless(flight, roster: roster), always_in_bed(flight, roster: roster)] {
+    show_plan(tab, plan)
+    tab.click("Flight home")
+    expect_no_all_clear(tab)
+  }
+
+  tab.type("Drive home", words.duration(300))
+  expect tab.has_text(css("#sleep-lost"), "of sleep was lost.")
+  expect_no_all_clear(tab)
+
+  tab.click("Back to the sample")
+  for idea in Idea.all.filter(idea => idea.suits(roster)) {
+    tab.click(idea.label)
+    tab.click(css("#sleep-0"))
+    expect_no_all_clear(tab)
+    rest = tab.screen().cut_text("Now move the sleep").1 else panic("no roster")
+    for phrase in ["the week", "The week", "catch the bus", "In the sample plan", "got going"] {
+      expect not rest.contains(phrase)
+    }
+  }
+
+  tab.click("Flight home")
+  expect tab.texts(css("#inspector p"))[0].starts_with("Then a drive of 5 h, home at ")
 }

@@ -182,3 +182,14 @@ Bus, each way:
 Drive home
 Drive home:
 These keep your changes, where there’s room.
+The swing’s curves, lowest #
+The strip above scrolls the swing.
+Lowest waking hour of the swing
+The swing is followed a minute at a time, and each minute is exactly one of sleep, work, travel or free time.
+Then a drive of # home at #
+Does the dip go away, or just move?
+Stack your nights one above another, and you can see how far the clock follows your roster.
+In the original roster’s sample, the lowest hour slides out of the shift, across the bus ride and into breakfast.
+On yours it may fall somewhere else.
+# of sleep was lost.
+As the last night shift starts, the body clock has moved # earlier.

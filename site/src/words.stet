@@ -9,6 +9,11 @@ pub fn clock_face(minutes_since_midnight: Int) -> Text {
 
 pub fn time(minute: Int) -> Text { clock_face(time_of_day(minute)) }
 
+// What to call all that the timeline shows.
+pub fn period(roster: Roster) -> Str {
+  if roster.rows() == 7 { "week" } else { "swing" }
+}
+
 // In a swing of over a week the weekdays come round again, so each day has its number too.
 pub fn has_day_numbers(roster: Roster) -> Bool { roster.rows() > 7 }
 
@@ -44,6 +49,11 @@ pub fn duration(minutes: Int) -> Text {
   if minutes % hour == 0 { return unbroken("{minutes / hour} h") }
   if minutes < hour { return unbroken("{minutes} min") }
   unbroken("{minutes / hour} h {minutes % hour} min")
+}
+
+pub fn drive(roster: Roster) -> Text {
+  if roster.drive_length == hour { return "an hour’s drive" }
+  "a drive of {duration(roster.drive_length)}"
 }
 
 // A sleep that starts in the small hours belongs to the evening before.
