@@ -1,8 +1,9 @@
 .blocks { position: relative; z-index: 1; height: 3rem; margin-top: 4px; background: var(--free); font-size: 0.8125rem; font-weight: 600; }
 .block, .body { display: flex; align-items: center; justify-content: center; height: 100%; white-space: nowrap; }
 .work { background: var(--work); color: white; }
-.bus { background: var(--travel); color: var(--night); font-size: 0.625rem; }
+.bus { container-type: inline-size; background: var(--travel); color: var(--night); font-size: 0.625rem; }
 .bus span { rotate: -90deg; }
+@container (width < 8px) { .bus span { display: none; } }
 .free {
   container-type: inline-size;
   display: flex;
@@ -36,8 +37,9 @@
 .body span { margin-left: 0.3rem; }
 @container (width < 5.8rem) { .body span { display: none; } }
 
-.body div { display: grid; place-content: center; flex-basis: 0; min-width: 0; height: 100%; }
+.body div { container-type: inline-size; display: grid; place-content: center; flex-basis: 0; min-width: 0; height: 100%; }
 .body div + div { border-left: 1px dashed var(--night); }
+@container (width < 1rem) { .body div :global(svg) { display: none; } }
 
 /* The ends are held from just outside, so that even the shortest nap has a middle to grab. */
 .edge { position: absolute; inset-block: 0; width: 14px; border-radius: 4px; cursor: col-resize; }

@@ -41,6 +41,10 @@ polyline.line-before { stroke-width: 1.5; stroke-dasharray: 4 4; }
 .axis .first { translate: none; }
 .axis b { color: var(--night-text); }
 
+/* A day with a number goes under its time, where it can't run into the next label. */
+.numbered { height: 2.5rem; }
+.numbered b { position: absolute; top: 100%; left: 50%; translate: -50%; }
+
 .lane { position: relative; height: var(--lane-height, 1.75rem); margin-top: 4px; border-radius: 6px; overflow: clip; }
 .run { container-type: inline-size; height: 100%; font-size: 0.75rem; line-height: 1.75rem; text-align: center; }
 @container (width < 3.6rem) { .run span { display: none; } }

@@ -98,7 +98,9 @@ pub view LowestBand(span: Span, lowest: Reading, label: Str = "") {
 
 // Given a roster, it names the days too.
 pub view Axis(span: Span, hours_apart: Int = 6, days_of: Roster? = none) {
-  <div class="axis" aria-hidden="true">
+  is_numbered = days_of is some(roster) and words.has_day_numbers(roster)
+
+  <div class="axis" class.numbered={is_numbered} aria-hidden="true">
     for minute in hours_in(span) {
       if time_of_day(minute) % (hours_apart * hour) != 0 { continue }
       <span class.first={minute == span.from} style.left="{percent_along(span, minute)}%">

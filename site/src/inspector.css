@@ -6,7 +6,7 @@ b { color: var(--night-text); }
 
 @media (width < 44rem) {
   #inspector { min-height: 5rem; }
-  #inspector h3 { width: 100%; font-size: 0.875rem; }
+  #inspector h3 { align-content: center; width: calc(100% - 6.5rem); min-width: 0; min-height: 2rem; margin-right: 6.5rem; font-size: 0.875rem; line-height: 1rem; }
   .stepper { flex-grow: 1; }
   .remove { position: absolute; top: 0; right: 0; }
 }

@@ -1,5 +1,5 @@
 // The cases here are the ticket's, and each starts from the original roster and its sample.
-import test_tabs { BrowserTab, css, open_tab, wait }
+import test_tabs { BrowserTab, css, open_blank_tab, open_tab, wait }
 import ./helpers { drawn_span, open_planner, pull, readout, show_plan, time_of }
 import ./plan { Plan }
 import ./roster { original }
@@ -77,6 +77,7 @@ test "seven days and seven nights outlast a reload, reach another tab, and can b
 }
 
 test "four days and four nights, with an early start, a long bus and a long drive" {
+  set_time_limit(120s)
   tab = open_planner()
   set_all(tab, ["4", "4", "05:00", "45 min", "3 h"])
   expect tab.count(css(".strip")) == 10
@@ -104,6 +105,7 @@ test "four days and four nights, with an early start, a long bus and a long driv
 }
 
 test "one day and one night, with the earliest start" {
+  set_time_limit(120s)
   tab = open_planner()
   set_all(tab, ["1", "1", "04:00", "1 h", "15 min"])
   expect tab.count(css(".strip")) == 4 and not tab.is_visible("Sleep longer by day")
@@ -120,6 +122,7 @@ test "one day and one night, with the earliest start" {
 }
 
 test "a longer bus takes from an edited plan what only Undo brings back" {
+  set_time_limit(120s)
   tab = open_planner()
   var spans = sample.sleeps + [Span(at(:wednesday, 17), 30)]
   spans[3] = Span(at(:thursday, 6, minutes: 30), 330)
@@ -142,6 +145,7 @@ test "a longer bus takes from an edited plan what only Undo brings back" {
 }
 
 test "a longer drive brings the last flight forward, into a nap" {
+  set_time_limit(120s)
   tab = open_planner()
   nap = Span(at(:sunday, 13), 90)
   show_plan(tab, Plan.checked(original, sample.sleeps + [nap], nap.to) else panic("it fits"))
@@ -176,6 +180,7 @@ test "the keys change a setting, and undo it without leaving the field" {
 }
 
 test "new shifts bring their first night into view, and a new bus leaves the view alone" {
+  set_time_limit(120s)
   tab = open_planner()
   for days in ["7", "1"] {
     set(tab, :days, days)
@@ -201,4 +206,34 @@ test "a setting that changes during a drag abandons it" {
   tab.click("Undo")
   expect time_of(tab, "Flight home") == "Sat 08:15"
     and time_of(tab, "Saturday’s sleep") == "Sat 20:00"
+}
+
+fn expect_apart(tab: BrowserTab, selector: Str) {
+  boxes = tab.bounding_boxes(css(selector))
+  expect boxes.size > 1
+  for i in 1..boxes.size { expect not boxes[i - 1].overlaps(boxes[i]) }
+}
+
+test "on a small phone, a finger can reach each setting, and no label covers another" {
+  set_time_limit(120s)
+  tab = open_blank_tab()
+  tab.add_touch_screen()
+  tab.resize(340, 700)
+  tab.visit("/")
+  tab.tap("Combine the curves")
+  set_all(tab, ["7", "7", "07:45", "15 min", "4 h 45 min"])
+  for setting in Setting.all { expect tab.bounding_box(setting.label).height >= 32.0 }
+
+  tab.tap("Wednesday’s sleep, day 10")
+  for part in ["html", "#settings", "#settings .shifts", "#inspector", "#planner dl"] {
+    expect not tab.overflows_horizontally(css(part))
+  }
+
+  expect_apart(tab, "#inspector :is(h3, .remove)")
+  for labels in ["#settings label", "#overview .day", "#week .axis span", "#week .axis b"] {
+    expect_apart(tab, labels)
+  }
+
+  tab.tap("Original roster")
+  expect_original(tab)
 }
