@@ -43,6 +43,19 @@ fn later_trip(roster: Roster) -> Span {
 }
 
 fn Idea.sleeps(self, roster: Roster) -> List<Span> {
+  claim every sleep in result {
+    roster.timeline().covers(sleep) and sleep.length() >= 15 and roster.is_off_duty(sleep)
+  }
+
+  claim every i in 0..result.size {
+    every j in 0..i { result[j].to <= result[i].from }
+  }
+
+  claim every sleep in result {
+    sleep.to
+      <= if self == :later_flight { later_trip(roster).from } else { roster.earliest_flight() }
+  }
+
   match self {
     :nap => [Span(roster.duty(roster.days).from - 90 - 2 * hour, 2 * hour)]
     :sleep_in => [Span(on_day(roster.days + 1, 1), 8 * hour + 30)]

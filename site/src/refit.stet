@@ -76,29 +76,61 @@ fn total_sleep(plan: Plan) -> Int { plan.sleeps.sum(sleep => sleep.length()) }
 
 fn with_travel_of(roster: Roster, plan: Plan) -> Plan {
   require has_same_shifts(plan.roster, roster)
+  claim result.roster == roster and is_nearest_flight(result.flight, plan.flight, roster)
+  claim loses_only_to_travel(plan, result)
+  claim never panics
 
   flight = plan.flight.clamp(roster.earliest_flight(), roster.latest_flight())
   trip = Span(flight, roster.trip_length())
-  sleeps = plan.sleeps
-    .map(sleep => clear_of_buses(clear_of(sleep, plan.trip(), trip), plan.roster, roster))
-    .filter(sleep => sleep.length() >= shortest_sleep)
-  Plan.checked(roster, sleeps, flight) else panic("a trimmed sleep still overlaps")
-}
-
-// A block that has changed from `was` to `now` still overlaps its old place. So it can't split a
-// sleep, which stays on its own side, and has a length of zero or less if nothing is left of it.
-fn clear_of(sleep: Span, was: Span, now: Span) -> Span {
-  if sleep.from < was.from {
-    Span { ..sleep, to: min(sleep.to, now.from) }
-  } else {
-    Span { ..sleep, from: max(sleep.from, now.to) }
+  trimmed = plan.sleeps.map(sleep => clear_of_travel(sleep, plan, roster, trip))
+  sleeps = trimmed.filter(sleep => sleep.length() >= shortest_sleep)
+  after = Plan.checked(roster, sleeps, flight) else panic("a trimmed sleep still overlaps")
+  prove every i, sleep in plan.sleeps {
+    every part: Span {
+      if sleep.covers(part) and part.to - part.from >= 15 and is_clear_of_travel(part, after) {
+        trimmed[i].covers(part) and after.sleeps.has(trimmed[i])
+      }
+    }
   }
+
+  after
 }
 
-fn clear_of_buses(sleep: Span, before: Roster, after: Roster) -> Span {
+// What's left of a sleep, whose length is zero or less if that's nothing.
+fn clear_of_travel(sleep: Span, plan: Plan, roster: Roster, trip: Span) -> Span {
+  require has_same_shifts(plan.roster, roster) and plan.sleeps.has(sleep)
+  require roster.timeline().covers(trip) and trip.from < trip.to
+  require not trip.is_apart_from(plan.trip())
+  claim sleep.from <= result.from <= roster.end() and 0 <= result.to <= sleep.to
+  claim roster.is_off_duty(result) and trip.is_apart_from(result)
+  claim every part: Span {
+    if sleep.covers(part)
+        and part.from < part.to
+        and roster.is_off_duty(part)
+        and trip.is_apart_from(part) {
+      result.covers(part)
+    }
+  }
+
+  claim never panics
+
+  // Travel that has changed still overlaps its old place. So it can't split a sleep, which stays on
+  // its own side of it.
   var left = sleep
-  for index in 0..after.days + after.nights {
-    left = clear_of(left, before.duty(index), after.duty(index))
+  if sleep.from < plan.flight {
+    left.to = min(left.to, trip.from)
+  } else {
+    left.from = max(left.from, trip.to)
+  }
+
+  for index in 0..roster.days + roster.nights {
+    invariant every earlier in 0..index { roster.duty(earlier).is_apart_from(left) }
+
+    if sleep.from < roster.shift(index).from {
+      left.to = min(left.to, roster.duty(index).from)
+    } else {
+      left.from = max(left.from, roster.duty(index).to)
+    }
   }
 
   left
