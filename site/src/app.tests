@@ -1,5 +1,6 @@
 import test_tabs { css, open_tab }
-import ./helpers { open_planner }
+import ./helpers { longest, open_planner, shortest, show_plan }
+import ./samples { sample_for }
 
 with test_tabs
 
@@ -40,4 +41,11 @@ test "the page fits a small phone" {
 test "nothing panics under random use" {
   set_time_limit(120s)
   open_planner().run_random_steps(60)
+}
+
+test "nothing panics under random use of the shortest or the longest swing" {
+  set_time_limit(240s)
+  tab = open_planner()
+  show_plan(tab, sample_for(each(shortest, longest)))
+  tab.run_random_steps(60)
 }

@@ -1,10 +1,10 @@
 // What a press on the roster takes hold of.
 import test_tabs { BrowserTab, css, open_blank_tab, wait }
-import ./helpers { drawn_span, show_plan }
+import ./helpers { drawn_span, longest, shortest, show_plan }
 import ./plan { Plan }
-import ./roster { original }
-import ./samples { sample }
-import ./week { Span, at, week_end }
+import ./roster { Roster, original }
+import ./samples { sample, sample_for }
+import ./week { Span, at }
 
 with test_tabs
 
@@ -69,24 +69,22 @@ fn expect_ends_within_reach(tab: BrowserTab, pointer: Pointer) {
   }
 }
 
-test "a press on a block's middle takes that block, and the chosen sleep's ends can be pressed" {
-  set_time_limit(120s)
-  pointer = each(Pointer.mouse, :finger)
-  tab = open_for(pointer, sample)
-  (length, gap) = each((15, 0), (15, 15), (30, 75), (90, 90), (165, 0), (180, 0), (180, 30))
+fn expect_all_within_reach(pointer: Pointer, roster: Roster, length: Int, gap: Int) {
+  tab = open_for(pointer, sample_for(roster))
 
-  // This sleep is the gap away from each end of the week, from the trip, and from the shortest nap.
-  flight = at(:saturday, 15)
+  // This sleep is the gap away from each end of the timeline, from the trip, and from the shortest
+  // nap.
+  flight = roster.earliest_flight() + 510
   sleeps = [
     Span(gap, length),
     Span(2 * gap + length, 15),
     Span(flight - 2 * gap - length - 15, 15),
     Span(flight - gap - length, length),
-    Span(flight + original.trip_length() + gap, length),
-    Span(week_end - 2 * gap - length - 15, 15),
-    Span(week_end - gap - length, length),
+    Span(flight + roster.trip_length() + gap, length),
+    Span(roster.end() - 2 * gap - length - 15, 15),
+    Span(roster.end() - gap - length, length),
   ]
-  show_plan(tab, Plan.checked(original, sleeps, flight) else panic("it fits"))
+  show_plan(tab, Plan.checked(roster, sleeps, flight) else panic("it fits"))
 
   trip = ".trip .body"
   rows: List<List<Text>> = [
@@ -105,4 +103,16 @@ test "a press on a block's middle takes that block, and the chosen sleep's ends 
       if chosen != trip { expect_ends_within_reach(tab, pointer) }
     }
   }
+}
+
+test "a press on a block's middle takes that block, and the chosen sleep's ends can be pressed" {
+  set_time_limit(120s)
+  pointer = each(Pointer.mouse, :finger)
+  (length, gap) = each((15, 0), (15, 15), (30, 75), (90, 90), (165, 0), (180, 0), (180, 30))
+  expect_all_within_reach(pointer, original, length, gap)
+}
+
+test "the same holds on the shortest and the longest swing" {
+  set_time_limit(240s)
+  expect_all_within_reach(:finger, each(shortest, longest), 15, 0)
 }

@@ -3,10 +3,12 @@
 import random
 import test_tabs { BrowserTab, css }
 import ./handles { Place }
-import ./helpers { always_in_bed, open_planner, random_plan, show_plan, sleepless }
+import ./helpers {
+  always_in_bed, four_and_four, open_planner, random_plan, shortest, show_plan, sleepless,
+}
 import ./ideas { Idea }
 import ./plan { Plan }
-import ./roster { original }
+import ./roster { Roster, original }
 import ./samples { sample }
 import ./runs { runs_in }
 import ./week { Span, at, day }
@@ -141,5 +143,19 @@ test "whatever the plan and whatever is chosen, the curve's level decides no col
     for night in 0..plan.roster.rows() {
       expect_true_colors(tab, ":nth-child({night + 1} of .strip)", plan, Span(night * day, day))
     }
+  }
+}
+
+// The second roster has numbered days, and the longest drive.
+test "on other rosters too, the curve's level decides no color or icon" {
+  set_time_limit(960s)
+  tab = open_planner()
+  roster = each(shortest, Roster { ..four_and_four, days: 2, drive_length: 300 })
+  var seen = Map<Text, Text>()
+  flight = roster.latest_flight()
+  for plan in [sleepless(flight, roster: roster), always_in_bed(flight, roster: roster)] {
+    show_plan(tab, plan)
+    expect_same_looks(tab, edit seen, "body", "body")
+    expect_true_colors(tab, "#overview", plan, roster.timeline())
   }
 }

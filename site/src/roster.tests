@@ -60,7 +60,7 @@ test "the longest swing is drawn to its end, and can be dragged there" {
 
 test "with a long drive, sleeping before the flight keeps the rest of the night at home" {
   tab = open_planner()
-  show_plan(tab, sample_for(Roster { ..original, drive_length: 180 }))
+  tab.type("Drive home", "3\u{a0}h")
   tab.click("Sleep, then fly")
   expect drawn_span(tab, css("#sleep-6")) == Span(on_day(6, 7, minutes: 30), 330)
   expect drawn_span(tab, css("#sleep-5")) == Span(on_day(6, 20, minutes: 30), 630)

@@ -36,6 +36,11 @@ test "no number on the page can be parted from its unit" with test_tabs {
   tab.type("Days of sleeping by day", "3")
   tab.click("Tuesday’s sleep")
   expect breakable_lengths(tab.screen()) == []
+
+  tab.click("Sleep, then fly")
+  tab.type("Drive home", duration(285))
+  tab.click("Flight home")
+  expect tab.has_text(css("#sleep-lost"), "was lost") and breakable_lengths(tab.screen()) == []
 }
 
 test "days have numbers only with more than seven rows, and the first Monday is day 1" {
