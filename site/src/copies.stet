@@ -3,7 +3,11 @@ import ./plan { Plan }
 import ./week { Span, day }
 
 // What a copy can't replace. A duty is a shift with its two buses.
-pub type Obstacle = timeline_end | duty | trip
+pub table Obstacle | reason: Str {
+  timeline_end     | "A copy would run past the timeline’s end."
+  duty             | "A copy would overlap a shift or its bus."
+  trip             | "A copy would overlap the trip home."
+}
 
 // `index` is the copy's, among the plan's sleeps.
 pub data Copied { plan: Plan, index: Int }

@@ -1,6 +1,7 @@
 // The reader's plan, the ways to change it, and what follows from it.
 import storage
 import extra/undo
+import ./copies { Obstacle }
 import ./ideas { Idea }
 import ./moves { Direction, Grip }
 import ./outlook { Outlook }
@@ -161,6 +162,17 @@ pub fn add_nap(gap: Span, middle: Int) {
   index = next.sleeps.size - 1
   @chosen = :sleep(index)
   Window.focus("sleep-{index}")
+}
+
+// These two go by the plan without its drag, which a copy abandons.
+pub fn obstacle_to_copy(index: Int) -> Obstacle? { copies.obstacle_to_copy(@kept, index) }
+
+pub fn copy_sleep(index: Int) {
+  copied = copies.with_copy(@kept, index) else return
+  cancel_drag()
+  if copied.plan != @kept and not replace_plan(copied.plan) { return }
+  @chosen = :sleep(copied.index)
+  viewport.show(copied.plan.sleeps[copied.index])
 }
 
 pub fn remove_sleep(index: Int) {

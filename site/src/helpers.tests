@@ -95,6 +95,14 @@ pub fn drag_by(tab: BrowserTab, target: Str, minutes: Int) {
 
 pub fn time_of(tab: BrowserTab, handle: Str) -> Text? { tab.attribute(handle, "aria-valuetext") }
 
+// Each sleep's bedtime and waking, in the plan's order.
+pub fn sleeps(tab: BrowserTab) -> List<Text> {
+  List.filled_by(tab.count(css(".block.sleep")), index => {
+    block = ".sleep:has(#sleep-{index})"
+    ["start", "finish"].filter_map(end => time_of(tab, css("{block} .{end}"))).join(" to ")
+  })
+}
+
 // How high a line in a figure is drawn at this minute, in whole points.
 pub fn drawn_level(tab: BrowserTab, figure: Str, line: Str, minute: Int) -> Int {
   points = tab.attribute(css("{figure} polyline.line-{line}"), "points") else panic("no line")

@@ -32,6 +32,25 @@ view SleepTimes(index: Int) {
   <button class="ghost small remove" on.click={editor.remove_sleep(index)}>
     <Icon name={icons.x}/>"Remove"
   </button>
+  <CopyButton index={index}/>
+}
+
+view CopyButton(index: Int) {
+  live obstacle = editor.obstacle_to_copy(index)
+
+  <div class="copy">
+    // A button that was really disabled would lose the focus at the end of a run of copies.
+    <button
+      id="copy-sleep"
+      class="ghost small"
+      aria-disabled={@obstacle is not none}
+      aria-describedby="copy-note"
+      on.click={editor.copy_sleep(index)}
+    >
+      <Icon name={icons.copy_plus}/>"Copy to next day"
+    </button>
+    <p id="copy-note" class="note" role="status">{@obstacle?.reason else ""}</p>
+  </div>
 }
 
 view Stepper(grip: Grip, label: Str) {

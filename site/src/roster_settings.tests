@@ -1,6 +1,6 @@
 // The cases here are the ticket's, and each starts from the original roster and its sample.
 import test_tabs { BrowserTab, css, open_blank_tab, open_tab, wait }
-import ./helpers { drawn_span, open_planner, pull, readout, show_plan, time_of }
+import ./helpers { drawn_span, open_planner, pull, readout, show_plan, sleeps, time_of }
 import ./plan { Plan }
 import ./roster { original }
 import ./week { Span, at, hour }
@@ -17,14 +17,6 @@ fn set_all(tab: BrowserTab, texts: [Str]) {
 
 fn chosen(tab: BrowserTab) -> Text {
   Setting.all.map(setting => tab.value(setting.label)).join(" ")
-}
-
-// Each sleep's bedtime and waking, in the plan's order.
-fn sleeps(tab: BrowserTab) -> List<Text> {
-  List.filled_by(tab.count(css(".block.sleep")), index => {
-    block = ".sleep:has(#sleep-{index})"
-    ["start", "finish"].filter_map(end => time_of(tab, css("{block} .{end}"))).join(" to ")
-  })
 }
 
 fn lost(tab: BrowserTab) -> Text { tab.texts(css("#sleep-lost")).join("") }

@@ -166,6 +166,10 @@ Up earlier
 Up #
 Up later
 Remove
+Copy to next day
+A copy would run past the timeline’s end.
+A copy would overlap a shift or its bus.
+A copy would overlap the trip home.
 # sleep, #
 # No whole hour awake #
 Your roster
