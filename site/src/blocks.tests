@@ -163,7 +163,7 @@ test "no key that's pressed with Alt, Ctrl or Cmd changes any part of a block" {
   ] {
     tab.focus(part)
     for held in ["alt", "ctrl", "meta", "ctrl+alt", "alt+shift", "ctrl+shift", "meta+shift"] {
-      for key in ["left", "right", "up", "down", "delete", "backspace"] {
+      for key in ["left", "right", "up", "down", "delete", "backspace", "enter"] {
         tab.press("{held}+{key}")
         expect tab.is_disabled("Undo") and tab.is_focused(part)
       }

@@ -17,6 +17,7 @@ pub view Inspector() {
       }
       else => <p class="note">
         "Drag a sleep or the flight, or choose one and use the arrow keys. "
+        "Enter goes from a sleep to its buttons. "
         "The strip above scrolls the {words.period(editor.roster)}."
       </p>
     }
@@ -46,11 +47,17 @@ view CopyButton(index: Int) {
       aria-disabled={@obstacle is not none}
       aria-describedby="copy-note"
       on.click={editor.copy_sleep(index)}
+      on.keydown.enter={ignore_if_held(event)}
     >
       <Icon name={icons.copy_plus}/>"Copy to next day"
     </button>
     <p id="copy-note" class="note" role="status">{@obstacle?.reason else ""}</p>
   </div>
+}
+
+// The Enter that brought the focus to the button may still be down.
+fn ignore_if_held(event: KeyEvent) {
+  if event.repeat { event.prevent_default() }
 }
 
 view Stepper(grip: Grip, label: Str) {

@@ -68,7 +68,9 @@ test "the keys carry a nap on for two days, and each copy is a nap of its own" {
   tab.press_in("Add a nap, Wed 06:00–17:30", "enter")
   for _ in 0..12 { tab.press("right") }
 
-  tab.press_in(button, "enter")
+  tab.press("enter")
+  expect tab.is_focused(button) and sleeps(tab) == own_sample + naps[..1]
+  tab.press("enter")
   tab.press("space")
   expect sleeps(tab) == own_sample + naps and tab.is_focused(button)
   expect readout(tab, "week-low")[..2] == ["Thu 05:02–06:02", "Curve at 26, 6 above the sample"]
@@ -177,4 +179,28 @@ test "a copy that has no room isn't made, and the button says why and keeps the 
     expect sleeps(tab) == before and time_of(tab, "Flight home") == "Sat 08:00"
     expect tab.is_disabled("Undo")
   }
+}
+
+test "Enter goes to the button from any part of a sleep, and copies nothing however long it's held" {
+  set_time_limit(120s)
+  tab = open_planner()
+  for part in ["Start of ", "", "End of "] {
+    tab.focus("{part}Monday’s sleep")
+    tab.key_down("enter")
+    tab.key_repeat("enter")
+    tab.key_up("enter")
+    expect tab.is_focused(button) and chosen_times(tab) == "Mon 21:30 to Tue 04:30"
+    expect tab.is_disabled("Undo")
+  }
+
+  tab.press_in("Flight home", "enter")
+  expect tab.is_focused("Flight home")
+}
+
+test "Enter reaches the button after an Undo has left the focused sleep unchosen" {
+  tab = open_planner()
+  tab.press_in("Thursday’s sleep", "right")
+  for key in ["ctrl+z", "enter", "enter"] { tab.press(key) }
+
+  expect chosen_times(tab) == "Fri 07:30 to Fri 13:00" and tab.is_focused(button)
 }

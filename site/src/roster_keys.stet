@@ -31,6 +31,12 @@ pub fn press_on(grip: Grip, event: KeyEvent) {
       event.prevent_default()
       editor.nudge(grip, if event.key == "ArrowLeft" { :earlier } else { :later })
     }
+    // Tab can't take a sleep to its buttons, since it chooses each block on the way.
+    "Enter" if grip != :flight and not event.repeat => {
+      event.prevent_default()
+      editor.choose(grip)
+      Window.focus("copy-sleep")
+    }
     else => {}
   }
 }

@@ -117,6 +117,7 @@ Flight home:
 Add a nap, #
 Combined # less tired0: more tired
 Drag a sleep or the flight, or choose one and use the arrow keys.
+Enter goes from a sleep to its buttons.
 The strip above scrolls the week.
 Lowest waking hour of the week
 Curve at # as in the sample
