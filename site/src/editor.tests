@@ -178,13 +178,17 @@ test "a tab that missed another's save doesn't erase it" {
   expect tab.count(css(".block.sleep")) == 1
 }
 
-type Edit = drag | nudge | nap | remove | idea | reset | setting | original | undo | redo
+type Edit = drag | nudge | nap | next_day | remove | idea | reset | setting | original | undo | redo
 
 fn make_edit(tab: BrowserTab, kind: Edit) {
   match kind {
     :drag => drag_by(tab, "Tuesday’s sleep", 60)
     :nudge => tab.press_in("Flight home", "right")
     :nap => tab.press_in("Add a nap, Thu 13:00–17:30", "enter")
+    :next_day => {
+      tab.click("Monday’s sleep")
+      tab.click("Copy to next day")
+    }
     :remove => tab.press_in("Monday’s sleep", "delete")
     :idea => tab.click("Sleep longer by day")
     :reset => tab.click("Back to the sample")
@@ -259,7 +263,7 @@ test "no Undo or Redo hands the focus from one sleep to another" {
   set_time_limit(120s)
   tab = open_planner()
   tab.click("Stay up, then sleep in")
-  make_edit(tab, each(Edit.nudge, :nap, :remove, :idea, :reset, :original))
+  make_edit(tab, each(Edit.nudge, :nap, :next_day, :remove, :idea, :reset, :original))
   expect_focus_never_strays(tab, () => tab.press("ctrl+z"), () => tab.press("ctrl+shift+z"))
 }
 

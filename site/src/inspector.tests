@@ -1,7 +1,12 @@
 // The first six cases here are the ticket's. Each starts from the original roster and its sample.
 import json
+import random
 import test_tabs { BrowserTab, css, open_blank_tab, open_tab, wait }
-import ./helpers { drag_by, drawn_span, longest, open_planner, readout, show_plan, sleeps, time_of }
+import ./helpers {
+  drag_by, drawn_span, longest, open_planner, pull, random_plan, random_roster, readout, show_plan,
+  sleeps, time_of,
+}
+import ./copies { with_copy }
 import ./ideas { Idea }
 import ./plan { Plan }
 import ./roster { original }
@@ -203,4 +208,77 @@ test "Enter reaches the button after an Undo has left the focused sleep unchosen
   for key in ["ctrl+z", "enter", "enter"] { tab.press(key) }
 
   expect chosen_times(tab) == "Fri 07:30 to Fri 13:00" and tab.is_focused(button)
+}
+
+test "a copy that's already there leaves Redo and the notice of lost sleep alone" {
+  set_time_limit(120s)
+  tab = open_planner()
+  show_plan(tab, plan_with(sample.sleeps + [Span(at(:wednesday, 17), 30)]))
+  tab.type("Bus, each way", "45\u{a0}min")
+  tab.click("Thursday’s sleep")
+  tab.click(button)
+  expect tab.texts(css("#sleep-lost")) == ["15 min of sleep was lost."]
+
+  tab.click("Monday’s sleep")
+  tab.click(button)
+  expect tab.texts(css("#sleep-lost")).join("") == ""
+  tab.click("Undo")
+  tab.click("Thursday’s sleep")
+  tab.click(button)
+  expect tab.is_enabled("Redo")
+}
+
+test "a copy in the middle of a drag abandons it, and takes the sleep as it was" {
+  tab = open_planner()
+  before = sleeps(tab)
+  pull(tab, "Monday’s sleep", hour)
+  expect chosen_times(tab) == "Mon 22:30 to Tue 05:30"
+  tab.press_in(button, "enter")
+  tab.pointer_up()
+  expect sleeps(tab) == before[..2] + before[3..] + ["Tue 21:30 to Wed 04:30"]
+  tab.click("Undo")
+  expect sleeps(tab) == before and tab.is_disabled("Undo")
+}
+
+test "on drawn rosters and plans, one Undo brings back exactly the plan before a copy" {
+  set_time_limit(240s)
+  tab = open_planner()
+  var rng = random.new(5), changes = 0
+  for _ in 0..8 {
+    roster = random_roster(edit rng)
+    plan = random_plan(edit rng, roster: roster)
+    for index in 0..plan.sleeps.size {
+      copied = with_copy(plan, index) else continue
+      if copied.plan == plan { continue }
+      show_plan(tab, plan)
+      tab.press_in(css("#sleep-{index}"), "enter")
+      tab.press("enter")
+      expect tab.stored(:local, "plan") == json.encode(copied.plan) and is_chosen_in_view(tab)
+      tab.press("ctrl+z")
+      expect tab.stored(:local, "plan") == json.encode(plan) and tab.is_disabled("Undo")
+      changes += 1
+      break
+    }
+  }
+
+  expect changes >= 6
+}
+
+test "at any width, the button stays put as the day's name changes, and nothing covers it" {
+  set_time_limit(240s)
+  tab = open_planner()
+  show_plan(tab, sample_for(longest))
+  for width in [320, 390, 704, 1024, 1280] {
+    tab.resize(width, 800)
+    tab.press_in("Tuesday’s sleep, day 9", "enter")
+    place = tab.bounding_box(button)
+    for _ in 0..5 {
+      tab.press("enter")
+      expect tab.bounding_box(button) == place
+    }
+
+    expect note(tab) != "" and not tab.overflows_horizontally(css("#inspector"))
+    boxes = tab.bounding_boxes(css("#inspector :is(h3, button, output, p), #planner dl"))
+    for i, box in boxes { expect not boxes[..i].any(other => other.overlaps(box)) }
+  }
 }
