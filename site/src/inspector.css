@@ -11,7 +11,7 @@ output { color: var(--night-muted); font-size: 0.875rem; }
 b { color: var(--night-text); }
 
 @media (width < 64rem) {
-  #inspector { align-content: start; min-height: 5rem; }
+  #inspector { align-content: center; min-height: 5rem; }
   .copy { flex-basis: 100%; height: 2.25rem; }
 }
 
