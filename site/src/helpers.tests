@@ -1,6 +1,6 @@
 import json
 import random { Rng }
-import test_tabs { BrowserTab, css, open_tab, wait }
+import test_tabs { BrowserTab, css, open_blank_tab, open_tab, wait }
 import ./plan { Plan }
 import ./roster { Roster, original }
 import ./runs { runs_in }
@@ -22,6 +22,40 @@ pub fn open_planner() -> BrowserTab {
   tab.click("Combine the curves")
   wait(100ms)
   tab
+}
+
+// An hour of its timeline is 18 pixels.
+pub fn open_phone() -> BrowserTab {
+  tab = open_blank_tab()
+  tab.add_touch_screen()
+  tab.resize(390, 800)
+  tab.visit("/")
+  tab
+}
+
+pub fn open_phone_planner() -> BrowserTab {
+  tab = open_phone()
+  tab.tap("Combine the curves")
+  wait(100ms)
+  tab
+}
+
+// Lands a finger on a point of a target, takes it through `path`, and lifts it. The path's points
+// are pixels right and down from where it landed.
+pub fn stroke_from(tab: BrowserTab, target: Str, x: F64, y: F64, path: [(F64, F64)]) {
+  tab.finger_down(target, x, y)
+  landed = tab.bounding_box(target)
+  for (right, down) in path {
+    now = tab.bounding_box(target)
+    tab.finger_move(target, x + right + landed.x - now.x, y + down + landed.y - now.y)
+  }
+
+  tab.finger_up()
+}
+
+pub fn stroke(tab: BrowserTab, target: Str, path: [(F64, F64)]) {
+  box = tab.bounding_box(target)
+  stroke_from(tab, target, box.width / 2.0, box.height / 2.0, path)
 }
 
 pub fn show_plan(tab: BrowserTab, plan: Plan) { tab.store(:local, "plan", json.encode(plan)) }
