@@ -1,6 +1,7 @@
 // What a finger does on a phone: taps that slip, drags, and swipes that scroll the page.
+import random { Rng }
 import test_tabs { BrowserTab, css, wait }
-import ./helpers { open_phone_planner, sleeps, stroke, time_of }
+import ./helpers { open_phone_planner, sleeps, stroke, stroke_from, time_of }
 
 with test_tabs
 
@@ -40,4 +41,69 @@ test "a drag is measured from where the finger landed, and stays a drag if it co
   expect sleeps(tab)[3] == "Thu 07:30 to Thu 13:00" and tab.is_disabled("Undo")
   stroke(tab, thursday, [(36.0, 0.0), (9.0, 0.0)])
   expect sleeps(tab)[3] == "Thu 08:00 to Thu 13:30"
+}
+
+// Each kind of part, with the heading of its block.
+const parts = [
+  ("Start of Tuesday’s sleep", "Tuesday’s sleep, 8 h 30 min"),
+  ("Thursday’s sleep", "Thursday’s sleep, 5 h 30 min"),
+  ("Flight home", "The trip home"),
+  ("End of Friday’s sleep", "Friday’s sleep, 5 h 30 min"),
+]
+
+// Three points that are under 15 pixels from where the finger landed. The last is only just.
+fn random_slip(edit rng: Rng) -> List<(F64, F64)> {
+  var path = List<(F64, F64)>()
+  for distance in [14.0 * rng.float(), 14.0 * rng.float(), 14.9] {
+    angle = 6.283 * rng.float()
+    path.push((distance * angle.cos(), distance * angle.sin()))
+  }
+
+  path
+}
+
+test "wherever a tap lands on a part, and however it slips, it takes that part and changes nothing" {
+  set_time_limit(240s)
+  tab = open_phone_planner()
+  var rng = random.new(1)
+  for _ in 0..8 {
+    for (part, block) in parts {
+      box = tab.bounding_box(part)
+      (x, y) = (3.0 + (box.width - 6.0) * rng.float(), 3.0 + (box.height - 6.0) * rng.float())
+      stroke_from(tab, part, x, y, random_slip(edit rng))
+      expect tab.stored(:local, "plan") is none and tab.is_disabled("Undo")
+      expect heading(tab) == block and tab.is_focused(part)
+    }
+  }
+}
+
+test "a tap that slips off a handle onto free time adds no nap" {
+  tab = open_phone_planner()
+  tab.tap(thursday)
+  stroke_from(tab, "End of {thursday}", 24.0, 24.0, [(14.0, 0.0)])
+  expect heading(tab) == "Thursday’s sleep, 5 h 30 min" and tab.is_disabled("Undo")
+}
+
+test "15 pixels sideways or more is a drag of any part, and the keys then go to that part" {
+  set_time_limit(240s)
+  tab = open_phone_planner()
+  (pixels, minutes) = each((15.0, 45), (36.0, 120))
+  for (part, _) in parts {
+    before = tab.attribute(part, "aria-valuenow")?.to_int() else panic("no time")
+    tab.focus("Day shifts")
+    stroke(tab, part, [(pixels, 0.0)])
+    expect tab.attribute(part, "aria-valuenow") == "{before + minutes}"
+    tab.press("right")
+    expect tab.attribute(part, "aria-valuenow") == "{before + minutes + 15}"
+      and tab.value("Day shifts") == "2"
+  }
+}
+
+test "a mouse drags by as little as a quarter of an hour" {
+  tab = open_phone_planner()
+  tab.point_at(thursday, 50.0, 20.0)
+  tab.pointer_down()
+  tab.point_at(thursday, 53.0, 20.0)
+  tab.pointer_up()
+  expect time_of(tab, thursday) == "Thu 07:45"
 }

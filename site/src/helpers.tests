@@ -43,8 +43,10 @@ pub fn open_phone_planner() -> BrowserTab {
 // Lands a finger on a point of a target, takes it through `path`, and lifts it. The path's points
 // are pixels right and down from where it landed.
 pub fn stroke_from(tab: BrowserTab, target: Str, x: F64, y: F64, path: [(F64, F64)]) {
-  tab.finger_down(target, x, y)
+  // This scrolls the point into view, so that the target is measured before the finger changes it.
+  tab.point_at(target, x, y)
   landed = tab.bounding_box(target)
+  tab.finger_down(target, x, y)
   for (right, down) in path {
     now = tab.bounding_box(target)
     tab.finger_move(target, x + right + landed.x - now.x, y + down + landed.y - now.y)
