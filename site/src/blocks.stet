@@ -1,4 +1,5 @@
 // The roster under the timeline's curves, whose sleeps and flight can be dragged.
+import browser
 import icons { Icon }
 import ./chart { Over }
 import ./editor
@@ -98,7 +99,7 @@ view TripBlock() {
 view Handle(grip: Grip, label: Str, children: view(), ...div) {
   live minute = position(editor.shown, grip)
 
-  // A finger's drag chooses a part without moving the focus, so the keys go by what's chosen.
+  // A finger's drag only moves the focus when it's let go, so the keys go by what's chosen.
   live keyed = editor.chosen else grip
 
   <div
@@ -109,13 +110,10 @@ view Handle(grip: Grip, label: Str, children: view(), ...div) {
     aria-valuemax={editor.roster.end()}
     aria-valuenow={@minute}
     aria-valuetext={words.day_and_time(editor.roster, @minute)}
-    on.pointerdown={
-      if event.button == 0 {
-        editor.start_drag(grip, event.id, viewport.minute_at(event.client_x))
-      }
-    }
-    on.pointermove={editor.continue_drag(event.id, viewport.minute_at(event.client_x))}
-    on.pointerup={editor.finish_drag(event.id)}
+    on.pointerdown={if event.button == 0 { editor.start_drag(grip, event) }}
+    on.pointermove={editor.continue_drag(event)}
+    on.pointerup={if editor.finish_drag(event) { take_focus(event) }}
+    on.touchend={prevent_click(event)}
     on.pointercancel={editor.cancel_drag()}
     on.focus={editor.choose(grip)}
     on.keydown={roster_keys.press_on(@keyed, event)}
@@ -123,4 +121,16 @@ view Handle(grip: Grip, label: Str, children: view(), ...div) {
   >
     children()
   </div>
+}
+
+// As a mouse's press does, and unlike Window.focus, this scrolls nothing and draws no ring.
+fn take_focus(event: PointerEvent) {
+  handle = browser.event_of(event.handle)?.current_target?.as<Element>() else return
+  handle.focus(prevent_scroll: true, focus_visible: false)
+}
+
+// The browser would click where a tap lifted, which after a slip may be free time or another sleep.
+// After a scroll there's no click to prevent.
+fn prevent_click(event: BasicEvent) {
+  if browser.event_of(event.handle)?.cancelable == true { event.prevent_default() }
 }

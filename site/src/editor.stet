@@ -2,6 +2,7 @@
 import storage
 import extra/undo
 import ./copies { Obstacle }
+import ./gesture { Gesture }
 import ./ideas { Idea }
 import ./moves { Direction, Grip }
 import ./outlook { Outlook }
@@ -13,7 +14,7 @@ import ./viewport
 import ./week { Span }
 
 // `minutes` is how far the pointer has gone from the minute where it took hold.
-data Drag { grip: Grip, pointer: Int, start: Int, minutes: Int = 0 }
+data Drag { grip: Grip, gesture: Gesture, start: Int, minutes: Int = 0 }
 
 // What Undo and Redo bring back. The roster is a part of the plan.
 pub type Version { plan: Plan, numbering: Int, latest_idea: Idea? }
@@ -129,20 +130,28 @@ pub fn redo_step() {
   if @history.redo(edit restored) { restore(restored) }
 }
 
-pub fn start_drag(grip: Grip, pointer: Int, minute: Int) {
-  if @drag is some(drag) and drag.pointer != pointer { return }
-  @drag = Drag { grip, pointer, start: minute }
+pub fn start_drag(grip: Grip, event: PointerEvent) {
+  if @drag is some(drag) and drag.gesture.pointer != event.id { return }
+  @drag = Drag { grip, gesture: Gesture(event), start: viewport.minute_at(event.client_x) }
   @chosen = grip
 }
 
-pub fn continue_drag(pointer: Int, minute: Int) {
-  held = @drag else return
-  minutes = moves.snap(minute - held.start)
-  if held.pointer == pointer and held.minutes != minutes { @drag = Drag { ..held, minutes } }
+pub fn continue_drag(event: PointerEvent) {
+  var held = @drag else return
+  if held.gesture.pointer != event.id { return }
+  held.gesture.follow(event)
+  if held.gesture.kind == :drag {
+    held.minutes = moves.snap(viewport.minute_at(event.client_x) - held.start)
+  }
+
+  if @drag != held { @drag = held }
 }
 
-pub fn finish_drag(pointer: Int) {
-  if @drag?.pointer == pointer { keep(@shown) }
+// Returns true if this was a finger's tap or drag, and it has been kept.
+pub fn finish_drag(event: PointerEvent) -> Bool {
+  continue_drag(event)
+  gesture = copy @drag?.gesture else return false
+  gesture.pointer == event.id and keep(@shown) and gesture.is_finger and gesture.kind != :scroll
 }
 
 pub fn cancel_drag() { @drag = none }

@@ -9,6 +9,13 @@ const thursday = "Thursday’s sleep"
 
 fn heading(tab: BrowserTab) -> Text { tab.texts(css("#inspector h3")).join("") }
 
+// Brings a part to the middle of the screen, so that a finger has room on every side of it.
+fn scroll_to(tab: BrowserTab, part: Str) {
+  box = tab.bounding_box(part)
+  tab.scroll_by(css("#timeline"), box.x + box.width / 2.0 - 195.0, 0.0)
+  tab.scroll_by(css("#timeline"), 0.0, tab.bounding_box(part).y - 400.0)
+}
+
 test "a tap that slips only chooses the sleep, and its copy has the same times" {
   set_time_limit(120s)
   tab = open_phone_planner()
@@ -68,6 +75,7 @@ test "wherever a tap lands on a part, and however it slips, it takes that part a
   var rng = random.new(1)
   for _ in 0..8 {
     for (part, block) in parts {
+      scroll_to(tab, part)
       box = tab.bounding_box(part)
       (x, y) = (3.0 + (box.width - 6.0) * rng.float(), 3.0 + (box.height - 6.0) * rng.float())
       stroke_from(tab, part, x, y, random_slip(edit rng))
@@ -79,9 +87,10 @@ test "wherever a tap lands on a part, and however it slips, it takes that part a
 
 test "a tap that slips off a handle onto free time adds no nap" {
   tab = open_phone_planner()
-  tab.tap(thursday)
-  stroke_from(tab, "End of {thursday}", 24.0, 24.0, [(14.0, 0.0)])
-  expect heading(tab) == "Thursday’s sleep, 5 h 30 min" and tab.is_disabled("Undo")
+  scroll_to(tab, "Start of Tuesday’s sleep")
+  tab.tap("Tuesday’s sleep")
+  stroke_from(tab, "Start of Tuesday’s sleep", 9.0, 24.0, [(-14.0, 0.0)])
+  expect heading(tab) == "Tuesday’s sleep, 8 h 30 min" and tab.is_disabled("Undo")
 }
 
 test "15 pixels sideways or more is a drag of any part, and the keys then go to that part" {
@@ -90,6 +99,7 @@ test "15 pixels sideways or more is a drag of any part, and the keys then go to 
   (pixels, minutes) = each((15.0, 45), (36.0, 120))
   for (part, _) in parts {
     before = tab.attribute(part, "aria-valuenow")?.to_int() else panic("no time")
+    scroll_to(tab, part)
     tab.focus("Day shifts")
     stroke(tab, part, [(pixels, 0.0)])
     expect tab.attribute(part, "aria-valuenow") == "{before + minutes}"
