@@ -1,7 +1,7 @@
 // What a finger does on a phone: taps that slip, drags, and swipes that scroll the page.
 import random { Rng }
 import test_tabs { BrowserTab, css, wait }
-import ./helpers { open_phone_planner, sleeps, stroke, stroke_from, time_of }
+import ./helpers { expect_swipe_scrolls, open_phone_planner, sleeps, stroke, stroke_from, time_of }
 
 with test_tabs
 
@@ -116,4 +116,20 @@ test "a mouse drags by as little as a quarter of an hour" {
   tab.point_at(thursday, 53.0, 20.0)
   tab.pointer_up()
   expect time_of(tab, thursday) == "Thu 07:45"
+}
+
+test "a swipe from a sleep or the trip leaves the choice alone, so Remove takes the nap" {
+  set_time_limit(120s)
+  tab = open_phone_planner()
+  free = "Add a nap, Thu 13:00–17:30"
+  scroll_to(tab, free)
+  stroke_from(tab, free, 2.75 * 18.0, 24.0, [])
+  expect sleeps(tab)[6] == "Thu 15:00 to Thu 16:30"
+  expect_swipe_scrolls(tab, thursday, [(0.0, -150.0)])
+  expect heading(tab) == "Thursday’s nap, 1 h 30 min"
+  tab.tap("Remove")
+  expect sleeps(tab).size == 6 and sleeps(tab)[3] == "Thu 07:30 to Thu 13:00"
+
+  expect_swipe_scrolls(tab, "Flight home", [(0.0, -150.0)])
+  expect heading(tab) == "" and tab.count(css(".chosen")) == 0
 }

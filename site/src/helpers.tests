@@ -60,6 +60,13 @@ pub fn stroke(tab: BrowserTab, target: Str, path: [(F64, F64)]) {
   stroke_from(tab, target, box.width / 2.0, box.height / 2.0, path)
 }
 
+pub fn expect_swipe_scrolls(tab: BrowserTab, target: Str, path: [(F64, F64)]) {
+  tab.hover(target)
+  before = tab.bounding_box(css("h1")).y
+  stroke(tab, target, path)
+  expect (tab.bounding_box(css("h1")).y - before).abs() > 50.0
+}
+
 pub fn show_plan(tab: BrowserTab, plan: Plan) { tab.store(:local, "plan", json.encode(plan)) }
 
 pub fn sleepless(flight: Int, roster: Roster = original) -> Plan {
