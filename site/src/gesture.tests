@@ -1,7 +1,9 @@
 // What a finger does on a phone: taps that slip, drags, and swipes that scroll the page.
 import random { Rng }
 import test_tabs { BrowserTab, css, wait }
-import ./helpers { expect_swipe_scrolls, open_phone_planner, sleeps, stroke, stroke_from, time_of }
+import ./helpers {
+  expect_swipe_scrolls, open_phone_planner, random_swipe, sleeps, stroke, stroke_from, time_of,
+}
 
 with test_tabs
 
@@ -132,4 +134,43 @@ test "a swipe from a sleep or the trip leaves the choice alone, so Remove takes 
 
   expect_swipe_scrolls(tab, "Flight home", [(0.0, -150.0)])
   expect heading(tab) == "" and tab.count(css(".chosen")) == 0
+}
+
+// Each way that a finger on a part can turn out not to have taken hold of it.
+type Scroll = swipe | swipe_after_drag | interrupted_drag | page_moves | timeline_moves
+
+fn scroll_from(tab: BrowserTab, part: Str, scroll: Scroll, edit rng: Rng) {
+  match scroll {
+    :swipe => expect_swipe_scrolls(tab, part, random_swipe(edit rng))
+    // The page takes 15 pixels for a drag, but Chromium can still turn that into a scroll.
+    :swipe_after_drag => stroke(tab, part, [(15.0, 0.0), (15.0, -150.0)])
+    :interrupted_drag => {
+      tab.finger_down(part, 6.0, 24.0)
+      tab.finger_move(part, 42.0, 24.0)
+      tab.cancel_touch()
+    }
+    // This is what a finger hears when it lands on something that's coasting, and stops it.
+    :page_moves | :timeline_moves => {
+      tab.finger_down(part, 6.0, 24.0)
+      (right, down) = if scroll == :page_moves { (0.0, 4.0) } else { (4.0, 0.0) }
+      tab.scroll_by(css("#timeline"), right, down)
+      tab.finger_up()
+    }
+  }
+}
+
+test "no scroll from any part changes the plan, the choice or the focus" {
+  set_time_limit(240s)
+  tab = open_phone_planner()
+  var rng = random.new(3)
+  (focused, chosen) = each(("Day shifts", ""), ("Monday’s sleep", "Monday’s sleep, 7 h"))
+  tab.focus(focused)
+  for (part, _) in parts {
+    for scroll in Scroll.all {
+      scroll_to(tab, part)
+      scroll_from(tab, part, scroll, edit rng)
+      expect (scroll, heading(tab)) == (scroll, chosen)
+      expect tab.is_focused(focused) and tab.stored(:local, "plan") is none
+    }
+  }
 }

@@ -60,6 +60,13 @@ pub fn stroke(tab: BrowserTab, target: Str, path: [(F64, F64)]) {
   stroke_from(tab, target, box.width / 2.0, box.height / 2.0, path)
 }
 
+// A swipe up or down, at a slant, that slips first and curves away sideways at the end.
+pub fn random_swipe(edit rng: Rng) -> List<(F64, F64)> {
+  down = if rng.chance(0.5) { 120.0 } else { -120.0 }
+  right = 100.0 * rng.float() - 50.0
+  [(right / 10.0, 0.0), (right, down), (-2.0 * right, down)]
+}
+
 pub fn expect_swipe_scrolls(tab: BrowserTab, target: Str, path: [(F64, F64)]) {
   tab.hover(target)
   before = tab.bounding_box(css("h1")).y
