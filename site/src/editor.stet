@@ -36,11 +36,19 @@ pub var sleep_lost = 0
 live version = Version { plan: @kept, numbering: @numbering, latest_idea: @latest_idea }
 pub var history = undo.History<Version>.new()
 var drag: Drag? = none
-pub var chosen: Grip? = none
+var picked: Grip? = none
+
+// A finger picks nothing until it lifts, since the browser may yet take it for a scroll. Meanwhile,
+// what it's dragging shows as chosen.
+pub live chosen: Grip? = if @drag is some(drag) and drag.gesture.is_finger_drag() {
+  drag.grip
+} else {
+  @picked
+}
 
 // The moves require this of a grip, whatever has happened to the plan since it was taken.
 tested claim if @drag is some(drag) { drag.grip.is_in(@kept) }
-tested claim if @chosen is some(chosen) { chosen.is_in(@kept) }
+tested claim if @picked is some(picked) { picked.is_in(@kept) }
 
 // A drag is only a preview until it's let go, so one that's interrupted leaves nothing behind.
 pub live shown = if @drag is some(drag) {
@@ -80,7 +88,7 @@ fn keep(next: Plan) -> ignorable Bool {
 // A grip means nothing in a different plan, whose sleeps may have other indexes.
 fn let_go() {
   @drag = none
-  @chosen = none
+  @picked = none
 }
 
 // Undo would otherwise erase what the other tab did.
@@ -132,8 +140,9 @@ pub fn redo_step() {
 
 pub fn start_drag(grip: Grip, event: PointerEvent) {
   if @drag is some(drag) and drag.gesture.pointer != event.id { return }
-  @drag = Drag { grip, gesture: Gesture(event), start: viewport.minute_at(event.client_x) }
-  @chosen = grip
+  gesture = Gesture(event)
+  @drag = Drag { grip, gesture, start: viewport.minute_at(event.client_x) }
+  if not gesture.is_finger { @picked = grip }
 }
 
 pub fn continue_drag(event: PointerEvent) {
@@ -147,21 +156,24 @@ pub fn continue_drag(event: PointerEvent) {
   if @drag != held { @drag = held }
 }
 
-// Returns true if this was a finger's tap or drag, and it has been kept.
+// Returns true if a finger has just picked the part that it held.
 pub fn finish_drag(event: PointerEvent) -> Bool {
   continue_drag(event)
-  gesture = copy @drag?.gesture else return false
-  gesture.pointer == event.id and keep(@shown) and gesture.is_finger and gesture.kind != :scroll
+  Drag { grip, gesture, .. } = copy @drag else return false
+  if gesture.pointer != event.id or not keep(@shown) { return false }
+  is_picked = gesture.is_finger and gesture.kind != :scroll
+  if is_picked { @picked = grip }
+  is_picked
 }
 
 pub fn cancel_drag() { @drag = none }
 
-pub fn choose(grip: Grip) { @chosen = grip }
+pub fn choose(grip: Grip) { @picked = grip }
 
 pub fn nudge(grip: Grip, direction: Direction) {
   next = moves.nudged(@shown, grip, direction) else return
   if not keep(next) { return }
-  @chosen = grip
+  @picked = grip
   viewport.bring_into_view(moves.position(next, grip))
 }
 
@@ -169,7 +181,7 @@ pub fn add_nap(gap: Span, middle: Int) {
   next = moves.with_nap(@shown, gap, middle) else return
   if not keep(next) { return }
   index = next.sleeps.size - 1
-  @chosen = :sleep(index)
+  @picked = :sleep(index)
   Window.focus("sleep-{index}")
 }
 
@@ -180,7 +192,7 @@ pub fn copy_sleep(index: Int) {
   copied = copies.with_copy(@kept, index) else return
   cancel_drag()
   if copied.plan != @kept and not replace_plan(copied.plan) { return }
-  @chosen = :sleep(copied.index)
+  @picked = :sleep(copied.index)
   viewport.show(copied.plan.sleeps[copied.index])
 }
 

@@ -6,6 +6,9 @@ const tap_radius = 15.0
 // The browser's positions are only about this exact, so 15 pixels can come as 14.9999.
 const rounding = 0.001
 
+// In pixels. Any less could be the layout's own rounding.
+const least_scroll = 0.5
+
 pub type Kind = tap | drag | scroll
 
 // What one pointer has done since it went down. A mouse is steady, so it drags from the start. A
@@ -25,7 +28,22 @@ pub fn Gesture.new(landing: PointerEvent) -> Gesture {
 // Once a finger has gone too far for a tap, it stays a drag or a scroll even if it comes back.
 pub fn Gesture.follow(edit self, event: PointerEvent) {
   if event.id != @pointer or @kind != :tap { return }
+  if has_target_moved(@landing, event) {
+    @kind = :scroll
+    return
+  }
+
   (right, down) = (event.client_x - @landing.client_x, event.client_y - @landing.client_y)
   if right.hypot(down) + rounding < tap_radius { return }
   @kind = if right.abs() > down.abs() { :drag } else { :scroll }
+}
+
+pub fn Gesture.is_finger_drag(self) -> Bool { @is_finger and @kind == :drag }
+
+// A finger that lands on a coasting page only means to stop it, and the page slides on a little
+// under it. An event's x and y are from its element's corner, so they tell where that corner is.
+fn has_target_moved(before: PointerEvent, now: PointerEvent) -> Bool {
+  right = (now.client_x - now.x) - (before.client_x - before.x)
+  down = (now.client_y - now.y) - (before.client_y - before.y)
+  right.hypot(down) >= least_scroll
 }
