@@ -2,8 +2,10 @@
 import random { Rng }
 import test_tabs { BrowserTab, css, wait }
 import ./helpers {
-  expect_swipe_scrolls, open_phone_planner, random_swipe, sleeps, stroke, stroke_from, time_of,
+  drawn_span, expect_swipe_scrolls, open_phone, open_phone_planner, random_swipe, sleeps, stroke,
+  stroke_from, time_of,
 }
+import ./week { week_end }
 
 with test_tabs
 
@@ -140,20 +142,22 @@ test "a swipe from a sleep or the trip leaves the choice alone, so Remove takes 
 type Scroll = swipe | swipe_after_drag | interrupted_drag | page_moves | timeline_moves
 
 fn scroll_from(tab: BrowserTab, part: Str, scroll: Scroll, edit rng: Rng) {
+  box = tab.bounding_box(part)
+  (x, y) = (box.width / 2.0, box.height / 2.0)
   match scroll {
     :swipe => expect_swipe_scrolls(tab, part, random_swipe(edit rng))
     // The page takes 15 pixels for a drag, but Chromium can still turn that into a scroll.
     :swipe_after_drag => stroke(tab, part, [(15.0, 0.0), (15.0, -150.0)])
     :interrupted_drag => {
-      tab.finger_down(part, 6.0, 24.0)
-      tab.finger_move(part, 42.0, 24.0)
+      tab.finger_down(part, x, y)
+      tab.finger_move(part, x + 36.0, y)
       tab.cancel_touch()
     }
     // This is what a finger hears when it lands on something that's coasting, and stops it.
     :page_moves | :timeline_moves => {
-      tab.finger_down(part, 6.0, 24.0)
+      tab.finger_down(part, x, y)
       (right, down) = if scroll == :page_moves { (0.0, 4.0) } else { (4.0, 0.0) }
-      tab.scroll_by(css("#timeline"), right, down)
+      tab.scroll_by(part, right, down)
       tab.finger_up()
     }
   }
@@ -173,4 +177,63 @@ test "no scroll from any part changes the plan, the choice or the focus" {
       expect tab.is_focused(focused) and tab.stored(:local, "plan") is none
     }
   }
+}
+
+// Brings a target to the middle of the screen's height.
+fn scroll_down_to(tab: BrowserTab, target: Str) {
+  tab.hover(target)
+  box = tab.bounding_box(target)
+  tab.scroll_by(target, 0.0, box.y + box.height / 2.0 - 400.0)
+}
+
+test "no scroll from any slider changes the page, and a key, a tap and a drag then still do" {
+  set_time_limit(240s)
+  tab = open_phone()
+  var rng = random.new(4)
+  sliders = ["Hours awake before bed", "Days of sleeping by day", "Your guess"]
+  expect tab.count(css("input")) == sliders.size
+  for slider in sliders {
+    tab.press_in(slider, "home")
+    before = (tab.screen(), tab.value(slider), tab.stored(:local, "guess"))
+    for scroll in [Scroll.swipe, :swipe_after_drag, :interrupted_drag, :page_moves] {
+      scroll_down_to(tab, slider)
+      scroll_from(tab, slider, scroll, edit rng)
+      expect (scroll, (tab.screen(), tab.value(slider), tab.stored(:local, "guess")))
+        == (scroll, before)
+    }
+
+    // A slant of 45 degrees is a scroll to the browser, but a slide to its own slider.
+    stroke(tab, slider, [(100.0, -100.0)])
+    expect tab.screen() == before.0
+
+    var values = [before.1].list()
+    tab.press_in(slider, "right")
+    values.push(tab.value(slider))
+    for path in [[(0.0, 0.0)], [(100.0, 0.0)]] {
+      stroke(tab, slider, path)
+      values.push(tab.value(slider))
+    }
+
+    numbers = values.filter_map(value => value.to_int())
+    expect numbers[0] < numbers[1] < numbers[2] < numbers[3]
+  }
+}
+
+test "a swipe from the overview leaves the timeline where it is, and a tap or a drag scrolls it" {
+  set_time_limit(120s)
+  tab = open_phone_planner()
+  var rng = random.new(5)
+  (overview, timeline) = (css("#overview"), css("#timeline"))
+  scroll_to(tab, "Monday’s sleep")
+  before = drawn_span(tab, timeline)
+  for scroll in [Scroll.swipe, :swipe, :page_moves] {
+    scroll_down_to(tab, overview)
+    scroll_from(tab, overview, scroll, edit rng)
+    expect drawn_span(tab, timeline) == before
+  }
+
+  stroke(tab, overview, [])
+  expect drawn_span(tab, timeline).has(week_end / 2)
+  stroke(tab, overview, [(-170.0, 0.0)])
+  expect drawn_span(tab, timeline).from == 0
 }
