@@ -38,6 +38,9 @@ pub fn Gesture.follow(edit self, event: PointerEvent) {
   @kind = if right.abs() > down.abs() { :drag } else { :scroll }
 }
 
+// The browser has taken the pointer over.
+pub fn Gesture.cancel(edit self) { @kind = :scroll }
+
 pub fn Gesture.is_finger_drag(self) -> Bool { @is_finger and @kind == :drag }
 
 // A finger that lands on a coasting page only means to stop it, and the page slides on a little

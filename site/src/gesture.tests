@@ -237,3 +237,14 @@ test "a swipe from the overview leaves the timeline where it is, and a tap or a 
   stroke(tab, overview, [(-170.0, 0.0)])
   expect drawn_span(tab, timeline).from == 0
 }
+
+test "a slider that's touched a step away, and dragged straight back, ends where it was" {
+  tab = open_phone()
+  slider = "Days of sleeping by day"
+  box = tab.bounding_box(slider)
+  stroke_from(tab, slider, box.width / 10.0, box.height / 2.0, [])
+  expect tab.value(slider) == "1"
+  tab.press_in(slider, "home")
+  stroke_from(tab, slider, box.width / 10.0, box.height / 2.0, [(-30.0, 0.0)])
+  expect tab.value(slider) == "0"
+}

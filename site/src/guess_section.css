@@ -2,7 +2,7 @@
 #answer { outline: none; }
 
 /* The slider overhangs by half a thumb at each end, so that the thumb's center spans the plot. */
-.plot input[type="range"] {
+.plot :global(input[type="range"]) {
   position: absolute;
   inset: -1.75rem -28px 0;
   width: calc(100% + 56px);
@@ -15,9 +15,9 @@
   touch-action: pan-y;
 }
 
-.plot input:disabled { pointer-events: none; }
-input::-webkit-slider-thumb { appearance: none; width: 56px; height: 18rem; margin-top: -9rem; }
-input::-moz-range-thumb { width: 56px; height: 18rem; }
+.plot :global(input:disabled) { pointer-events: none; }
+.plot :global(input)::-webkit-slider-thumb { appearance: none; width: 56px; height: 18rem; margin-top: -9rem; }
+.plot :global(input)::-moz-range-thumb { width: 56px; height: 18rem; }
 
 .marker { position: absolute; inset-block: -0.5rem 0; border-left: 2px solid var(--night-text); translate: -1px; pointer-events: none; }
 
@@ -33,7 +33,7 @@ input::-moz-range-thumb { width: 56px; height: 18rem; }
   white-space: nowrap;
 }
 
-input:enabled + .marker::after {
+.plot :global(input:enabled) + .marker::after {
   content: "‹ ›";
   position: absolute;
   top: 50%;
@@ -46,8 +46,8 @@ input:enabled + .marker::after {
   text-align: center;
 }
 
-input:focus-visible + .marker::after { outline: 2px solid var(--ring); outline-offset: 3px; }
-input:disabled + .marker { border-left: 1px dashed var(--night-text); }
+.plot :global(input:focus-visible) + .marker::after { outline: 2px solid var(--ring); outline-offset: 3px; }
+.plot :global(input:disabled) + .marker { border-left: 1px dashed var(--night-text); }
 
 @media (prefers-reduced-motion: no-preference) {
   .unveiled { animation: unveil 1.2s ease-out; }

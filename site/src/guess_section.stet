@@ -5,6 +5,7 @@ import ./guess { Guess, long_day, verdict }
 import ./moves { step }
 import ./outlook { Outlook }
 import ./samples { sample }
+import ./slider { Slider }
 import ./words
 
 live saved = storage.slot("guess", Guess {})
@@ -96,17 +97,16 @@ view GuessPlot() {
     </Plot>
     if @is_revealed { <LowestBand span={long_day} lowest={@lowest}/> }
     // This slider is invisible, and covers the plot. The marker is drawn where its thumb is.
-    <input
+    <Slider
       id="guess-slider"
-      type="range"
       aria-label="Your guess"
       aria-valuetext={words.day_and_time(sample.roster, @guessed)}
       min={long_day.from}
       max={long_day.to}
       step={step}
       disabled={@is_revealed}
-      value={@guessed}
-      on.input={@saved.set(Guess { minute: value })}
+      current={@guessed}
+      on.slide={@saved.set(Guess { minute: value })}
     />
     <div class="marker" aria-hidden="true" style.left="{percent_along(long_day, @guessed)}%">
       <span style.translate="{-percent_along(long_day, @guessed)}%">

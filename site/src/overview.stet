@@ -1,12 +1,13 @@
 // The swing in miniature, which serves as the timeline's scroll bar.
 import ./chart { Curve, Lane, LowestBand, Over, Plot, line_points, percent_along }
 import ./editor
+import ./gesture { Gesture }
 import ./viewport
 import ./week { on_day, weekday_of }
 import ./words
 
 pub view Overview() {
-  var is_held = false
+  var held: Gesture? = none
   live alertness = line_points(editor.timeline, minute => editor.current.alertness[minute])
 
   fn scroll_to(event: PointerEvent) {
@@ -14,17 +15,26 @@ pub view Overview() {
     viewport.center_on((event.x / event.width * F64(end)).to_int_clamped(0, end))
   }
 
+  fn follow(event: PointerEvent) {
+    edit gesture = @held else return
+    gesture.follow(event)
+    if gesture.kind == :drag { scroll_to(event) }
+  }
+
   <div
     id="overview"
     aria-hidden="true"
     on.pointerdown={
       if event.button != 0 { return }
-      @is_held = true
-      scroll_to(event)
+      @held = Gesture(event)
+      follow(event)
     }
-    on.pointermove={if @is_held { scroll_to(event) }}
-    on.pointerup={@is_held = false}
-    on.pointercancel={@is_held = false}
+    on.pointermove={follow(event)}
+    on.pointerup={
+      follow(event)
+      if @held.take()?.kind == :tap { scroll_to(event) }
+    }
+    on.pointercancel={@held = none}
   >
     <div class="plot">
       <Plot span={editor.timeline} label="The whole {words.period(editor.roster)}">

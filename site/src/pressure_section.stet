@@ -2,6 +2,7 @@
 import ./body { follow }
 import ./chart { Axis, Curve, Lane, Pin, Plot, line_points }
 import ./plan { Activity }
+import ./slider { Slider }
 import ./week { Span, at, hour }
 import ./words
 
@@ -61,7 +62,8 @@ view PressureFigure() {
       <Axis span={shown}/>
     </div>
     <label>
-      "Hours awake before bed" <input type="range" min="12" max="28" value={edit @hours_awake}/>
+      "Hours awake before bed"
+      <Slider min="12" max="28" current={@hours_awake} on.slide={@hours_awake = value}/>
     </label>
     <p class="finding" role="status">
       "Up at {words.time(shown.from)} and in bed at {words.time(@bedtime)}: "

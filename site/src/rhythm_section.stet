@@ -2,6 +2,7 @@
 import ./body { Body, follow, on_arrival }
 import ./chart { Axis, Curve, Lane, LineKey, Pin, Plot, line_points }
 import ./plan { Activity }
+import ./slider { Slider }
 import ./week { Span, at, day, hour }
 import ./words
 
@@ -60,7 +61,8 @@ view RhythmFigure() {
       <Axis span={shown}/>
     </div>
     <label>
-      "Days of sleeping by day" <input type="range" min="0" max="7" value={edit @days}/>
+      "Days of sleeping by day"
+      <Slider min="0" max="7" current={@days} on.slide={@days = value}/>
     </label>
     <p class="finding" role="status">
       if @days == 0 {
