@@ -1,6 +1,6 @@
 // What a press on the roster takes hold of.
 import test_tabs { BrowserTab, css, open_blank_tab, wait }
-import ./helpers { drawn_span, longest, shortest, show_plan }
+import ./helpers { drawn_span, longest, shortest, show_plan, sleeps, stroke_from }
 import ./plan { Plan }
 import ./roster { Roster, original }
 import ./samples { sample, sample_for }
@@ -75,7 +75,7 @@ fn expect_all_within_reach(pointer: Pointer, roster: Roster, length: Int, gap: I
   // This sleep is the gap away from each end of the timeline, from the trip, and from the shortest
   // nap.
   flight = roster.earliest_flight() + 510
-  sleeps = [
+  spans = [
     Span(gap, length),
     Span(2 * gap + length, 15),
     Span(flight - 2 * gap - length - 15, 15),
@@ -84,7 +84,7 @@ fn expect_all_within_reach(pointer: Pointer, roster: Roster, length: Int, gap: I
     Span(roster.end() - 2 * gap - length - 15, 15),
     Span(roster.end() - gap - length, length),
   ]
-  show_plan(tab, Plan.checked(roster, sleeps, flight) else panic("it fits"))
+  show_plan(tab, Plan.checked(roster, spans, flight) else panic("it fits"))
 
   trip = ".trip .body"
   rows: List<List<Text>> = [
@@ -115,4 +115,37 @@ test "a press on a block's middle takes that block, and the chosen sleep's ends 
 test "the same holds on the shortest and the longest swing" {
   set_time_limit(240s)
   expect_all_within_reach(:finger, each(shortest, longest), 15, 0)
+}
+
+// The middle of the bar that's drawn for one end of a sleep, in pixels from the corner of #week.
+fn bar_of(tab: BrowserTab, handle: Str) -> (F64, F64) {
+  (week, box) = (tab.bounding_box(css("#week")), tab.bounding_box(css(handle)))
+  is_at_left =
+    tab.count(css("{handle}:is(.start:is(.inside, .below), .finish:not(.inside, .below))")) == 1
+  x = if is_at_left { box.x + 6.0 } else { box.x + box.width - 6.0 }
+  (x - week.x, box.y + box.height / 2.0 - week.y)
+}
+
+fn drag_bar(tab: BrowserTab, handle: Str, pixels: F64) {
+  (x, y) = bar_of(tab, handle)
+  stroke_from(tab, css("#week"), x, y, [(pixels, 0.0)])
+}
+
+test "each bar between a sleep and a nap drags its own end, though the other is chosen" {
+  set_time_limit(120s)
+  (minutes, from, later) = each((30, "07:30", "08:30"), (45, "07:45", "08:45"))
+  nap = Span { from: at(:wednesday, 7, minutes: minutes), to: at(:wednesday, 9) }
+  tab = open_for(
+    :finger,
+    Plan.checked(original, sample.sleeps + [nap], sample.flight) else panic("it fits"),
+  )
+  tab.scroll_by(css("#timeline"), -250.0, 0.0)
+  tab.tap("Tuesday’s sleep")
+  drag_bar(tab, ".sleep:has(#sleep-6) .start", 18.0)
+  expect sleeps(tab)[6] == "Wed {later} to Wed 09:00" and sleeps(tab)[2] == "Tue 21:30 to Wed 06:00"
+
+  tab.tap("Undo")
+  tab.tap(css("#sleep-6"))
+  drag_bar(tab, ".sleep:has(#sleep-2) .finish", -18.0)
+  expect sleeps(tab)[2] == "Tue 21:30 to Wed 05:00" and sleeps(tab)[6] == "Wed {from} to Wed 09:00"
 }
