@@ -149,3 +149,53 @@ test "each bar between a sleep and a nap drags its own end, though the other is 
   drag_bar(tab, ".sleep:has(#sleep-2) .finish", -18.0)
   expect sleeps(tab)[2] == "Tue 21:30 to Wed 05:00" and sleeps(tab)[6] == "Wed {from} to Wed 09:00"
 }
+
+fn press_at(tab: BrowserTab, pointer: Pointer, x: F64, y: F64) {
+  if pointer == :mouse {
+    tab.point_at(css("#week"), x, y)
+    tab.pointer_down()
+    tab.pointer_up()
+  } else {
+    tab.finger_down(css("#week"), x, y)
+    tab.finger_up()
+  }
+}
+
+const morning = at(:wednesday, 6)
+
+test "in a row of sleeps, no two bars overlap, and each takes its own end whatever is chosen" {
+  set_time_limit(240s)
+  pointer = each(Pointer.finger, :mouse)
+  (from, length, gap) = each(
+    (morning, 90, 90),
+    (morning, 30, 105),
+    (morning, 30, 75),
+    (morning, 15, 45),
+    (morning, 15, 30),
+    (morning, 15, 15),
+    (morning, 15, 0),
+    (morning, 180, 30),
+    (0, 15, 15),
+  )
+  row = List.filled_by(3, index => Span(from + index * (length + gap), length))
+  tab = open_for(pointer, Plan.checked(original, row, sample.flight) else panic("it fits"))
+  var handles = List<Text>()
+  for index in 0..row.size {
+    for end in ["start", "finish"] { handles.push(".sleep:has(#sleep-{index}) .{end}") }
+  }
+
+  // A bar is 4 pixels wide, and at most 24 high.
+  bars = handles.map(handle => bar_of(tab, handle))
+  for i, bar in bars {
+    expect bars[..i].all(other => (other.0 - bar.0).abs() >= 4.0 or (other.1 - bar.1).abs() >= 24.0)
+  }
+
+  for chosen in 0..row.size {
+    for handle in handles {
+      tab.focus(css("#sleep-{chosen}"))
+      (x, y) = bar_of(tab, handle)
+      press_at(tab, pointer, x, y)
+      expect tab.is_focused(css(handle))
+    }
+  }
+}
