@@ -1,4 +1,5 @@
-// Where the handle for an end of a sleep is drawn, so that it covers no other sleep, nor the trip.
+// Where the handle for an end of a sleep is drawn, so that it covers no other sleep, nor the trip,
+// and its bar covers no other bar.
 import ./plan { Plan }
 import ./week { Span, hour }
 
@@ -8,10 +9,18 @@ const handle_length = 90
 // A shorter sleep is too narrow to hold two handles and still have a middle.
 const roomy_length = 3 * hour
 
-pub type Place = beside | inside | above | below
+pub type Place = beside | inside | above | higher | below
 
 pub fn bedtime_place(plan: Plan, sleep: Span) -> Place {
-  place_for(plan, sleep, Span(sleep.from - handle_length, handle_length))
+  beside = Span(sleep.from - handle_length, handle_length)
+  place = place_for(plan, sleep, beside)
+
+  // Two short sleeps that face each other would share one place above the roster.
+  is_taken = place == :above
+    and plan.sleeps.any(
+      other => not other.is_apart_from(beside) and waking_place(plan, other) == :above
+    )
+  if is_taken { :higher } else { place }
 }
 
 pub fn waking_place(plan: Plan, sleep: Span) -> Place {

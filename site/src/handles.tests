@@ -199,3 +199,13 @@ test "in a row of sleeps, no two bars overlap, and each takes its own end whatev
     }
   }
 }
+
+test "a finger can take the chosen sleep's ends from 24 pixels away" {
+  tab = open_for(:finger, sample)
+  tab.tap("Thursday’s sleep")
+  for (end, pixels) in [("start", -18.0), ("finish", 18.0)] {
+    (x, y) = bar_of(tab, ".chosen .{end}")
+    press_at(tab, :finger, x + pixels, y)
+    expect tab.is_focused(css(".chosen .{end}")) and tab.is_disabled("Undo")
+  }
+}
