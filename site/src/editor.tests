@@ -1,5 +1,5 @@
 import test_tabs { BrowserTab, css, open_tab, wait }
-import ./helpers { drag_by, open_planner, pull, time_of }
+import ./helpers { drag_by, open_planner, pull, sleeps, time_of }
 import ./ideas { Idea }
 
 with test_tabs
@@ -265,6 +265,27 @@ test "no Undo or Redo hands the focus from one sleep to another" {
   tab.click("Stay up, then sleep in")
   make_edit(tab, each(Edit.nudge, :nap, :next_day, :remove, :idea, :reset, :original))
   expect_focus_never_strays(tab, () => tab.press("ctrl+z"), () => tab.press("ctrl+shift+z"))
+}
+
+test "Delete after a Redo removes no sleep that the reader didn't pick" {
+  set_time_limit(120s)
+  tab = open_planner()
+  tab.resize(1280, 800)
+  tab.click("Nap before the first night")
+  tab.click("Monday’s sleep")
+  for key in ["delete", "ctrl+z"] { tab.press(key) }
+
+  tab.click("Nap before the first night")
+  tab.click("Thursday’s sleep")
+  for key in ["ctrl+shift+z", "delete"] { tab.press(key) }
+
+  expect sleeps(tab).filter(sleep => sleep != "Thu 07:30 to Thu 13:00") == [
+    "Sun 21:30 to Mon 04:30",
+    "Tue 21:30 to Wed 06:00",
+    "Fri 07:30 to Fri 13:00",
+    "Sat 20:00 to Sun 07:00",
+    "Wed 14:00 to Wed 16:00",
+  ]
 }
 
 test "no change in another tab hands the focus from one sleep to another" {
