@@ -267,6 +267,28 @@ test "no Undo or Redo hands the focus from one sleep to another" {
   expect_focus_never_strays(tab, () => tab.press("ctrl+z"), () => tab.press("ctrl+shift+z"))
 }
 
+test "from any point in the history, and after any idle presses, the focus stays with its sleep" {
+  set_time_limit(120s)
+  (undone, idle_presses) = (each(0..=3), each(0..=2))
+  tab = open_planner()
+  tab.click("Nap before the first night")
+
+  // Each of these gives Friday's sleep another place among the rest.
+  for day in ["Sunday", "Monday", "Tuesday"] { tab.press_in("{day}’s sleep", "delete") }
+
+  for _ in 0..undone { tab.press("ctrl+z") }
+
+  // An idea that's already in the plan changes nothing, and leaves the steps to redo.
+  for _ in 0..idle_presses { tab.click("Nap before the first night") }
+
+  for key in List.filled(undone, "ctrl+shift+z") + List.filled(4, "ctrl+z") {
+    tab.press_in("Friday’s sleep", key)
+    expect tab.is_focused("Friday’s sleep") or tab.is_focused("The week’s timeline")
+  }
+
+  expect tab.is_disabled("Undo")
+}
+
 test "Delete after a Redo removes no sleep that the reader didn't pick" {
   set_time_limit(120s)
   tab = open_planner()
