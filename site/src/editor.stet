@@ -27,6 +27,9 @@ pub live timeline = @roster.timeline()
 // This changes whenever an index may have come to mean a different sleep.
 pub var numbering = 0
 
+// Undo takes `numbering` back, but not this, so a new one is never one that Redo still holds.
+var last_numbering = 0
+
 // The last idea that went into the plan since it was the sample.
 pub var latest_idea: Idea? = none
 
@@ -91,10 +94,15 @@ fn let_go() {
   @picked = none
 }
 
+fn renumber() {
+  @last_numbering += 1
+  @numbering = @last_numbering
+}
+
 // Undo would otherwise erase what the other tab did.
 fn follow_other_tab() {
   let_go()
-  @numbering += 1
+  renumber()
   @latest_idea = none
   @sleep_lost = 0
   @history.clear()
@@ -103,7 +111,7 @@ fn follow_other_tab() {
 pub fn replace_plan(next: Plan) -> ignorable Bool {
   is_kept = keep(next)
   let_go()
-  @numbering += 1
+  renumber()
   is_kept
 }
 
