@@ -1,6 +1,8 @@
 .blocks { position: relative; z-index: 1; height: 3rem; margin-top: 4px; background: var(--free); font-size: 0.8125rem; font-weight: 600; }
-.block, .body { display: flex; align-items: center; justify-content: center; height: 100%; white-space: nowrap; }
+
+/* Shifts, buses and free time lie under every part of a handle. */
 .block { z-index: -2; }
+.block, .body { display: flex; align-items: center; justify-content: center; height: 100%; white-space: nowrap; }
 .work { background: var(--work); color: white; }
 .bus { container-type: inline-size; background: var(--travel); color: var(--night); font-size: 0.625rem; }
 .bus span { rotate: -90deg; }

@@ -93,7 +93,8 @@ test "a tap that slips off a handle onto free time adds no nap" {
   tab = open_phone_planner()
   scroll_to(tab, "Start of Tuesday’s sleep")
   tab.tap("Tuesday’s sleep")
-  stroke_from(tab, "Start of Tuesday’s sleep", 9.0, 24.0, [(-14.0, 0.0)])
+  (week, sleep) = (tab.bounding_box(css("#week")), tab.bounding_box("Tuesday’s sleep"))
+  stroke_from(tab, css("#week"), sleep.x - week.x - 17.0, sleep.y - week.y + 24.0, [(-14.0, 0.0)])
   expect heading(tab) == "Tuesday’s sleep, 8 h 30 min" and tab.is_disabled("Undo")
 }
 

@@ -17,9 +17,7 @@ pub fn bedtime_place(plan: Plan, sleep: Span) -> Place {
 
   // Two short sleeps that face each other would share one place above the roster.
   is_taken = place == :above
-    and plan.sleeps.any(
-      other => not other.is_apart_from(beside) and waking_place(plan, other) == :above
-    )
+    and plan.sleeps.any(other => not other.is_apart_from(beside) and other.length() < roomy_length)
   if is_taken { :higher } else { place }
 }
 
