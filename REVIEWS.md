@@ -1,5 +1,8 @@
 # Reviews
 
+Bugs 1 to 5 below have been fixed, and so has the arrow key after a finger's drag. The owner settled
+the other points, and README.md lists them under "Limits that stay".
+
 ## 2027-01-08, at cf16c6b
 
 Three bugs, all in what a touch or a key takes hold of. I found no wrong figure and no panic.
