@@ -2,16 +2,14 @@
 import random { Rng }
 import test_tabs { BrowserTab, css, wait }
 import ./helpers {
-  drawn_span, expect_swipe_scrolls, open_phone, open_phone_planner, random_swipe, sleeps, stroke,
-  stroke_from, time_of,
+  drawn_span, expect_swipe_scrolls, heading, open_phone, open_phone_planner, random_swipe, sleeps,
+  stroke, stroke_from, time_of,
 }
 import ./week { week_end }
 
 with test_tabs
 
 const thursday = "Thursday’s sleep"
-
-fn heading(tab: BrowserTab) -> Text { tab.texts(css("#inspector h3")).join("") }
 
 // Brings a part to the middle of the screen, so that a finger has room on every side of it.
 fn scroll_to(tab: BrowserTab, part: Str) {
@@ -248,4 +246,20 @@ test "a slider that's touched a step away, and dragged straight back, ends where
   tab.press_in(slider, "home")
   stroke_from(tab, slider, box.width / 10.0, box.height / 2.0, [(-30.0, 0.0)])
   expect tab.value(slider) == "0"
+}
+
+test "what a finger is dragging shows as chosen, and Escape brings back the choice from before" {
+  set_time_limit(120s)
+  tab = open_phone_planner()
+  tab.tap("Friday’s sleep")
+  scroll_to(tab, thursday)
+  tab.finger_down(thursday, 50.0, 20.0)
+  tab.finger_move(thursday, 86.0, 20.0)
+  expect sleeps(tab)[3] == "Thu 09:30 to Thu 15:00"
+  expect heading(tab) == "Thursday’s sleep, 5 h 30 min"
+
+  tab.press("escape")
+  tab.finger_up()
+  expect sleeps(tab)[3] == "Thu 07:30 to Thu 13:00" and tab.is_disabled("Undo")
+  expect heading(tab) == "Friday’s sleep, 5 h 30 min"
 }

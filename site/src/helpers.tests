@@ -117,6 +117,8 @@ pub fn random_plan(edit rng: Rng, roster: Roster = original) -> Plan {
 
 pub fn readout(tab: BrowserTab, id: Str) -> List<Text> { tab.texts(css("#{id} dd")) }
 
+pub fn heading(tab: BrowserTab) -> Text { tab.texts(css("#inspector h3")).join("") }
+
 fn timeline_end(tab: BrowserTab) -> Int {
   tab.attribute("Flight home", "aria-valuemax")?.to_int() else panic("no end")
 }

@@ -3,8 +3,8 @@ import json
 import random
 import test_tabs { BrowserTab, css, open_blank_tab, open_tab, wait }
 import ./helpers {
-  drag_by, drawn_span, longest, open_planner, pull, random_plan, random_roster, readout, show_plan,
-  sleeps, time_of,
+  drag_by, drawn_span, heading, longest, open_planner, pull, random_plan, random_roster, readout,
+  show_plan, sleeps, time_of,
 }
 import ./copies { with_copy }
 import ./ideas { Idea }
@@ -281,4 +281,26 @@ test "at any width, the button stays put as the day's name changes, and nothing 
     boxes = tab.bounding_boxes(css("#inspector :is(h3, button, output, p), #planner dl"))
     for i, box in boxes { expect not boxes[..i].any(other => other.overlaps(box)) }
   }
+}
+
+test "a sleep of three hours or less is a nap" {
+  tab = open_planner()
+  tab.click("Thursday’s sleep")
+  for _ in 0..9 { tab.click("Up earlier") }
+
+  expect heading(tab) == "Thursday’s sleep, 3 h 15 min"
+  tab.click("Up earlier")
+  expect heading(tab) == "Thursday’s nap, 3 h"
+}
+
+test "a sleep that starts before 05:00 is named for the evening before" {
+  set_time_limit(120s)
+  tab = open_planner()
+  tab.click("Tuesday’s sleep")
+  for _ in 0..29 { tab.click("Bed later") }
+
+  expect chosen_times(tab) == "Wed 04:45 to Wed 06:00"
+  expect heading(tab) == "Tuesday’s nap, 1 h 15 min"
+  tab.click("Bed later")
+  expect heading(tab) == "Wednesday’s nap, 1 h"
 }

@@ -1,5 +1,7 @@
 import test_tabs { css }
-import ./helpers { open_planner }
+import ./helpers { open_planner, show_plan }
+import ./plan { Plan }
+import ./week { Span, at }
 
 with test_tabs
 
@@ -45,4 +47,15 @@ test "a day that's slept right through has no lowest waking hour" {
   tab.store(:local, "plan", `{"sleeps":[{"from":8640,"to":10080}],"flight":8040}`)
   expect tab.texts(css("#nights tbody tr"))[6] == "Saturday No whole hour awake – 24 h 0 h 0 h 0 h"
   expect tab.has_text(css("#nights .finding"), "the body clock hasn’t moved.")
+}
+
+test "early nights move the body clock earlier" {
+  tab = open_planner()
+  early_nights: List<Span> = [
+    Span(at(:sunday, 21, minutes: 30), 420),
+    Span(at(:monday, 21, minutes: 30), 420),
+    Span(at(:tuesday, 18, minutes: 30), 390),
+  ]
+  show_plan(tab, Plan.checked(original, early_nights, at(:saturday, 8)) else panic("no room"))
+  expect tab.has_text(css("#nights .finding"), "the body clock has moved 43\u{a0}min earlier.")
 }

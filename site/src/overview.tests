@@ -1,0 +1,22 @@
+import test_tabs { css }
+import ./helpers { drawn_span, open_planner }
+
+with test_tabs
+
+test "dragging the overview scrolls the timeline, and a signpost leads back to the lowest hour" {
+  tab = open_planner()
+  tab.resize(1280, 800)
+  (overview, timeline) = (css("#overview"), css("#timeline"))
+  width = tab.bounding_box(overview).width
+  tab.point_at(overview, width / 2.0, 10.0)
+  tab.pointer_down()
+  tab.point_at(overview, width - 1.0, 10.0)
+  tab.pointer_up()
+  expect drawn_span(tab, timeline).covers(drawn_span(tab, "Saturday’s sleep"))
+
+  signpost = "Lowest waking hour: Thu 04:48"
+  expect tab.bounding_box(signpost).x == tab.bounding_box(timeline).x
+  tab.click(signpost)
+  expect drawn_span(tab, timeline).covers(drawn_span(tab, css("#week .lowest-band")))
+  expect tab.count(css(".signpost")) == 0
+}
