@@ -5,6 +5,7 @@ import ./chart { Over }
 import ./editor
 import ./handles { bedtime_place, waking_place }
 import ./moves { Grip, position }
+import ./numbering
 import ./roster { flight_length }
 import ./roster_keys
 import ./runs { runs_in }
@@ -33,7 +34,7 @@ pub view Blocks() {
       <Over span={editor.timeline} part={bus} class="block bus"><span>"Bus"</span></Over>
     }
     // An element that passed to another sleep would take the focus, and so the keys, with it.
-    for index, sleep in editor.shown.sleeps key (editor.numbering, index) {
+    for index, sleep in editor.shown.sleeps key (numbering.current, index) {
       <SleepBlock index={index} sleep={sleep}/>
     }
     <TripBlock/>

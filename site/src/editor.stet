@@ -1,10 +1,13 @@
 // The reader's plan, the ways to change it, and what follows from it.
 import storage
-import extra/undo
 import ./copies { Obstacle }
 import ./gesture { Gesture }
+import ./hint
+import ./history
 import ./ideas { Idea }
 import ./moves { Direction, Grip }
+import ./notice
+import ./numbering
 import ./outlook { Outlook }
 import ./plan { Plan }
 import ./refit { refit }
@@ -16,28 +19,11 @@ import ./week { Span }
 // `minutes` is how far the pointer has gone from the minute where it took hold.
 data Drag { grip: Grip, gesture: Gesture, start: Int, minutes: Int = 0 }
 
-// What Undo and Redo bring back. The roster is a part of the plan.
-pub type Version { plan: Plan, numbering: Int, latest_idea: Idea? }
-
 live saved = storage.slot("plan", sample, on.outside_change: follow_other_tab())
 live kept = @saved.value
 pub live roster = @kept.roster
 pub live timeline = @roster.timeline()
 
-// This changes whenever an index may have come to mean a different sleep.
-pub var numbering = 0
-
-// Undo takes `numbering` back, but not this, so a new one is never one that Redo still holds.
-var last_numbering = 0
-
-// The last idea that went into the plan since it was the sample.
-pub var latest_idea: Idea? = none
-
-// The minutes that a new bus or drive took from the plan, if that was the latest change.
-pub var sleep_lost = 0
-
-live version = Version { plan: @kept, numbering: @numbering, latest_idea: @latest_idea }
-pub var history = undo.History<Version>.new()
 var drag: Drag? = none
 var picked: Grip? = none
 
@@ -68,7 +54,7 @@ pub live usual_lowest = @usual.lowest()
 // A tab that was frozen may have missed another's save. Its edit was then made to an old plan, so
 // it's dropped, and the tab catches up. Returns false if so.
 fn save(next: Plan) -> ignorable Bool {
-  @sleep_lost = 0
+  notice.clear()
   seen = copy @kept
   is_saved = @saved.change(newest => {
     if newest != seen { return false }
@@ -83,8 +69,8 @@ fn save(next: Plan) -> ignorable Bool {
 fn keep(next: Plan) -> ignorable Bool {
   @drag = none
   if next.is_same_as(@kept) { return true }
-  @history.record(@version)
-  if is_sample(next) { @latest_idea = none }
+  history.record(@kept)
+  if is_sample(next) { hint.clear() }
   save(next)
 }
 
@@ -94,30 +80,25 @@ fn let_go() {
   @picked = none
 }
 
-fn renumber() {
-  @last_numbering += 1
-  @numbering = @last_numbering
-}
-
 // Undo would otherwise erase what the other tab did.
 fn follow_other_tab() {
   let_go()
-  renumber()
-  @latest_idea = none
-  @sleep_lost = 0
-  @history.clear()
+  numbering.start_new()
+  hint.clear()
+  notice.clear()
+  history.clear()
 }
 
 pub fn replace_plan(next: Plan) -> ignorable Bool {
   is_kept = keep(next)
   let_go()
-  renumber()
+  numbering.start_new()
   is_kept
 }
 
 pub fn try_idea(idea: Idea) {
   if not replace_plan(idea.applied_to(@shown)) { return }
-  @latest_idea = idea
+  hint.show_for(idea)
   viewport.show(idea.scene(@roster))
 }
 
@@ -125,25 +106,17 @@ pub fn change_setting(setting: Setting, value: Int) {
   changed = setting.changed_in(@roster, value) else return
   if changed == @roster { return }
   next = refit(@kept, changed)
-  if replace_plan(next.plan) { @sleep_lost = next.sleep_lost }
-}
-
-fn restore(version: Version) {
-  if not save(version.plan) { return }
-  @numbering = version.numbering
-  @latest_idea = version.latest_idea
+  if replace_plan(next.plan) { notice.show(next.sleep_lost) }
 }
 
 pub fn undo_step() {
   let_go()
-  var restored = copy @version
-  if @history.undo(edit restored) { restore(restored) }
+  if history.step_back(@kept) is some(earlier) { save(earlier) }
 }
 
 pub fn redo_step() {
   let_go()
-  var restored = copy @version
-  if @history.redo(edit restored) { restore(restored) }
+  if history.step_forward(@kept) is some(later) { save(later) }
 }
 
 pub fn start_drag(grip: Grip, event: PointerEvent) {

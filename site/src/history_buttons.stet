@@ -1,21 +1,14 @@
 import icons { Icon }
 import ./editor
+import ./history
 import ./samples { is_sample, sample_for }
 
 pub view HistoryButtons() {
   <div class="row" style.gap="0.25rem">
-    <button
-      class="ghost small"
-      disabled={not editor.history.can_undo()}
-      on.click={editor.undo_step()}
-    >
+    <button class="ghost small" disabled={not history.can_undo} on.click={editor.undo_step()}>
       <Icon name={icons.undo_2}/>"Undo"
     </button>
-    <button
-      class="ghost small"
-      disabled={not editor.history.can_redo()}
-      on.click={editor.redo_step()}
-    >
+    <button class="ghost small" disabled={not history.can_redo} on.click={editor.redo_step()}>
       <Icon name={icons.redo_2}/>"Redo"
     </button>
     <button

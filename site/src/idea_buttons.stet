@@ -1,4 +1,5 @@
 import ./editor
+import ./hint
 import ./ideas { Idea }
 
 pub view IdeaButtons() {
@@ -10,12 +11,6 @@ pub view IdeaButtons() {
         <button class="small" on.click={editor.try_idea(idea)}>{idea.label}</button>
       }
     </div>
-    <p id="hint" role="status">
-      if editor.latest_idea is some(idea) {
-        {idea.hint(editor.roster)}
-      } else {
-        "Can you lift the first night’s dip? And if you do, where does the lowest hour go?"
-      }
-    </p>
+    <p id="hint" role="status">{hint.text(editor.roster)}</p>
   </div>
 }

@@ -1,5 +1,6 @@
 // Where the reader enters his own roster.
 import ./editor
+import ./notice
 import ./samples { sample }
 import ./settings { Setting }
 import ./words
@@ -28,13 +29,15 @@ pub view RosterSettings() {
       for setting in [Setting.bus_length, :drive_length] {
         <SettingField setting={setting} note="travel-note"/>
       }
-      <p id="travel-note" class="note" class.replaced={editor.sleep_lost > 0}>
+      <p id="travel-note" class="note" class.replaced={notice.minutes_lost > 0}>
         "These keep your changes, where there’s room."
       </p>
       <p id="sleep-lost" class="note" role="status">
-        if editor.sleep_lost > 0 {
+        if notice.minutes_lost > 0 {
           // The key has the same loss spoken again when it happens twice running.
-          <b key={editor.numbering}>"{words.duration(editor.sleep_lost)} of sleep was lost."</b>
+          <b key={notice.serial_number}>
+            "{words.duration(notice.minutes_lost)} of sleep was lost."
+          </b>
         }
       </p>
     </div>
