@@ -2,6 +2,8 @@
 import browser
 import icons { Icon }
 import ./chart { Over }
+import ./choice
+import ./drag
 import ./editor
 import ./handles { bedtime_place, waking_place }
 import ./moves { Grip, position }
@@ -18,7 +20,7 @@ pub view Blocks() {
     runs_in(editor.current.activities, editor.timeline).filter(run => run.activity == :free)
 
   // If the roster closed during a drag, nothing was left to hear the pointer let go.
-  task end_old_drag { editor.cancel_drag() }
+  task end_old_drag { drag.cancel() }
 
   <div class="blocks">
     for shift in editor.roster.shifts() key shift.from {
@@ -62,7 +64,7 @@ view FreeTime(gap: Span) {
 }
 
 view SleepBlock(index: Int, sleep: Span) {
-  live is_chosen = editor.chosen?.block() == Grip.sleep(index)
+  live is_chosen = choice.current?.block() == Grip.sleep(index)
   live name = words.sleep_name(editor.roster, sleep)
 
   <Over span={editor.timeline} part={sleep} class="block sleep" class.chosen={@is_chosen}>
@@ -88,7 +90,7 @@ view TripBlock() {
     span={editor.timeline}
     part={editor.shown.trip()}
     class="block trip"
-    class.chosen={editor.chosen == Grip.flight}
+    class.chosen={choice.current == Grip.flight}
   >
     <Handle grip={:flight} label="Flight home" class="body">
       <div style.flex-grow="{flight_length}"><Icon name={icons.plane}/></div>
@@ -99,9 +101,6 @@ view TripBlock() {
 
 view Handle(grip: Grip, label: Str, children: view(), ...div) {
   live minute = position(editor.shown, grip)
-
-  // A finger's drag only moves the focus when it's let go, so the keys go by what's chosen.
-  live keyed = editor.chosen else grip
 
   <div
     role="slider"
@@ -115,9 +114,9 @@ view Handle(grip: Grip, label: Str, children: view(), ...div) {
     on.pointermove={editor.continue_drag(event)}
     on.pointerup={if editor.finish_drag(event) { take_focus(event) }}
     on.touchend={prevent_click(event)}
-    on.pointercancel={editor.cancel_drag()}
-    on.focus={editor.choose(grip)}
-    on.keydown={roster_keys.press_on(@keyed, event)}
+    on.pointercancel={drag.cancel()}
+    on.focus={choice.choose(grip)}
+    on.keydown={roster_keys.press_on(grip, event)}
     ...
   >
     children()

@@ -1,6 +1,8 @@
 // The reader's plan, the ways to change it, and what follows from it.
 import storage
+import ./choice
 import ./copies { Obstacle }
+import ./drag { Drag }
 import ./gesture { Gesture }
 import ./hint
 import ./history
@@ -16,32 +18,18 @@ import ./settings { Setting }
 import ./viewport
 import ./week { Span }
 
-// `minutes` is how far the pointer has gone from the minute where it took hold.
-data Drag { grip: Grip, gesture: Gesture, start: Int, minutes: Int = 0 }
-
 live saved = storage.slot("plan", sample, on.outside_change: follow_other_tab())
 live kept = @saved.value
 pub live roster = @kept.roster
 pub live timeline = @roster.timeline()
 
-var drag: Drag? = none
-var picked: Grip? = none
-
-// A finger picks nothing until it lifts, since the browser may yet take it for a scroll. Meanwhile,
-// what it's dragging shows as chosen.
-pub live chosen: Grip? = if @drag is some(drag) and drag.gesture.is_finger_drag() {
-  drag.grip
-} else {
-  @picked
-}
-
 // The moves require this of a grip, whatever has happened to the plan since it was taken.
-tested claim if @drag is some(drag) { drag.grip.is_in(@kept) }
-tested claim if @picked is some(picked) { picked.is_in(@kept) }
+tested claim if drag.current is some(held) { held.grip.is_in(@kept) }
+tested claim if choice.lasting is some(grip) { grip.is_in(@kept) }
 
 // A drag is only a preview until it's let go, so one that's interrupted leaves nothing behind.
-pub live shown = if @drag is some(drag) {
-  moves.dragged(@kept, drag.grip, drag.minutes)
+pub live shown = if drag.current is some(held) {
+  moves.dragged(@kept, held.grip, held.minutes)
 } else {
   @kept
 }
@@ -67,22 +55,16 @@ fn save(next: Plan) -> ignorable Bool {
 }
 
 fn keep(next: Plan) -> ignorable Bool {
-  @drag = none
+  drag.cancel()
   if next.is_same_as(@kept) { return true }
   history.record(@kept)
   if is_sample(next) { hint.clear() }
   save(next)
 }
 
-// A grip means nothing in a different plan, whose sleeps may have other indexes.
-fn let_go() {
-  @drag = none
-  @picked = none
-}
-
 // Undo would otherwise erase what the other tab did.
 fn follow_other_tab() {
-  let_go()
+  choice.let_go()
   numbering.start_new()
   hint.clear()
   notice.clear()
@@ -91,7 +73,7 @@ fn follow_other_tab() {
 
 pub fn replace_plan(next: Plan) -> ignorable Bool {
   is_kept = keep(next)
-  let_go()
+  choice.let_go()
   numbering.start_new()
   is_kept
 }
@@ -110,51 +92,39 @@ pub fn change_setting(setting: Setting, value: Int) {
 }
 
 pub fn undo_step() {
-  let_go()
+  choice.let_go()
   if history.step_back(@kept) is some(earlier) { save(earlier) }
 }
 
 pub fn redo_step() {
-  let_go()
+  choice.let_go()
   if history.step_forward(@kept) is some(later) { save(later) }
 }
 
 pub fn start_drag(grip: Grip, event: PointerEvent) {
-  if @drag is some(drag) and drag.gesture.pointer != event.id { return }
-  gesture = Gesture(event)
-  @drag = Drag { grip, gesture, start: viewport.minute_at(event.client_x) }
-  if not gesture.is_finger { @picked = grip }
+  if drag.current is not none and not drag.is_made_by(event) { return }
+  drag.start(grip, event, viewport.minute_at(event.client_x))
+  if not Gesture(event).is_finger { choice.choose(grip) }
 }
 
 pub fn continue_drag(event: PointerEvent) {
-  var held = @drag else return
-  if held.gesture.pointer != event.id { return }
-  held.gesture.follow(event)
-  if held.gesture.kind == :drag {
-    held.minutes = moves.snap(viewport.minute_at(event.client_x) - held.start)
-  }
-
-  if @drag != held { @drag = held }
+  if drag.is_made_by(event) { drag.follow(event, viewport.minute_at(event.client_x)) }
 }
 
-// Returns true if a finger has just picked the part that it held.
+// Returns true if a finger has just chosen the part that it held.
 pub fn finish_drag(event: PointerEvent) -> Bool {
   continue_drag(event)
-  Drag { grip, gesture, .. } = copy @drag else return false
+  Drag { grip, gesture, .. } = copy drag.current else return false
   if gesture.pointer != event.id or not keep(@shown) { return false }
-  is_picked = gesture.is_finger and gesture.kind != :scroll
-  if is_picked { @picked = grip }
-  is_picked
+  is_chosen = gesture.is_finger and gesture.kind != :scroll
+  if is_chosen { choice.choose(grip) }
+  is_chosen
 }
-
-pub fn cancel_drag() { @drag = none }
-
-pub fn choose(grip: Grip) { @picked = grip }
 
 pub fn nudge(grip: Grip, direction: Direction) {
   next = moves.nudged(@shown, grip, direction) else return
   if not keep(next) { return }
-  @picked = grip
+  choice.choose(grip)
   viewport.bring_into_view(moves.position(next, grip))
 }
 
@@ -162,7 +132,7 @@ pub fn add_nap(gap: Span, middle: Int) {
   next = moves.with_nap(@shown, gap, middle) else return
   if not keep(next) { return }
   index = next.sleeps.size - 1
-  @picked = :sleep(index)
+  choice.choose(:sleep(index))
   Window.focus("sleep-{index}")
 }
 
@@ -171,9 +141,9 @@ pub fn obstacle_to_copy(index: Int) -> Obstacle? { copies.obstacle_to_copy(@kept
 
 pub fn copy_sleep(index: Int) {
   copied = copies.with_copy(@kept, index) else return
-  cancel_drag()
+  drag.cancel()
   if copied.plan != @kept and not replace_plan(copied.plan) { return }
-  @picked = :sleep(copied.index)
+  choice.choose(:sleep(copied.index))
   viewport.show(copied.plan.sleeps[copied.index])
 }
 

@@ -1,12 +1,13 @@
 // The times of the chosen block, with buttons for those who'd sooner not drag.
 import icons { Icon }
+import ./choice
 import ./editor
 import ./moves { Grip, position }
 import ./words
 
 pub view Inspector() {
   <div id="inspector">
-    match editor.chosen?.block() {
+    match choice.current?.block() {
       some(:sleep(index)) => <SleepTimes index={index}/>
       some(:flight) => {
         <h3>"The trip home"</h3>

@@ -1,5 +1,7 @@
 // The roster's keys.
 import widgets/shortcuts
+import ./choice
+import ./drag
 import ./editor
 import ./moves { Grip }
 
@@ -14,7 +16,7 @@ live commands = [
 
 // These work wherever the focus is.
 pub fn press(event: KeyEvent) {
-  if event.key == "Escape" { editor.cancel_drag() }
+  if event.key == "Escape" { drag.cancel() }
   match @listener.press(event, @commands) {
     some(:undo) => editor.undo_step()
     some(:redo) => editor.redo_step()
@@ -23,8 +25,11 @@ pub fn press(event: KeyEvent) {
 }
 
 // These work on a part of a block. With Alt, Ctrl or Cmd they're the browser's, as Alt+Left is.
-pub fn press_on(grip: Grip, event: KeyEvent) {
+pub fn press_on(focused: Grip, event: KeyEvent) {
   if event.alt or event.ctrl or event.meta { return }
+
+  // A finger's drag only moves the focus when it's let go, so the keys go by what's chosen.
+  grip = copy choice.current else focused
   match event.key {
     "Delete" | "Backspace" => if grip.block() is :sleep(index) { editor.remove_sleep(index) }
     "ArrowLeft" | "ArrowRight" if not event.shift => {
@@ -34,7 +39,7 @@ pub fn press_on(grip: Grip, event: KeyEvent) {
     // Tab can't take a sleep to its buttons, since it chooses each block on the way.
     "Enter" if grip != :flight and not event.repeat => {
       event.prevent_default()
-      editor.choose(grip)
+      choice.choose(grip)
       Window.focus("copy-sleep")
     }
     else => {}
