@@ -11,32 +11,32 @@ import ./numbering
 import ./roster { flight_length }
 import ./roster_keys
 import ./runs { runs_in }
+import ./shown
 import ./viewport
 import ./week { Span }
 import ./words
 
 pub view Blocks() {
-  live gaps =
-    runs_in(editor.current.activities, editor.timeline).filter(run => run.activity == :free)
+  live gaps = runs_in(shown.outlook.activities, shown.timeline).filter(run => run.activity == :free)
 
   // If the roster closed during a drag, nothing was left to hear the pointer let go.
   task end_old_drag { drag.cancel() }
 
   <div class="blocks">
-    for shift in editor.roster.shifts() key shift.from {
-      <Over span={editor.timeline} part={shift} class="block work">
-        if editor.roster.night_shifts().find(shift) is some(index) {
+    for shift in shown.roster.shifts() key shift.from {
+      <Over span={shown.timeline} part={shift} class="block work">
+        if shown.roster.night_shifts().find(shift) is some(index) {
           "Night shift {index + 1}"
         } else {
           "Day shift"
         }
       </Over>
     }
-    for bus in editor.roster.buses() key bus.from {
-      <Over span={editor.timeline} part={bus} class="block bus"><span>"Bus"</span></Over>
+    for bus in shown.roster.buses() key bus.from {
+      <Over span={shown.timeline} part={bus} class="block bus"><span>"Bus"</span></Over>
     }
     // An element that passed to another sleep would take the focus, and so the keys, with it.
-    for index, sleep in editor.shown.sleeps key (numbering.current, index) {
+    for index, sleep in shown.plan.sleeps key (numbering.current, index) {
       <SleepBlock index={index} sleep={sleep}/>
     }
     <TripBlock/>
@@ -45,10 +45,10 @@ pub view Blocks() {
 }
 
 view FreeTime(gap: Span) {
-  <Over span={editor.timeline} part={gap} class="block">
+  <Over span={shown.timeline} part={gap} class="block">
     <button
       class="plain free"
-      aria-label="Add a nap, {words.day_and_times(editor.roster, gap)}"
+      aria-label="Add a nap, {words.day_and_times(shown.roster, gap)}"
       on.click={
         is_by_key = event.click_count == 0
         editor.add_nap(
@@ -65,13 +65,13 @@ view FreeTime(gap: Span) {
 
 view SleepBlock(index: Int, sleep: Span) {
   live is_chosen = choice.current?.block() == Grip.sleep(index)
-  live name = words.sleep_name(editor.roster, sleep)
+  live name = words.sleep_name(shown.roster, sleep)
 
-  <Over span={editor.timeline} part={sleep} class="block sleep" class.chosen={@is_chosen}>
+  <Over span={shown.timeline} part={sleep} class="block sleep" class.chosen={@is_chosen}>
     <Handle
       grip={:bedtime(index)}
       label="Start of {@name}"
-      class="edge start {bedtime_place(editor.shown, sleep).name}"
+      class="edge start {bedtime_place(shown.plan, sleep).name}"
     />
     <Handle grip={:sleep(index)} label={@name} id="sleep-{index}" class="body">
       <Icon name={icons.moon}/>
@@ -80,36 +80,36 @@ view SleepBlock(index: Int, sleep: Span) {
     <Handle
       grip={:waking(index)}
       label="End of {@name}"
-      class="edge finish {waking_place(editor.shown, sleep).name}"
+      class="edge finish {waking_place(shown.plan, sleep).name}"
     />
   </Over>
 }
 
 view TripBlock() {
   <Over
-    span={editor.timeline}
-    part={editor.shown.trip()}
+    span={shown.timeline}
+    part={shown.plan.trip()}
     class="block trip"
     class.chosen={choice.current == Grip.flight}
   >
     <Handle grip={:flight} label="Flight home" class="body">
       <div style.flex-grow="{flight_length}"><Icon name={icons.plane}/></div>
-      <div style.flex-grow="{editor.roster.drive_length}"><Icon name={icons.car}/></div>
+      <div style.flex-grow="{shown.roster.drive_length}"><Icon name={icons.car}/></div>
     </Handle>
   </Over>
 }
 
 view Handle(grip: Grip, label: Str, children: view(), ...div) {
-  live minute = position(editor.shown, grip)
+  live minute = position(shown.plan, grip)
 
   <div
     role="slider"
     tabindex="0"
     aria-label={label}
     aria-valuemin="0"
-    aria-valuemax={editor.roster.end()}
+    aria-valuemax={shown.roster.end()}
     aria-valuenow={@minute}
-    aria-valuetext={words.day_and_time(editor.roster, @minute)}
+    aria-valuetext={words.day_and_time(shown.roster, @minute)}
     on.pointerdown={if event.button == 0 { editor.start_drag(grip, event) }}
     on.pointermove={editor.continue_drag(event)}
     on.pointerup={if editor.finish_drag(event) { take_focus(event) }}

@@ -1,4 +1,4 @@
-import ./editor
+import ./shown
 import ./words
 
 pub view ClosingSection() {
@@ -36,7 +36,7 @@ view Method() {
     <summary>"How the curves are worked out"</summary>
     <p>
       "The idea is Alexander Borbély’s two-process model of sleep. "
-      "The {words.period(editor.roster)} is followed a minute at a time, and each minute is "
+      "The {words.period(shown.roster)} is followed a minute at a time, and each minute is "
       "exactly one of sleep, work, travel or free time. Travel counts as awake, so there’s no "
       "dozing on the plane."
     </p>

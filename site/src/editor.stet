@@ -1,5 +1,4 @@
-// The reader's plan, the ways to change it, and what follows from it.
-import storage
+// Each thing that the reader can do to the plan.
 import ./choice
 import ./copies { Obstacle }
 import ./drag { Drag }
@@ -10,95 +9,62 @@ import ./ideas { Idea }
 import ./moves { Direction, Grip }
 import ./notice
 import ./numbering
-import ./outlook { Outlook }
 import ./plan { Plan }
 import ./refit { refit }
-import ./samples { is_sample, sample, sample_for }
+import ./roster { Roster }
+import ./samples { is_sample, sample_for }
+import ./saved_plan
 import ./settings { Setting }
+import ./shown
 import ./viewport
 import ./week { Span }
 
-live saved = storage.slot("plan", sample, on.outside_change: follow_other_tab())
-live kept = @saved.value
-pub live roster = @kept.roster
-pub live timeline = @roster.timeline()
+// An edit is dropped if another tab has saved a plan that this one hadn't seen.
+type Outcome = saved | unchanged | dropped
 
-// The moves require this of a grip, whatever has happened to the plan since it was taken.
-tested claim if drag.current is some(held) { held.grip.is_in(@kept) }
-tested claim if choice.lasting is some(grip) { grip.is_in(@kept) }
-
-// A drag is only a preview until it's let go, so one that's interrupted leaves nothing behind.
-pub live shown = if drag.current is some(held) {
-  moves.dragged(@kept, held.grip, held.minutes)
-} else {
-  @kept
-}
-
-pub live current = Outlook(@shown)
-pub live lowest = @current.lowest()
-pub live usual = Outlook(sample_for(@roster))
-pub live usual_lowest = @usual.lowest()
-
-// A tab that was frozen may have missed another's save. Its edit was then made to an old plan, so
-// it's dropped, and the tab catches up. Returns false if so.
-fn save(next: Plan) -> ignorable Bool {
-  notice.clear()
-  seen = copy @kept
-  is_saved = @saved.change(newest => {
-    if newest != seen { return false }
-    newest = copy next
-    true
-  })
-
-  if not is_saved { follow_other_tab() }
-  is_saved
-}
-
-fn keep(next: Plan) -> ignorable Bool {
+// Every edit comes through here, and ends any drag. One that changes the plan is a step for Undo.
+fn record_step(next: Plan) -> Outcome {
   drag.cancel()
-  if next.is_same_as(@kept) { return true }
-  history.record(@kept)
-  if is_sample(next) { hint.clear() }
-  save(next)
-}
-
-// Undo would otherwise erase what the other tab did.
-fn follow_other_tab() {
-  choice.let_go()
-  numbering.start_new()
-  hint.clear()
+  if next.is_same_as(saved_plan.current) { return :unchanged }
+  history.record(saved_plan.current)
   notice.clear()
-  history.clear()
+  if is_sample(next) { hint.clear() }
+  if saved_plan.write(next) { :saved } else { :dropped }
 }
 
-pub fn replace_plan(next: Plan) -> ignorable Bool {
-  is_kept = keep(next)
+// This is for an edit that may give the sleeps other indexes, after which a grip means nothing.
+fn record_step_and_renumber(next: Plan) -> ignorable Outcome {
+  outcome = record_step(next)
   choice.let_go()
   numbering.start_new()
-  is_kept
+  outcome
 }
+
+// `step` is the plan that the history has gone to, if it had one.
+fn return_to_step(step: Plan?) {
+  choice.let_go()
+  restored = step else return
+  notice.clear()
+  _ = saved_plan.write(restored)
+}
+
+pub fn undo_step() { return_to_step(history.step_back(saved_plan.current)) }
+
+pub fn redo_step() { return_to_step(history.step_forward(saved_plan.current)) }
+
+pub fn reset_to_sample(roster: Roster) { record_step_and_renumber(sample_for(roster)) }
 
 pub fn try_idea(idea: Idea) {
-  if not replace_plan(idea.applied_to(@shown)) { return }
+  if record_step_and_renumber(idea.applied_to(shown.plan)) == :dropped { return }
   hint.show_for(idea)
-  viewport.show(idea.scene(@roster))
+  viewport.show(idea.scene(shown.roster))
 }
 
 pub fn change_setting(setting: Setting, value: Int) {
-  changed = setting.changed_in(@roster, value) else return
-  if changed == @roster { return }
-  next = refit(@kept, changed)
-  if replace_plan(next.plan) { notice.show(next.sleep_lost) }
-}
-
-pub fn undo_step() {
-  choice.let_go()
-  if history.step_back(@kept) is some(earlier) { save(earlier) }
-}
-
-pub fn redo_step() {
-  choice.let_go()
-  if history.step_forward(@kept) is some(later) { save(later) }
+  changed = setting.changed_in(shown.roster, value) else return
+  if changed == shown.roster { return }
+  next = refit(saved_plan.current, changed)
+  if record_step_and_renumber(next.plan) == :saved { notice.show(next.sleep_lost) }
 }
 
 pub fn start_drag(grip: Grip, event: PointerEvent) {
@@ -115,40 +81,46 @@ pub fn continue_drag(event: PointerEvent) {
 pub fn finish_drag(event: PointerEvent) -> Bool {
   continue_drag(event)
   Drag { grip, gesture, .. } = copy drag.current else return false
-  if gesture.pointer != event.id or not keep(@shown) { return false }
+  if gesture.pointer != event.id or record_step(shown.plan) == :dropped { return false }
   is_chosen = gesture.is_finger and gesture.kind != :scroll
   if is_chosen { choice.choose(grip) }
   is_chosen
 }
 
 pub fn nudge(grip: Grip, direction: Direction) {
-  next = moves.nudged(@shown, grip, direction) else return
-  if not keep(next) { return }
+  next = moves.nudged(shown.plan, grip, direction) else return
+  if record_step(next) == :dropped { return }
   choice.choose(grip)
   viewport.bring_into_view(moves.position(next, grip))
 }
 
 pub fn add_nap(gap: Span, middle: Int) {
-  next = moves.with_nap(@shown, gap, middle) else return
-  if not keep(next) { return }
+  next = moves.with_nap(shown.plan, gap, middle) else return
+  if record_step(next) == :dropped { return }
   index = next.sleeps.size - 1
   choice.choose(:sleep(index))
   Window.focus("sleep-{index}")
 }
 
 // These two go by the plan without its drag, which a copy abandons.
-pub fn obstacle_to_copy(index: Int) -> Obstacle? { copies.obstacle_to_copy(@kept, index) }
+pub fn obstacle_to_copy(index: Int) -> Obstacle? {
+  copies.obstacle_to_copy(saved_plan.current, index)
+}
 
 pub fn copy_sleep(index: Int) {
-  copied = copies.with_copy(@kept, index) else return
-  drag.cancel()
-  if copied.plan != @kept and not replace_plan(copied.plan) { return }
+  copied = copies.with_copy(saved_plan.current, index) else return
+  match record_step(copied.plan) {
+    :saved => numbering.start_new()
+    :unchanged => {}
+    :dropped => return
+  }
+
   choice.choose(:sleep(copied.index))
   viewport.show(copied.plan.sleeps[copied.index])
 }
 
 pub fn remove_sleep(index: Int) {
-  replace_plan(moves.without_sleep(@shown, index))
+  record_step_and_renumber(moves.without_sleep(shown.plan, index))
 
   // Whatever was pressed has gone with the sleep.
   Window.focus("timeline")

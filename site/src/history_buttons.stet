@@ -2,6 +2,7 @@ import icons { Icon }
 import ./editor
 import ./history
 import ./samples { is_sample, sample_for }
+import ./shown
 
 pub view HistoryButtons() {
   <div class="row" style.gap="0.25rem">
@@ -13,8 +14,8 @@ pub view HistoryButtons() {
     </button>
     <button
       class="ghost small"
-      disabled={is_sample(editor.shown)}
-      on.click={editor.replace_plan(sample_for(editor.roster))}
+      disabled={is_sample(shown.plan)}
+      on.click={editor.reset_to_sample(shown.roster)}
     >
       "Back to the sample"
     </button>

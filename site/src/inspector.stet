@@ -3,6 +3,7 @@ import icons { Icon }
 import ./choice
 import ./editor
 import ./moves { Grip, position }
+import ./shown
 import ./words
 
 pub view Inspector() {
@@ -13,22 +14,22 @@ pub view Inspector() {
         <h3>"The trip home"</h3>
         <Stepper grip={:flight} label="Flight"/>
         <p class="note">
-          "Then {words.drive(editor.roster)}, home at {words.time(editor.shown.trip().to)}."
+          "Then {words.drive(shown.roster)}, home at {words.time(shown.plan.trip().to)}."
         </p>
       }
       else => <p class="note">
         "Drag a sleep or the flight, or choose one and use the arrow keys. "
         "Enter goes from a sleep to its buttons. "
-        "The strip above scrolls the {words.period(editor.roster)}."
+        "The strip above scrolls the {words.period(shown.roster)}."
       </p>
     }
   </div>
 }
 
 view SleepTimes(index: Int) {
-  sleep = editor.shown.sleeps.get(index) else return
+  sleep = shown.plan.sleeps.get(index) else return
 
-  <h3>"{words.sleep_name(editor.roster, sleep)}, {words.duration(sleep.length())}"</h3>
+  <h3>"{words.sleep_name(shown.roster, sleep)}, {words.duration(sleep.length())}"</h3>
   <Stepper grip={:bedtime(index)} label="Bed"/>
   <Stepper grip={:waking(index)} label="Up"/>
   <button class="ghost small remove" on.click={editor.remove_sleep(index)}>
@@ -70,7 +71,7 @@ view Stepper(grip: Grip, label: Str) {
     >
       <Icon name={icons.chevron_left}/>
     </button>
-    <output>"{label} " <b>{words.time(position(editor.shown, grip))}</b></output>
+    <output>"{label} " <b>{words.time(position(shown.plan, grip))}</b></output>
     <button
       class="ghost small icon"
       aria-label="{label} later"

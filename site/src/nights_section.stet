@@ -1,21 +1,21 @@
 // The reader's swing with its nights stacked, which shows the dip drifting from one to the next.
 import ./body
 import ./chart { ActivityKey, Axis, Lane, Over, Pin }
-import ./editor
 import ./nights { Night, nights_of }
 import ./nights_table { NightsTable }
 import ./plan { Activity }
 import ./roster { original }
+import ./shown
 import ./words
 
 pub view NightsSection() {
-  live nights = nights_of(editor.current)
+  live nights = nights_of(shown.outlook)
 
   <section id="nights">
     <div class="prose">
       <h2>"The dip moves, but it doesn’t leave"</h2>
       <p>
-        if editor.roster == original {
+        if shown.roster == original {
           "Stack your nights one above another, and you can watch the clock trail after the roster. "
           "In the sample plan the lowest hour slides out of the shift, across the bus ride and into "
           "breakfast. By the time the clock has got going, you’re on the plane."
@@ -44,9 +44,9 @@ pub view NightsSection() {
       </div>
       <p class="finding">
         "The roster moved by 12\u{a0}h. As the last night shift starts, the body clock "
-        "{words.clock_shift(editor.current.bodies[editor.roster.last_night().from].clock_lag())}."
+        "{words.clock_shift(shown.outlook.bodies[shown.roster.last_night().from].clock_lag())}."
       </p>
-      <NightsTable roster={editor.roster} nights={@nights}/>
+      <NightsTable roster={shown.roster} nights={@nights}/>
       <p class="note">
         "Each row runs from 18:00 to 18:00, and every minute in it is counted once. "
         "The times come from a simplified model, and aren’t a forecast for you."
@@ -56,9 +56,9 @@ pub view NightsSection() {
 }
 
 view NightStrip(night: Night) {
-  <span aria-hidden="true">{words.day_label(editor.roster, night.span.from)}</span>
+  <span aria-hidden="true">{words.day_label(shown.roster, night.span.from)}</span>
   <div class="strip">
-    <Lane span={night.span} activities={editor.current.activities} has_labels={false}/>
+    <Lane span={night.span} activities={shown.outlook.activities} has_labels={false}/>
     if night.lowest is some(lowest) {
       <Over span={night.span} part={lowest.span} class="lowest"/>
     }

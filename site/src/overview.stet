@@ -1,17 +1,17 @@
 // The swing in miniature, which serves as the timeline's scroll bar.
 import ./chart { Curve, Lane, LowestBand, Over, Plot, line_points, percent_along }
-import ./editor
 import ./gesture { Gesture }
+import ./shown
 import ./viewport
 import ./week { on_day, weekday_of }
 import ./words
 
 pub view Overview() {
   var held: Gesture? = none
-  live alertness = line_points(editor.timeline, minute => editor.current.alertness[minute])
+  live alertness = line_points(shown.timeline, minute => shown.outlook.alertness[minute])
 
   fn scroll_to(event: PointerEvent) {
-    end = editor.roster.end()
+    end = shown.roster.end()
     viewport.center_on((event.x / event.width * F64(end)).to_int_clamped(0, end))
   }
 
@@ -37,14 +37,14 @@ pub view Overview() {
     on.pointercancel={@held = none}
   >
     <div class="plot">
-      <Plot span={editor.timeline} label="The whole {words.period(editor.roster)}">
+      <Plot span={shown.timeline} label="The whole {words.period(shown.roster)}">
         <Curve line={:alertness} points={@alertness} is_faint={true}/>
       </Plot>
-      <LowestBand span={editor.timeline} lowest={editor.lowest}/>
+      <LowestBand span={shown.timeline} lowest={shown.lowest}/>
     </div>
-    <Lane span={editor.timeline} activities={editor.current.activities} has_labels={false}/>
-    for number in 1..=editor.roster.rows() { <DayLabel number={number}/> }
-    <Over span={editor.timeline} part={viewport.visible} class="window"/>
+    <Lane span={shown.timeline} activities={shown.outlook.activities} has_labels={false}/>
+    for number in 1..=shown.roster.rows() { <DayLabel number={number}/> }
+    <Over span={shown.timeline} part={viewport.visible} class="window"/>
   </div>
 }
 
@@ -52,8 +52,8 @@ view DayLabel(number: Int) {
   minute = on_day(number, 11)
   name = weekday_of(minute).short
 
-  <span class="day" style.left="{percent_along(editor.timeline, minute)}%">
-    if words.has_day_numbers(editor.roster) {
+  <span class="day" style.left="{percent_along(shown.timeline, minute)}%">
+    if words.has_day_numbers(shown.roster) {
       // A phone only has room for each day's first letter.
       {name[..1]}<span class="wide-only">{name[1..]}</span><small>" {number}"</small>
     } else {

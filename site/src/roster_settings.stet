@@ -1,8 +1,10 @@
 // Where the reader enters his own roster.
 import ./editor
 import ./notice
+import ./roster { original }
 import ./samples { sample }
 import ./settings { Setting }
+import ./shown
 import ./words
 
 pub view RosterSettings() {
@@ -11,8 +13,8 @@ pub view RosterSettings() {
       <h3 id="settings-title">"Your roster"</h3>
       <button
         class="ghost small"
-        disabled={editor.shown.is_same_as(sample)}
-        on.click={editor.replace_plan(sample)}
+        disabled={shown.plan.is_same_as(sample)}
+        on.click={editor.reset_to_sample(original)}
       >
         "Original roster"
       </button>
@@ -49,7 +51,7 @@ view SettingField(setting: Setting, note: HtmlName) {
     {setting.label}
     <select
       aria-describedby={note}
-      value={setting.value_in(editor.roster)}
+      value={setting.value_in(shown.roster)}
       on.change={editor.change_setting(setting, value)}
     >
       for choice in setting.choices() {

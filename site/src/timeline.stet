@@ -2,19 +2,19 @@
 import icons { Icon }
 import ./blocks { Blocks }
 import ./chart { Axis, Curve, LowestBand, Pin, Plot, line_points }
-import ./editor
 import ./ideas { Idea }
+import ./shown
 import ./viewport
 import ./words
 
 pub view Timeline() {
-  live shifts = editor.roster.shifts()
+  live shifts = shown.roster.shifts()
 
   task show_first_night {
     restart on @shifts
 
     _ = await Window.next_frame()
-    viewport.show(Idea.nap.scene(editor.roster))
+    viewport.show(Idea.nap.scene(shown.roster))
   }
 
   task follow_size {
@@ -28,14 +28,14 @@ pub view Timeline() {
     <div
       id="timeline"
       role="group"
-      aria-label="The {words.period(editor.roster)}’s timeline"
+      aria-label="The {words.period(shown.roster)}’s timeline"
       tabindex="0"
       on.scroll={viewport.measure()}
     >
-      <div id="week" style.--rows="{editor.roster.rows()}">
+      <div id="week" style.--rows="{shown.roster.rows()}">
         <Curves/>
         <Blocks/>
-        <Axis span={editor.timeline} hours_apart={3} days_of={editor.roster}/>
+        <Axis span={shown.timeline} hours_apart={3} days_of={shown.roster}/>
       </div>
     </div>
     <LowestSignpost/>
@@ -46,7 +46,7 @@ pub view Timeline() {
 
 // Lifting one dip often sends the lowest hour out of sight, where it mustn't seem to have gone.
 view LowestSignpost() {
-  live span = editor.lowest.span
+  live span = shown.lowest.span
   live is_ahead = @span.from >= viewport.visible.to
 
   if @span.is_apart_from(viewport.visible) {
@@ -56,32 +56,32 @@ view LowestSignpost() {
       on.click={viewport.center_on(@span.middle())}
     >
       <Icon name={if @is_ahead { icons.arrow_right } else { icons.arrow_left }}/>
-      "Lowest waking hour: {words.day_and_time(editor.roster, @span.from)}"
+      "Lowest waking hour: {words.day_and_time(shown.roster, @span.from)}"
     </button>
   }
 }
 
 view Curves() {
-  live pressure = line_points(editor.timeline, minute => editor.current.bodies[minute].pressure)
-  live rhythm = line_points(editor.timeline, minute => editor.current.bodies[minute].rhythm(minute))
-  live alertness = line_points(editor.timeline, minute => editor.current.alertness[minute])
-  live before = line_points(editor.timeline, minute => editor.usual.alertness[minute])
-  live dips = editor.roster.night_shifts().map(shift => editor.current.lowest_from(shift))
+  live pressure = line_points(shown.timeline, minute => shown.outlook.bodies[minute].pressure)
+  live rhythm = line_points(shown.timeline, minute => shown.outlook.bodies[minute].rhythm(minute))
+  live alertness = line_points(shown.timeline, minute => shown.outlook.alertness[minute])
+  live before = line_points(shown.timeline, minute => shown.sample_outlook.alertness[minute])
+  live dips = shown.roster.night_shifts().map(shift => shown.outlook.lowest_from(shift))
 
   <div class="plot">
     <Plot
-      span={editor.timeline}
-      label="The {words.period(editor.roster)}’s curves, lowest {words.day_and_times(editor.roster, editor.lowest.span)}"
+      span={shown.timeline}
+      label="The {words.period(shown.roster)}’s curves, lowest {words.day_and_times(shown.roster, shown.lowest.span)}"
     >
       <Curve line={:pressure} points={@pressure} is_faint={true}/>
       <Curve line={:rhythm} points={@rhythm} is_faint={true}/>
       <Curve line={:before} points={@before}/>
       <Curve line={:alertness} points={@alertness}/>
     </Plot>
-    <LowestBand span={editor.timeline} lowest={editor.lowest} label="Lowest waking hour"/>
+    <LowestBand span={shown.timeline} lowest={shown.lowest} label="Lowest waking hour"/>
     for i, dip in @dips key i {
       <Pin
-        span={editor.timeline}
+        span={shown.timeline}
         minute={dip.span.middle()}
         level={dip.level}
         line={:alertness}

@@ -1,6 +1,6 @@
 // Which part of the swing the timeline is scrolled to.
 import page
-import ./editor
+import ./shown
 import ./week { Span, day }
 
 pub var visible = Span(0, day)
@@ -9,7 +9,7 @@ pub var visible = Span(0, day)
 pub fn minute_at(client_x: F64) -> Int {
   (some(frame), some(track)) = (page.rect("#timeline"), page.rect("#week")) else return 0
   x = client_x.clamp(frame.x, frame.x + frame.width) - track.x
-  (x / track.width * F64(editor.roster.end())).round().to_int_clamped(0, editor.roster.end())
+  (x / track.width * F64(shown.roster.end())).round().to_int_clamped(0, shown.roster.end())
 }
 
 pub fn measure() {
@@ -19,7 +19,7 @@ pub fn measure() {
 
 pub fn center_on(minute: Int) {
   (some(frame), some(track)) = (page.rect("#timeline"), page.rect("#week")) else return
-  left = F64(minute) / F64(editor.roster.end()) * track.width - frame.width / 2.0
+  left = F64(minute) / F64(shown.roster.end()) * track.width - frame.width / 2.0
   Window.scroll("timeline", left.round().to_int() else 0, 0)
 }
 
