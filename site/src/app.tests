@@ -1,5 +1,6 @@
 import test_tabs { css, open_tab }
-import ./helpers { longest, open_planner, shortest, show_plan }
+import ./helpers { open_planner, show_plan }
+import ./plan_helpers { longest, shortest }
 import ./samples { sample_for }
 
 with test_tabs

@@ -1,8 +1,6 @@
-import json
 import test_tabs { css, wait }
-import ./helpers { drag_by, drawn_span, open_planner, pull, readout, time_of }
-import ./plan { Plan }
-import ./roster { original }
+import ./helpers { drag_by, drawn_span, open_planner, pull, readout, show_plan, time_of }
+import ./plan_helpers { plan_with }
 import ./week { at, week_end }
 
 with test_tabs
@@ -40,11 +38,7 @@ test "a pointer can reach every part of the chosen sleep, whatever it rests agai
   // These touch the week's start, a bus, each other, the trip and the week's end.
   starts = [0, at(:monday, 5, minutes: 15), 300, 315, at(:saturday, 7, minutes: 45), week_end - 15]
   naps = starts.map(from => Span(from, 15))
-  tab.store(
-    :local,
-    "plan",
-    json.encode(Plan.checked(original, naps, at(:saturday, 8)) else panic("it fits")),
-  )
+  show_plan(tab, plan_with(naps, flight: at(:saturday, 8)))
   for index in 0..naps.size {
     tab.focus(css("#sleep-{index}"))
     for part in ["start", "body", "finish"] {

@@ -1,12 +1,8 @@
 import random
-import ./helpers { random_plan, random_roster }
+import ./plan_helpers { plan_with, random_plan, random_roster }
 import ./roster { original }
 import ./samples { sample }
 import ./week { at, hour }
-
-fn plan_with(sleeps: List<Span>, flight: Int = sample.flight) -> Plan {
-  Plan.checked(original, sleeps, flight) else panic("it fits")
-}
 
 test "a copy replaces each sleep that it overlaps, whole, and keeps those that it touches" {
   source = Span(at(:thursday, 8), 6 * hour)

@@ -1,7 +1,8 @@
 // What a press on the roster takes hold of.
 import test_tabs { BrowserTab, css, open_blank_tab, wait }
-import ./helpers { drawn_span, longest, shortest, show_plan, sleeps, stroke_from }
+import ./helpers { drawn_span, show_plan, sleeps, stroke_from }
 import ./plan { Plan }
+import ./plan_helpers { longest, plan_with, sample_with, shortest }
 import ./roster { Roster, original }
 import ./samples { sample, sample_for }
 import ./week { Span, at }
@@ -44,10 +45,7 @@ fn press_middle(tab: BrowserTab, pointer: Pointer, target: Str, pixels: F64 = 0.
 test "a short nap that touches the chosen sleep is dragged by its middle" {
   pointer = each(Pointer.mouse, :finger)
   nap = Span(at(:wednesday, 6), 30)
-  tab = open_for(
-    pointer,
-    Plan.checked(original, sample.sleeps + [nap], sample.flight) else panic("it fits"),
-  )
+  tab = open_for(pointer, sample_with(nap))
   tab.click("Tuesday’s sleep")
   two_hours = tab.bounding_box("Wednesday’s nap").width * 4.0
   press_middle(tab, pointer, "Wednesday’s nap", pixels: two_hours)
@@ -84,7 +82,7 @@ fn expect_all_within_reach(pointer: Pointer, roster: Roster, length: Int, gap: I
     Span(roster.end() - 2 * gap - length - 15, 15),
     Span(roster.end() - gap - length, length),
   ]
-  show_plan(tab, Plan.checked(roster, spans, flight) else panic("it fits"))
+  show_plan(tab, plan_with(spans, flight: flight, roster: roster))
 
   trip = ".trip .body"
   rows: List<List<Text>> = [
@@ -135,10 +133,7 @@ test "each bar between a sleep and a nap drags its own end, though the other is 
   set_time_limit(120s)
   (minutes, from, later) = each((30, "07:30", "08:30"), (45, "07:45", "08:45"))
   nap = Span { from: at(:wednesday, 7, minutes: minutes), to: at(:wednesday, 9) }
-  tab = open_for(
-    :finger,
-    Plan.checked(original, sample.sleeps + [nap], sample.flight) else panic("it fits"),
-  )
+  tab = open_for(:finger, sample_with(nap))
   tab.scroll_by(css("#timeline"), -250.0, 0.0)
   tab.tap("Tuesday’s sleep")
   drag_bar(tab, ".sleep:has(#sleep-6) .start", 18.0)
@@ -178,7 +173,7 @@ test "in a row of sleeps, no two bars overlap, and each takes its own end whatev
     (0, 15, 15),
   )
   row = List.filled_by(3, index => Span(from + index * (length + gap), length))
-  tab = open_for(pointer, Plan.checked(original, row, sample.flight) else panic("it fits"))
+  tab = open_for(pointer, plan_with(row))
   var handles = List<Text>()
   for index in 0..row.size {
     for end in ["start", "finish"] { handles.push(".sleep:has(#sleep-{index}) .{end}") }

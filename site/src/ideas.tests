@@ -1,9 +1,9 @@
-import ./helpers { four_and_four, shortest }
+import ./body
 import ./moves
+import ./plan_helpers { four_and_four, plan_with, shortest }
 import ./roster { original }
 import ./samples { sample, sample_for }
 import ./week { at }
-import ./body
 
 test "an idea fits any plan, and keeps the sleeps that aren't in its way" (
   roster: Roster,
@@ -33,7 +33,7 @@ test "trying an idea twice is the same as once" (idea: Idea, roster: Roster) {
 
 test "the later flight replaces a sleep that's in the trip's way, but not one that touches it" {
   (in_way, touching) = (Span(at(:saturday, 18), 30), Span(at(:saturday, 18, minutes: 30), hour))
-  before = Plan.checked(original, [in_way, touching], sample.flight) else panic("it fits")
+  before = plan_with([in_way, touching])
   expect Idea.later_flight.applied_to(before).sleeps
     == [touching, Span(at(:saturday, 7, minutes: 30), 330)]
 }
@@ -41,8 +41,7 @@ test "the later flight replaces a sleep that's in the trip's way, but not one th
 test "a sleep that runs past the later trip's end keeps that part, if it's 15 minutes or more" {
   (from, home) = (each(at(:saturday, 12), at(:saturday, 18)), at(:saturday, 18, minutes: 30))
   for past in [14, 15, 600] {
-    before =
-      Plan.checked(original, [Span { from, to: home + past }], sample.flight) else panic("it fits")
+    before = plan_with([Span { from, to: home + past }])
     kept: List<Span> = if past < 15 { [] } else { [Span(home, past)] }
     expect Idea.later_flight.applied_to(before).sleeps
       == kept + [Span(at(:saturday, 7, minutes: 30), 330)]

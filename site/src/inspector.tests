@@ -2,14 +2,13 @@
 import json
 import random
 import test_tabs { BrowserTab, css, open_blank_tab, open_tab, wait }
-import ./helpers {
-  drag_by, drawn_span, heading, longest, open_planner, pull, random_plan, random_roster, readout,
-  show_plan, sleeps, time_of,
-}
 import ./copies { with_copy }
+import ./helpers {
+  drag_by, drawn_span, heading, open_planner, pull, readout, show_plan, sleeps, time_of,
+}
 import ./ideas { Idea }
 import ./plan { Plan }
-import ./roster { original }
+import ./plan_helpers { longest, plan_with, random_plan, random_roster, sample_with }
 import ./samples { sample, sample_for }
 import ./week { Span, at, hour, on_day }
 
@@ -33,10 +32,6 @@ fn drive_card(awake: Str, in_24_hours: Str, in_48_hours: Str) -> List<Text> {
     "Slept {in_24_hours} in the last 24 hours",
     "Slept {in_48_hours} in the last 48 hours",
   ]
-}
-
-fn plan_with(spans: List<Span>) -> Plan {
-  Plan.checked(original, spans, sample.flight) else panic("it fits")
 }
 
 test "a copy replaces the next day's sleep, is saved, reaches another tab, and can be undone" {
@@ -213,7 +208,7 @@ test "Enter reaches the button after an Undo has left the focused sleep unchosen
 test "a copy that's already there leaves Redo and the notice of lost sleep alone" {
   set_time_limit(120s)
   tab = open_planner()
-  show_plan(tab, plan_with(sample.sleeps + [Span(at(:wednesday, 17), 30)]))
+  show_plan(tab, sample_with(Span(at(:wednesday, 17), 30)))
   tab.type("Bus, each way", "45\u{a0}min")
   tab.click("Thursday’s sleep")
   tab.click(button)

@@ -3,14 +3,13 @@
 import random
 import test_tabs { BrowserTab, css }
 import ./handles { Place }
-import ./helpers {
-  always_in_bed, four_and_four, open_planner, random_plan, shortest, show_plan, sleepless,
-}
+import ./helpers { open_planner, show_plan }
 import ./ideas { Idea }
 import ./plan { Plan }
+import ./plan_helpers { always_in_bed, four_and_four, plan_with, random_plan, shortest, sleepless }
 import ./roster { Roster, original }
-import ./samples { sample }
 import ./runs { runs_in }
+import ./samples { sample }
 import ./week { Span, at, day }
 
 with test_tabs
@@ -114,7 +113,7 @@ test "sleeping before a later flight leaves the trip's colors and icons as in th
 // These take the curve from its lowest to its highest over each shift, sleep, night and drive.
 fn extreme_plans() -> List<Plan> {
   last_flight = at(:sunday, 14, minutes: 30)
-  one_nap = Plan.checked(original, [Span(at(:sunday, 4), 15)], at(:sunday, 0)) else panic("it fits")
+  one_nap = plan_with([Span(at(:sunday, 4), 15)], flight: at(:sunday, 0))
   [sample, one_nap, always_in_bed(at(:saturday, 15)), always_in_bed(last_flight)]
 }
 

@@ -5,16 +5,17 @@ const wednesday_off = Span { from: at(:wednesday, 6), to: at(:wednesday, 17, min
 
 // The nap is sleep number 6, from 14:00 to 15:30.
 fn napping() -> Plan {
-  with_nap(sample, wednesday_off, at(:wednesday, 14, minutes: 50)) else panic("it fits")
+  with_nap(sample, wednesday_off, at(:wednesday, 14, minutes: 50)) else panic("the nap was refused")
 }
 
 test "a nap is centered where it's asked for, and stays inside the free time" {
   expect napping().sleeps[6] == Span(at(:wednesday, 14), 90)
-  late = with_nap(sample, wednesday_off, at(:wednesday, 17, minutes: 29)) else panic("it fits")
+  late = with_nap(sample, wednesday_off, at(:wednesday, 17, minutes: 29))
+    else panic("the nap was refused")
   expect late.sleeps[6] == Span(at(:wednesday, 16), 90)
 
   breakfast = Span(at(:thursday, 6, minutes: 30), hour)
-  short = with_nap(sample, breakfast, breakfast.from) else panic("it fits")
+  short = with_nap(sample, breakfast, breakfast.from) else panic("the nap was refused")
   expect short.sleeps[6] == breakfast
 }
 

@@ -1,6 +1,6 @@
 import test_tabs { css }
 import ./helpers { open_planner, show_plan }
-import ./plan { Plan }
+import ./plan_helpers { plan_with }
 import ./week { Span, at }
 
 with test_tabs
@@ -56,6 +56,6 @@ test "early nights move the body clock earlier" {
     Span(at(:monday, 21, minutes: 30), 420),
     Span(at(:tuesday, 18, minutes: 30), 390),
   ]
-  show_plan(tab, Plan.checked(original, early_nights, at(:saturday, 8)) else panic("no room"))
+  show_plan(tab, plan_with(early_nights, flight: at(:saturday, 8)))
   expect tab.has_text(css("#nights .finding"), "the body clock has moved 43\u{a0}min earlier.")
 }

@@ -1,3 +1,4 @@
+import ./plan_helpers { plan_with, sample_with, sleepless }
 import ./roster { original }
 import ./samples { sample }
 import ./week { at, week_end }
@@ -10,15 +11,16 @@ test "the sample week is lowest late in the first night, after the clock's own l
 
 test "an afternoon nap makes the first night's dip shallower" {
   nap = Span(at(:wednesday, 14), 90)
-  napping = Plan.checked(original, sample.sleeps + [nap], sample.flight) else panic("it fits")
-  before = Outlook(sample).lowest_in(original.first_night()) else panic("it's a shift")
-  after = Outlook(napping).lowest_in(original.first_night()) else panic("it's a shift")
+  napping = sample_with(nap)
+  before =
+    Outlook(sample).lowest_in(original.first_night()) else panic("a shift has no waking hour")
+  after =
+    Outlook(napping).lowest_in(original.first_night()) else panic("a shift has no waking hour")
   expect after.level > before.level + 3 * body.point
 }
 
 test "a week with no sleep at all still has a lowest hour" {
-  sleepless = Plan.checked(original, [], sample.flight) else panic("it fits")
-  expect Outlook(sleepless).lowest().level < body.point
+  expect Outlook(sleepless(sample.flight)).lowest().level < body.point
 }
 
 // The sample's week with a made-up curve, which is flat but for a trough in each of these spans.
@@ -46,10 +48,9 @@ test "a night's dip is sought in just the 24 hours from the start of its shift" 
 
 test "the hours awake run from the shortest nap, or with no sleep from before the week began" {
   nap = Span(sample.flight - 15, 15)
-  napping = Plan.checked(original, [nap], sample.flight) else panic("it fits")
+  napping = plan_with([nap])
   expect Outlook(napping).drive_home().minutes_awake == 210
 
   // This is from Sunday 06:00 to Saturday 11:30.
-  sleepless = Plan.checked(original, [], sample.flight) else panic("it fits")
-  expect Outlook(sleepless).drive_home().minutes_awake == 149 * 60 + 30
+  expect Outlook(sleepless(sample.flight)).drive_home().minutes_awake == 149 * 60 + 30
 }

@@ -1,10 +1,9 @@
 import random
 import test_tabs { css }
-import ./helpers {
-  drag_by, longest, open_planner, pull, random_plan, random_roster, readout, show_plan,
-}
+import ./helpers { drag_by, open_planner, pull, readout, show_plan }
 import ./ideas { Idea }
 import ./plan { Plan }
+import ./plan_helpers { longest, plan_with, random_plan, random_roster, sample_with }
 import ./roster { original }
 import ./samples { sample }
 import ./week { Span, at, hour }
@@ -40,14 +39,14 @@ test "a later flight without the camp sleep doesn't read as the better drive" {
 test "the shortest nap resets the hours awake, and adds only itself to the sleep" {
   tab = open_planner()
   nap = Span(at(:saturday, 7), 15)
-  show_plan(tab, Plan.checked(original, sample.sleeps + [nap], sample.flight) else panic("it fits"))
+  show_plan(tab, sample_with(nap))
   expect readout(tab, "drive-home")
     == drive_card("Sat 10:30–11:30", "4 h 15 min", "1 h 45 min", "7 h 15 min")
 }
 
 test "the latest flight's drive ends with the week" {
   tab = open_planner()
-  show_plan(tab, Plan.checked(original, sample.sleeps, at(:sunday, 14)) else panic("it fits"))
+  show_plan(tab, plan_with(sample.sleeps, flight: at(:sunday, 14)))
   drag_by(tab, "Flight home", hour)
   expect readout(tab, "drive-home") == drive_card("Sun 17:00–18:00", "11 h", "11 h", "11 h")
 }

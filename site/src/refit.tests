@@ -1,12 +1,8 @@
 import random
-import ./helpers { random_plan }
+import ./plan_helpers { always_in_bed, plan_with, random_plan }
 import ./roster { BusLength, DriveLength, original }
 import ./samples { sample }
 import ./week { at, hour }
-
-fn edited(sleeps: [Span], flight: Int) -> Plan {
-  Plan.checked(original, sleeps, flight) else panic("it fits")
-}
 
 test "a new number of shifts or a new start gives that roster's sample, whatever the plan" {
   roster = each(
@@ -14,31 +10,31 @@ test "a new number of shifts or a new start gives that roster's sample, whatever
     Roster { ..original, nights: 4 },
     Roster { ..original, day_start: 375 },
   )
-  expect refit(edited([Span(0, 60)], sample.flight), roster)
+  expect refit(plan_with([Span(0, 60)]), roster)
     == Refit { plan: sample_for(roster), sleep_lost: 0 }
 }
 
 test "a new bus or drive gives its own sample, if the plan was the sample in any order" {
   roster = each(Roster { ..original, bus_length: 60 }, Roster { ..original, drive_length: 300 })
-  expect refit(edited(sample.sleeps.reversed(), sample.flight), roster)
+  expect refit(plan_with(sample.sleeps.reversed()), roster)
     == Refit { plan: sample_for(roster), sleep_lost: 0 }
 }
 
 test "a longer bus trims both ends of a sleep, drops a nap, and puts off the flight" {
   (all_day, nap) = (Span(at(:thursday, 6, minutes: 30), 11 * hour), Span(at(:wednesday, 17), 30))
-  before = edited([all_day, nap], at(:saturday, 6, minutes: 30))
+  before = plan_with([all_day, nap], flight: at(:saturday, 6, minutes: 30))
   longer = refit(before, Roster { ..original, bus_length: 60 })
   expect longer.plan.sleeps == [Span(at(:thursday, 7), 10 * hour)] and longer.sleep_lost == 90
   expect longer.plan.flight == at(:saturday, 7)
   expect refit(longer.plan, original)
-    == Refit { plan: edited(longer.plan.sleeps, at(:saturday, 7)), sleep_lost: 0 }
+    == Refit { plan: plan_with(longer.plan.sleeps, flight: at(:saturday, 7)), sleep_lost: 0 }
 }
 
 test "a longer drive takes from the sleep after it, and under 15 minutes of a sleep go too" {
   home = at(:saturday, 11, minutes: 30)
   longer = Roster { ..original, drive_length: 120 }
-  expect refit(edited([Span(home, 75)], sample.flight), longer).plan.sleeps == [Span(home + 60, 15)]
-  gone = refit(edited([Span(home, 74)], sample.flight), longer)
+  expect refit(plan_with([Span(home, 75)]), longer).plan.sleeps == [Span(home + 60, 15)]
+  gone = refit(plan_with([Span(home, 74)]), longer)
   expect gone.plan.sleeps == [] and gone.sleep_lost == 74
 }
 
@@ -73,8 +69,8 @@ test "an edited plan loses just what a plain model says" (
   next = Roster { ..roster, bus_length, drive_length }
   for plan in [
     drawn,
-    helpers.always_in_bed(roster.earliest_flight() + 15 * rng.below(3), roster: roster),
-    helpers.always_in_bed(roster.latest_flight() - 15 * rng.below(20), roster: roster),
+    always_in_bed(roster.earliest_flight() + 15 * rng.below(3), roster: roster),
+    always_in_bed(roster.latest_flight() - 15 * rng.below(20), roster: roster),
   ] {
     after = refit(plan, next)
     expect (after.plan.sleeps, after.plan.flight) == expected_after(plan, next)

@@ -1,6 +1,7 @@
 // The page on rosters other than the original.
 import test_tabs { css }
-import ./helpers { drag_by, drawn_span, longest, open_planner, readout, show_plan, time_of }
+import ./helpers { drag_by, drawn_span, open_planner, readout, show_plan, time_of }
+import ./plan_helpers { longest, shortest }
 import ./samples { sample_for }
 
 with test_tabs
@@ -76,7 +77,7 @@ test "with a long drive, sleeping before the flight keeps the rest of the night 
 test "longer day sleeps aren't offered with one night shift" {
   tab = open_planner()
   expect tab.is_visible("Sleep longer by day")
-  show_plan(tab, sample_for(helpers.shortest))
+  show_plan(tab, sample_for(shortest))
   expect tab.texts(css(".ideas button"))
     == ["Nap before the first night", "Stay up, then sleep in", "Sleep, then fly"]
 }

@@ -1,8 +1,6 @@
 import test_tabs { css, wait }
 import ./helpers { drawn_span, open_planner, show_plan }
-import ./plan { Plan }
-import ./roster { original }
-import ./samples { sample }
+import ./plan_helpers { sample_with }
 import ./week { Span, at }
 
 with test_tabs
@@ -11,7 +9,7 @@ test "a nap that an arrow takes over a shift keeps the focus, and the timeline s
   tab = open_planner()
   tab.resize(390, 800)
   nap = Span(at(:wednesday, 16), 90)
-  show_plan(tab, Plan.checked(original, sample.sleeps + [nap], sample.flight) else panic("no room"))
+  show_plan(tab, sample_with(nap))
   tab.click("Wednesday’s nap")
   hopped = Span(at(:thursday, 13), 90)
   expect drawn_span(tab, css("#timeline")).is_apart_from(hopped)

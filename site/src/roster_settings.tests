@@ -1,8 +1,7 @@
 // The cases here are the ticket's, and each starts from the original roster and its sample.
 import test_tabs { BrowserTab, css, open_blank_tab, open_tab, wait }
 import ./helpers { drawn_span, open_planner, pull, readout, show_plan, sleeps, time_of }
-import ./plan { Plan }
-import ./roster { original }
+import ./plan_helpers { plan_with }
 import ./week { Span, at, hour }
 
 with test_tabs
@@ -118,7 +117,7 @@ test "a longer bus takes from an edited plan what only Undo brings back" {
   tab = open_planner()
   var spans = sample.sleeps + [Span(at(:wednesday, 17), 30)]
   spans[3] = Span(at(:thursday, 6, minutes: 30), 330)
-  show_plan(tab, Plan.checked(original, spans, at(:saturday, 6, minutes: 30)) else panic("it fits"))
+  show_plan(tab, plan_with(spans, flight: at(:saturday, 6, minutes: 30)))
   before = sleeps(tab)
   var after: List<Text> = copy before[..6]
   after[3] = "Thu 07:00 to Thu 12:00"
@@ -140,7 +139,7 @@ test "a longer drive brings the last flight forward, into a nap" {
   set_time_limit(120s)
   tab = open_planner()
   nap = Span(at(:sunday, 13), 90)
-  show_plan(tab, Plan.checked(original, sample.sleeps + [nap], nap.to) else panic("it fits"))
+  show_plan(tab, plan_with(sample.sleeps + [nap], flight: nap.to))
   set(tab, :drive_length, "1 h 15 min")
   expect time_of(tab, "Flight home") == "Sun 14:15" and sleeps(tab)[6] == "Sun 13:00 to Sun 14:15"
   expect lost(tab) == "15 min of sleep was lost."

@@ -1,4 +1,4 @@
-import ./helpers { four_and_four, longest, shortest }
+import ./plan_helpers { four_and_four, longest, shortest }
 import ./week { at }
 import ./words
 

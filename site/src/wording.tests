@@ -1,9 +1,8 @@
 // The page never declares anyone fit to work or drive.
 import test_tabs { BrowserTab, css, open_tab }
-import ./helpers {
-  always_in_bed, four_and_four, longest, open_planner, shortest, show_plan, sleepless,
-}
+import ./helpers { open_planner, show_plan }
 import ./ideas { Idea }
+import ./plan_helpers { always_in_bed, four_and_four, longest, shortest, sleepless }
 import ./samples { sample }
 import ./week { Weekday, at }
 import ./words
