@@ -1,5 +1,5 @@
 import test_tabs { css, open_tab }
-import ./helpers { open_planner, show_plan }
+import ./page_helpers { open_planner, show_plan }
 import ./plan_helpers { longest, shortest }
 import ./samples { sample_for }
 

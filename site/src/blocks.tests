@@ -1,13 +1,14 @@
 import test_tabs { css, wait }
-import ./helpers { drag_by, drawn_span, open_planner, pull, readout, show_plan, time_of }
+import ./page_helpers { drawn_span, open_planner, readout, show_plan, time_of }
 import ./plan_helpers { plan_with }
+import ./pointer_helpers { begin_drag, drag_by, stroke }
 import ./week { at, week_end }
 
 with test_tabs
 
 test "dragging Tuesday's sleep later moves the first night's dip later" {
   tab = open_planner()
-  drag_by(tab, "Tuesday’s sleep", 210)
+  drag_by(tab, :mouse, "Tuesday’s sleep", 210)
   expect drawn_span(tab, "Tuesday’s sleep") == Span(at(:wednesday, 1), 510)
   expect readout(tab, "first-night-low")
     == ["Thu 05:47–06:47", "Curve at 23, 3 above the sample", "Awake 21 h 17 min by the end"]
@@ -16,9 +17,9 @@ test "dragging Tuesday's sleep later moves the first night's dip later" {
 
 test "each end of a sleep moves by itself, and stops at the bus" {
   tab = open_planner()
-  drag_by(tab, "Start of Thursday’s sleep", -300)
+  drag_by(tab, :mouse, "Start of Thursday’s sleep", -300)
   expect drawn_span(tab, "Thursday’s sleep") == Span(at(:thursday, 6, minutes: 30), 390)
-  drag_by(tab, "End of Tuesday’s sleep", 120)
+  drag_by(tab, :mouse, "End of Tuesday’s sleep", 120)
   expect drawn_span(tab, "Tuesday’s sleep") == Span(at(:tuesday, 21, minutes: 30), 630)
 }
 
@@ -27,7 +28,7 @@ test "a bedtime that's been moved to the start of the week can be pulled back" {
   for _ in 0..14 { tab.press_in("Start of Sunday’s sleep", "left") }
 
   expect time_of(tab, "Start of Sunday’s sleep") == "Sun 18:00"
-  drag_by(tab, "Start of Sunday’s sleep", 120)
+  drag_by(tab, :mouse, "Start of Sunday’s sleep", 120)
   expect time_of(tab, "Start of Sunday’s sleep") == "Sun 20:00"
 }
 
@@ -43,9 +44,7 @@ test "a pointer can reach every part of the chosen sleep, whatever it rests agai
     tab.focus(css("#sleep-{index}"))
     for part in ["start", "body", "finish"] {
       target = css(".chosen .{part}")
-      tab.point_at(target, tab.bounding_box(target).width / 2.0, 20.0)
-      tab.pointer_down()
-      tab.pointer_up()
+      stroke(tab, :mouse, target)
       expect tab.is_focused(target)
     }
   }
@@ -53,14 +52,14 @@ test "a pointer can reach every part of the chosen sleep, whatever it rests agai
 
 test "the drive home moves with the flight" {
   tab = open_planner()
-  drag_by(tab, "Flight home", 180)
+  drag_by(tab, :mouse, "Flight home", 180)
   expect readout(tab, "drive-home")[0] == "Sat 13:30–14:30"
   expect readout(tab, "drive-home")[1] == "Awake 25 h 30 min by the end"
 }
 
 test "the figures follow a drag, and Escape takes it back" {
   tab = open_planner()
-  pull(tab, "Tuesday’s sleep", 210)
+  begin_drag(tab, :mouse, "Tuesday’s sleep", 210)
   expect readout(tab, "first-night-low")[0] == "Thu 05:47–06:47"
   tab.press("escape")
   tab.pointer_up()
@@ -69,8 +68,7 @@ test "the figures follow a drag, and Escape takes it back" {
 
 test "Escape takes back a finger's drag too" {
   tab = open_planner()
-  tab.finger_down("Tuesday’s sleep", 50.0, 20.0)
-  tab.finger_move("Tuesday’s sleep", 104.0, 20.0)
+  begin_drag(tab, :finger, "Tuesday’s sleep", 120)
   tab.press("escape")
   tab.finger_up()
   expect time_of(tab, "Tuesday’s sleep") == "Tue 21:30"
@@ -78,8 +76,7 @@ test "Escape takes back a finger's drag too" {
 
 test "a touch that's interrupted changes nothing" {
   tab = open_planner()
-  tab.finger_down("Tuesday’s sleep", 50.0, 20.0)
-  tab.finger_move("Tuesday’s sleep", 104.0, 20.0)
+  begin_drag(tab, :finger, "Tuesday’s sleep", 120)
   expect time_of(tab, "Tuesday’s sleep") == "Tue 23:30"
   tab.cancel_touch()
   expect time_of(tab, "Tuesday’s sleep") == "Tue 21:30"
@@ -87,11 +84,8 @@ test "a touch that's interrupted changes nothing" {
 
 test "a second finger doesn't take over a drag" {
   tab = open_planner()
-  tab.finger_down("Tuesday’s sleep", 50.0, 20.0)
-  tab.finger_move("Tuesday’s sleep", 104.0, 20.0)
-  tab.finger_down("Start of Thursday’s sleep", 6.0, 20.0, finger: 2)
-  tab.finger_move("Start of Thursday’s sleep", 60.0, 20.0, finger: 2)
-  tab.finger_up(finger: 2)
+  begin_drag(tab, :finger, "Tuesday’s sleep", 120)
+  drag_by(tab, :second_finger, "Start of Thursday’s sleep", 120)
   tab.finger_up()
   expect time_of(tab, "Tuesday’s sleep") == "Tue 23:30"
   expect time_of(tab, "Thursday’s sleep") == "Thu 07:30"
@@ -100,10 +94,8 @@ test "a second finger doesn't take over a drag" {
 test "a nap goes where the free time is pressed, and the week's low moves to another night" {
   tab = open_planner()
   wednesday = "Add a nap, Wed 06:00–17:30"
-  tab.point_at(wednesday, tab.bounding_box(wednesday).width * 8.75 / 11.5, 20.0)
-  tab.pointer_down()
-  tab.pointer_up()
-  drag_by(tab, "End of Wednesday’s nap", 30)
+  stroke(tab, :mouse, wednesday, from: (tab.bounding_box(wednesday).width * 8.75 / 11.5, 20.0))
+  drag_by(tab, :mouse, "End of Wednesday’s nap", 30)
   expect drawn_span(tab, "Wednesday’s nap") == Span(at(:wednesday, 14), 120)
   expect readout(tab, "first-night-low")
     == ["Thu 05:07–06:07", "Curve at 28, 8 above the sample", "Awake 14 h 7 min by the end"]
@@ -167,7 +159,7 @@ test "no key that's pressed with Alt, Ctrl or Cmd changes any part of a block" {
 
 test "Delete removes a sleep whose end has just been dragged" {
   tab = open_planner()
-  drag_by(tab, "End of Tuesday’s sleep", 60)
+  drag_by(tab, :mouse, "End of Tuesday’s sleep", 60)
   tab.press("delete")
   expect tab.count(css(".block.sleep")) == 5 and not tab.is_visible("Tuesday’s sleep")
 }
@@ -196,9 +188,7 @@ test "pressing Delete twice removes one sleep" {
 test "Delete removes the sleep that a finger has just dragged, and not the one before" {
   tab = open_planner()
   tab.click("Thursday’s sleep")
-  tab.finger_down("Tuesday’s sleep", 50.0, 20.0)
-  tab.finger_move("Tuesday’s sleep", 104.0, 20.0)
-  tab.finger_up()
+  drag_by(tab, :finger, "Tuesday’s sleep", 120)
   tab.press("delete")
   expect tab.is_visible("Thursday’s sleep") and not tab.is_visible("Tuesday’s sleep")
 }
@@ -215,9 +205,7 @@ test "the arrows move whichever part a finger last dragged" {
     ("Thursday’s sleep", "Thu 08:45"),
     ("End of Tuesday’s sleep", "Wed 07:15"),
   ] {
-    tab.finger_down(name, 6.0, 20.0)
-    tab.finger_move(name, 33.0, 20.0)
-    tab.finger_up()
+    drag_by(tab, :finger, name, 60)
     tab.press("right")
     expect time_of(tab, name) == time
   }

@@ -1,6 +1,7 @@
 import test_tabs { BrowserTab, css, open_tab, wait }
-import ./helpers { drag_by, open_planner, pull, sleeps, time_of }
 import ./ideas { Idea }
+import ./page_helpers { open_planner, sleeps, time_of }
+import ./pointer_helpers { begin_drag, drag_by, stroke }
 
 with test_tabs
 
@@ -8,7 +9,7 @@ test "a drag is one step to undo and redo, and a click is none" {
   tab = open_planner()
   tab.click("Thursday’s sleep")
   expect tab.is_disabled("Undo")
-  drag_by(tab, "Thursday’s sleep", 120)
+  drag_by(tab, :mouse, "Thursday’s sleep", 120)
   tab.click("Undo")
   expect time_of(tab, "Thursday’s sleep") == "Thu 07:30" and tab.is_disabled("Undo")
   tab.click("Redo")
@@ -18,9 +19,7 @@ test "a drag is one step to undo and redo, and a click is none" {
 test "Ctrl+Z still undoes after the overview has been used to scroll" {
   tab = open_planner()
   tab.press_in("Flight home", "right")
-  tab.point_at(css("#overview"), 5.0, 10.0)
-  tab.pointer_down()
-  tab.pointer_up()
+  stroke(tab, :mouse, css("#overview"), from: (5.0, 10.0))
   tab.press("ctrl+z")
   expect time_of(tab, "Flight home") == "Sat 08:00"
 }
@@ -31,8 +30,7 @@ test "Escape, Undo and Redo are heard wherever the page was last pressed" {
   for target in [css("h1"), css("#week-low dt"), css("#nights h2"), css("summary")] {
     tab.click(target)
     for is_abandoned in [true, false] {
-      tab.finger_down("Tuesday’s sleep", 50.0, 20.0)
-      tab.finger_move("Tuesday’s sleep", 104.0, 20.0)
+      begin_drag(tab, :finger, "Tuesday’s sleep", 120)
       if is_abandoned { tab.press("escape") }
       tab.finger_up()
     }
@@ -75,16 +73,16 @@ test "trying an idea that's already in the plan leaves Redo alone" {
 test "a plan that's been put back by hand is the sample" {
   tab = open_planner()
   tab.click("Sleep longer by day")
-  drag_by(tab, "End of Thursday’s sleep", -120)
+  drag_by(tab, :mouse, "End of Thursday’s sleep", -120)
   expect tab.is_enabled("Back to the sample")
-  drag_by(tab, "End of Friday’s sleep", -120)
+  drag_by(tab, :mouse, "End of Friday’s sleep", -120)
   expect tab.is_disabled("Back to the sample")
 }
 
 test "undoing a nap while it's being dragged ends the drag" {
   tab = open_planner()
   tab.click("Add a nap, Wed 06:00–17:30")
-  pull(tab, "Wednesday’s nap", 60)
+  begin_drag(tab, :mouse, "Wednesday’s nap", 60)
   tab.press("ctrl+z")
   tab.pointer_up()
   expect tab.count(css(".block.sleep")) == 6
@@ -94,7 +92,7 @@ test "undoing a nap while it's being dragged ends the drag" {
 
 test "removing a sleep while it's being dragged doesn't hand the drag to the next one" {
   tab = open_planner()
-  pull(tab, "Tuesday’s sleep", 60)
+  begin_drag(tab, :mouse, "Tuesday’s sleep", 60)
   tab.press("delete")
   tab.pointer_up()
   expect tab.count(css(".block.sleep")) == 5 and time_of(tab, "Thursday’s sleep") == "Thu 07:30"
@@ -102,7 +100,7 @@ test "removing a sleep while it's being dragged doesn't hand the drag to the nex
 
 test "a drag doesn't outlast the roster's closing" {
   tab = open_planner()
-  pull(tab, "Tuesday’s sleep", 120)
+  begin_drag(tab, :mouse, "Tuesday’s sleep", 120)
   tab.press_in("Guess again", "enter")
   tab.pointer_up()
   tab.click("Combine the curves")
@@ -113,8 +111,7 @@ test "whatever takes a sleep from under a finger, the next finger drags from the
   set_time_limit(120s)
   tab = open_planner()
   other = open_tab("/")
-  tab.finger_down("Tuesday’s sleep", 50.0, 20.0)
-  tab.finger_move("Tuesday’s sleep", 104.0, 20.0)
+  begin_drag(tab, :finger, "Tuesday’s sleep", 120)
   presser = if each(true, false) { tab } else { other }
   labels: List<Text> = if each(true, false) {
     ["Guess again", "Combine the curves"]
@@ -126,9 +123,7 @@ test "whatever takes a sleep from under a finger, the next finger drags from the
 
   tab.finger_up()
   wait(100ms)
-  tab.finger_down("Tuesday’s sleep", 50.0, 20.0, finger: 2)
-  tab.finger_move("Tuesday’s sleep", 77.0, 20.0, finger: 2)
-  tab.finger_up(finger: 2)
+  drag_by(tab, :second_finger, "Tuesday’s sleep", 60)
   expect time_of(tab, "Tuesday’s sleep") == "Tue 22:30"
   expect time_of(other, "Tuesday’s sleep") == "Tue 22:30"
 }
@@ -161,7 +156,7 @@ test "another tab's change ends this one's drag, and its history" {
   tab = open_planner()
   tab.click("Add a nap, Wed 06:00–17:30")
   other = open_tab("/")
-  pull(tab, "Wednesday’s nap", 60)
+  begin_drag(tab, :mouse, "Wednesday’s nap", 60)
   other.click("Back to the sample")
   tab.pointer_up()
   expect tab.count(css(".block.sleep")) == 6 and tab.is_disabled("Undo")
@@ -182,7 +177,7 @@ type Edit = drag | nudge | nap | next_day | remove | idea | reset | setting | or
 
 fn make_edit(tab: BrowserTab, kind: Edit) {
   match kind {
-    :drag => drag_by(tab, "Tuesday’s sleep", 60)
+    :drag => drag_by(tab, :mouse, "Tuesday’s sleep", 60)
     :nudge => tab.press_in("Flight home", "right")
     :nap => tab.press_in("Add a nap, Thu 13:00–17:30", "enter")
     :next_day => {

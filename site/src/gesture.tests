@@ -1,28 +1,34 @@
 // What a finger does on a phone: taps that slip, drags, and swipes that scroll the page.
 import random { Rng }
 import test_tabs { BrowserTab, css, wait }
-import ./helpers {
-  drawn_span, expect_swipe_scrolls, heading, open_phone, open_phone_planner, random_swipe, sleeps,
-  stroke, stroke_from, time_of,
-}
+import ./page_helpers { drawn_span, heading, open_phone, open_phone_planner, sleeps, time_of }
+import ./pointer_helpers { Offset, expect_swipe_scrolls, hold, stroke }
 import ./week { week_end }
 
 with test_tabs
 
 const thursday = "Thursday’s sleep"
 
-// Brings a part to the middle of the screen, so that a finger has room on every side of it.
-fn scroll_to(tab: BrowserTab, part: Str) {
-  box = tab.bounding_box(part)
-  tab.scroll_by(css("#timeline"), box.x + box.width / 2.0 - 195.0, 0.0)
-  tab.scroll_by(css("#timeline"), 0.0, tab.bounding_box(part).y - 400.0)
+// Scrolls a target to the middle of the screen, so that a finger has room on every side of it.
+fn center(tab: BrowserTab, target: Str) {
+  tab.hover(target)
+  box = tab.bounding_box(target)
+  tab.scroll_by(target, box.x + box.width / 2.0 - 195.0, 0.0)
+  tab.scroll_by(target, 0.0, box.y + box.height / 2.0 - 400.0)
+}
+
+// A swipe up or down, at a slant, that slips first and curves away sideways at the end.
+fn random_swipe(edit rng: Rng) -> List<Offset> {
+  down = if rng.chance(0.5) { 120.0 } else { -120.0 }
+  right = 100.0 * rng.float() - 50.0
+  [(right / 10.0, 0.0), (right, down), (-2.0 * right, down)]
 }
 
 test "a tap that slips only chooses the sleep, and its copy has the same times" {
   set_time_limit(120s)
   tab = open_phone_planner()
   for slip in [3.0, -8.0, 14.0] {
-    stroke(tab, thursday, [(slip, 0.0)])
+    stroke(tab, :finger, thursday, path: [(slip, 0.0)])
     expect heading(tab) == "Thursday’s sleep, 5 h 30 min"
     expect sleeps(tab)[3] == "Thu 07:30 to Thu 13:00" and tab.is_disabled("Undo")
   }
@@ -35,20 +41,20 @@ test "a tap that slips only chooses the sleep, and its copy has the same times" 
 test "a tap that slips moves neither the end of a sleep nor the flight" {
   set_time_limit(120s)
   tab = open_phone_planner()
-  stroke(tab, "End of {thursday}", [(8.0, 0.0)])
+  stroke(tab, :finger, "End of {thursday}", path: [(8.0, 0.0)])
   expect time_of(tab, "End of {thursday}") == "Thu 13:00"
-  stroke(tab, "Flight home", [(8.0, 0.0)])
+  stroke(tab, :finger, "Flight home", path: [(8.0, 0.0)])
   expect heading(tab) == "The trip home" and time_of(tab, "Flight home") == "Sat 08:00"
 }
 
 test "a drag is measured from where the finger landed, and stays a drag if it comes back" {
   set_time_limit(120s)
   tab = open_phone_planner()
-  stroke(tab, thursday, [(36.0, 0.0)])
+  stroke(tab, :finger, thursday, path: [(36.0, 0.0)])
   expect sleeps(tab)[3] == "Thu 09:30 to Thu 15:00"
   tab.tap("Undo")
   expect sleeps(tab)[3] == "Thu 07:30 to Thu 13:00" and tab.is_disabled("Undo")
-  stroke(tab, thursday, [(36.0, 0.0), (9.0, 0.0)])
+  stroke(tab, :finger, thursday, path: [(36.0, 0.0), (9.0, 0.0)])
   expect sleeps(tab)[3] == "Thu 08:00 to Thu 13:30"
 }
 
@@ -61,8 +67,8 @@ const parts = [
 ]
 
 // Three points that are under 15 pixels from where the finger landed. The last is only just.
-fn random_slip(edit rng: Rng) -> List<(F64, F64)> {
-  var path = List<(F64, F64)>()
+fn random_slip(edit rng: Rng) -> List<Offset> {
+  var path = List<Offset>()
   for distance in [14.0 * rng.float(), 14.0 * rng.float(), 14.9] {
     angle = 6.283 * rng.float()
     path.push((distance * angle.cos(), distance * angle.sin()))
@@ -77,10 +83,10 @@ test "wherever a tap lands on a part, and however it slips, it takes that part a
   var rng = random.new(1)
   for _ in 0..8 {
     for (part, block) in parts {
-      scroll_to(tab, part)
+      center(tab, part)
       box = tab.bounding_box(part)
       (x, y) = (3.0 + (box.width - 6.0) * rng.float(), 3.0 + (box.height - 6.0) * rng.float())
-      stroke_from(tab, part, x, y, random_slip(edit rng))
+      stroke(tab, :finger, part, from: (x, y), path: random_slip(edit rng))
       expect tab.stored(:local, "plan") is none and tab.is_disabled("Undo")
       expect heading(tab) == block and tab.is_focused(part)
     }
@@ -89,10 +95,11 @@ test "wherever a tap lands on a part, and however it slips, it takes that part a
 
 test "a tap that slips off a handle onto free time adds no nap" {
   tab = open_phone_planner()
-  scroll_to(tab, "Start of Tuesday’s sleep")
+  center(tab, "Start of Tuesday’s sleep")
   tab.tap("Tuesday’s sleep")
   (week, sleep) = (tab.bounding_box(css("#week")), tab.bounding_box("Tuesday’s sleep"))
-  stroke_from(tab, css("#week"), sleep.x - week.x - 17.0, sleep.y - week.y + 24.0, [(-14.0, 0.0)])
+  on_handle = (sleep.x - week.x - 17.0, sleep.y - week.y + 24.0)
+  stroke(tab, :finger, css("#week"), from: on_handle, path: [(-14.0, 0.0)])
   expect heading(tab) == "Tuesday’s sleep, 8 h 30 min" and tab.is_disabled("Undo")
 }
 
@@ -102,9 +109,9 @@ test "15 pixels sideways or more is a drag of any part, and the keys then go to 
   (pixels, minutes) = each((15.0, 45), (36.0, 120))
   for (part, _) in parts {
     before = tab.attribute(part, "aria-valuenow")?.to_int() else panic("no time")
-    scroll_to(tab, part)
+    center(tab, part)
     tab.focus("Day shifts")
-    stroke(tab, part, [(pixels, 0.0)])
+    stroke(tab, :finger, part, path: [(pixels, 0.0)])
     expect tab.attribute(part, "aria-valuenow") == "{before + minutes}"
     tab.press("right")
     expect tab.attribute(part, "aria-valuenow") == "{before + minutes + 15}"
@@ -114,10 +121,7 @@ test "15 pixels sideways or more is a drag of any part, and the keys then go to 
 
 test "a mouse drags by as little as a quarter of an hour" {
   tab = open_phone_planner()
-  tab.point_at(thursday, 50.0, 20.0)
-  tab.pointer_down()
-  tab.point_at(thursday, 53.0, 20.0)
-  tab.pointer_up()
+  stroke(tab, :mouse, thursday, path: [(3.0, 0.0)])
   expect time_of(tab, thursday) == "Thu 07:45"
 }
 
@@ -125,8 +129,8 @@ test "a swipe from a sleep or the trip leaves the choice alone, so Remove takes 
   set_time_limit(120s)
   tab = open_phone_planner()
   free = "Add a nap, Thu 13:00–17:30"
-  scroll_to(tab, free)
-  stroke_from(tab, free, 2.75 * 18.0, 24.0, [])
+  center(tab, free)
+  stroke(tab, :finger, free, from: (2.75 * 18.0, 24.0))
   expect sleeps(tab)[6] == "Thu 15:00 to Thu 16:30"
   expect_swipe_scrolls(tab, thursday, [(0.0, -150.0)])
   expect heading(tab) == "Thursday’s nap, 1 h 30 min"
@@ -141,20 +145,17 @@ test "a swipe from a sleep or the trip leaves the choice alone, so Remove takes 
 type Scroll = swipe | swipe_after_drag | interrupted_drag | page_moves | timeline_moves
 
 fn scroll_from(tab: BrowserTab, part: Str, scroll: Scroll, edit rng: Rng) {
-  box = tab.bounding_box(part)
-  (x, y) = (box.width / 2.0, box.height / 2.0)
   match scroll {
     :swipe => expect_swipe_scrolls(tab, part, random_swipe(edit rng))
     // The page takes 15 pixels for a drag, but Chromium can still turn that into a scroll.
-    :swipe_after_drag => stroke(tab, part, [(15.0, 0.0), (15.0, -150.0)])
+    :swipe_after_drag => stroke(tab, :finger, part, path: [(15.0, 0.0), (15.0, -150.0)])
     :interrupted_drag => {
-      tab.finger_down(part, x, y)
-      tab.finger_move(part, x + 36.0, y)
+      hold(tab, :finger, part, path: [(36.0, 0.0)])
       tab.cancel_touch()
     }
     // This is what a finger hears when it lands on something that's coasting, and stops it.
     :page_moves | :timeline_moves => {
-      tab.finger_down(part, x, y)
+      hold(tab, :finger, part)
       (right, down) = if scroll == :page_moves { (0.0, 4.0) } else { (4.0, 0.0) }
       tab.scroll_by(part, right, down)
       tab.finger_up()
@@ -170,19 +171,12 @@ test "no scroll from any part changes the plan, the choice or the focus" {
   tab.focus(focused)
   for (part, _) in parts {
     for scroll in Scroll.all {
-      scroll_to(tab, part)
+      center(tab, part)
       scroll_from(tab, part, scroll, edit rng)
       expect (scroll, heading(tab)) == (scroll, chosen)
       expect tab.is_focused(focused) and tab.stored(:local, "plan") is none
     }
   }
-}
-
-// Brings a target to the middle of the screen's height.
-fn scroll_down_to(tab: BrowserTab, target: Str) {
-  tab.hover(target)
-  box = tab.bounding_box(target)
-  tab.scroll_by(target, 0.0, box.y + box.height / 2.0 - 400.0)
 }
 
 test "no scroll from any slider changes the page, and a key, a tap and a drag then still do" {
@@ -195,21 +189,21 @@ test "no scroll from any slider changes the page, and a key, a tap and a drag th
     tab.press_in(slider, "home")
     before = (tab.screen(), tab.value(slider), tab.stored(:local, "guess"))
     for scroll in [Scroll.swipe, :swipe_after_drag, :interrupted_drag, :page_moves] {
-      scroll_down_to(tab, slider)
+      center(tab, slider)
       scroll_from(tab, slider, scroll, edit rng)
       expect (scroll, (tab.screen(), tab.value(slider), tab.stored(:local, "guess")))
         == (scroll, before)
     }
 
     // A slant of 45 degrees is a scroll to the browser, but a slide to its own slider.
-    stroke(tab, slider, [(100.0, -100.0)])
+    stroke(tab, :finger, slider, path: [(100.0, -100.0)])
     expect tab.screen() == before.0
 
     var values = [before.1].list()
     tab.press_in(slider, "right")
     values.push(tab.value(slider))
     for path in [[(0.0, 0.0)], [(100.0, 0.0)]] {
-      stroke(tab, slider, path)
+      stroke(tab, :finger, slider, path: path)
       values.push(tab.value(slider))
     }
 
@@ -223,17 +217,17 @@ test "a swipe from the overview leaves the timeline where it is, and a tap or a 
   tab = open_phone_planner()
   var rng = random.new(5)
   (overview, timeline) = (css("#overview"), css("#timeline"))
-  scroll_to(tab, "Monday’s sleep")
+  center(tab, "Monday’s sleep")
   before = drawn_span(tab, timeline)
   for scroll in [Scroll.swipe, :swipe, :page_moves] {
-    scroll_down_to(tab, overview)
+    center(tab, overview)
     scroll_from(tab, overview, scroll, edit rng)
     expect drawn_span(tab, timeline) == before
   }
 
-  stroke(tab, overview, [])
+  stroke(tab, :finger, overview)
   expect drawn_span(tab, timeline).has(week_end / 2)
-  stroke(tab, overview, [(-170.0, 0.0)])
+  stroke(tab, :finger, overview, path: [(-170.0, 0.0)])
   expect drawn_span(tab, timeline).from == 0
 }
 
@@ -241,10 +235,11 @@ test "a slider that's touched a step away, and dragged straight back, ends where
   tab = open_phone()
   slider = "Days of sleeping by day"
   box = tab.bounding_box(slider)
-  stroke_from(tab, slider, box.width / 10.0, box.height / 2.0, [])
+  a_step_along = (box.width / 10.0, box.height / 2.0)
+  stroke(tab, :finger, slider, from: a_step_along)
   expect tab.value(slider) == "1"
   tab.press_in(slider, "home")
-  stroke_from(tab, slider, box.width / 10.0, box.height / 2.0, [(-30.0, 0.0)])
+  stroke(tab, :finger, slider, from: a_step_along, path: [(-30.0, 0.0)])
   expect tab.value(slider) == "0"
 }
 
@@ -252,9 +247,8 @@ test "what a finger is dragging shows as chosen, and Escape brings back the choi
   set_time_limit(120s)
   tab = open_phone_planner()
   tab.tap("Friday’s sleep")
-  scroll_to(tab, thursday)
-  tab.finger_down(thursday, 50.0, 20.0)
-  tab.finger_move(thursday, 86.0, 20.0)
+  center(tab, thursday)
+  hold(tab, :finger, thursday, path: [(36.0, 0.0)])
   expect sleeps(tab)[3] == "Thu 09:30 to Thu 15:00"
   expect heading(tab) == "Thursday’s sleep, 5 h 30 min"
 

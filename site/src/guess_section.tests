@@ -1,5 +1,6 @@
 import test_tabs { css, open_blank_tab, open_tab }
-import ./helpers { drawn_level, expect_swipe_scrolls, open_phone, open_planner, stroke_from }
+import ./page_helpers { drawn_level, open_phone, open_planner }
+import ./pointer_helpers { expect_swipe_scrolls, stroke }
 import ./week
 
 with test_tabs
@@ -37,16 +38,12 @@ test "a saved guess that's off the chart is set aside" {
 test "the marker follows a pointer anywhere on the plot" {
   tab = open_tab("/")
   plot = tab.bounding_box(css("#guess .plot"))
+  hour = plot.width / 25.5
   left = plot.x - tab.bounding_box("Your guess").x
-  tab.point_at("Your guess", left + plot.width * 12.0 / 25.5, 40.0)
-  tab.pointer_down()
-  tab.point_at("Your guess", left + plot.width * 22.0 / 25.5, 40.0)
-  tab.pointer_up()
+  stroke(tab, :mouse, "Your guess", from: (left + 12.0 * hour, 40.0), path: [(10.0 * hour, 0.0)])
   expect tab.texts(css(".marker")) == ["Your guess: 04:00"]
 
-  tab.finger_down("Your guess", left + plot.width * 22.0 / 25.5, 150.0)
-  tab.finger_move("Your guess", left + plot.width * 2.0 / 25.5, 150.0)
-  tab.finger_up()
+  stroke(tab, :finger, "Your guess", from: (left + 22.0 * hour, 150.0), path: [(-20.0 * hour, 0.0)])
   expect tab.texts(css(".marker")) == ["Your guess: 08:00"]
 }
 
@@ -76,8 +73,8 @@ test "a tap on the chart sets the guess, and so does a sideways drag" {
   plot = tab.bounding_box(css("#guess .plot"))
   hour = plot.width / 25.5
   ten_at_night = plot.x - tab.bounding_box("Your guess").x + 16.0 * hour
-  stroke_from(tab, "Your guess", ten_at_night, 150.0, [])
+  stroke(tab, :finger, "Your guess", from: (ten_at_night, 150.0))
   expect tab.texts(css(".marker")) == ["Your guess: 22:00"]
-  stroke_from(tab, "Your guess", ten_at_night, 150.0, [(5.0 * hour, 0.0)])
+  stroke(tab, :finger, "Your guess", from: (ten_at_night, 150.0), path: [(5.0 * hour, 0.0)])
   expect tab.texts(css(".marker")) == ["Your guess: 03:00"]
 }

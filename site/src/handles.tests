@@ -1,45 +1,21 @@
 // What a press on the roster takes hold of.
 import test_tabs { BrowserTab, css, open_blank_tab, wait }
-import ./helpers { drawn_span, show_plan, sleeps, stroke_from }
+import ./page_helpers { drawn_span, open_phone_planner, open_planner, show_plan, sleeps }
 import ./plan { Plan }
 import ./plan_helpers { longest, plan_with, sample_with, shortest }
+import ./pointer_helpers { Offset, Pointer, stroke }
 import ./roster { Roster, original }
 import ./samples { sample, sample_for }
 import ./week { Span, at }
 
 with test_tabs
 
-type Pointer = mouse | finger
-
 // A finger is on a phone, where an hour is narrowest and the handles are widest.
 fn open_for(pointer: Pointer, plan: Plan) -> BrowserTab {
-  tab = open_blank_tab()
-  if pointer == :finger {
-    tab.add_touch_screen()
-    tab.resize(390, 800)
-  }
-
+  tab = if pointer == :mouse { open_planner() } else { open_phone_planner() }
   show_plan(tab, plan)
-  tab.visit("/")
-  tab.click("Combine the curves")
   wait(100ms)
   tab
-}
-
-// Presses the middle of a target, moves this many pixels to the right, and lets go.
-fn press_middle(tab: BrowserTab, pointer: Pointer, target: Str, pixels: F64 = 0.0) {
-  box = tab.bounding_box(target)
-  (x, y) = (box.width / 2.0, box.height / 2.0)
-  if pointer == :mouse {
-    tab.point_at(target, x, y)
-    tab.pointer_down()
-    if pixels != 0.0 { tab.point_at(target, x + pixels, y) }
-    tab.pointer_up()
-  } else {
-    tab.finger_down(target, x, y)
-    if pixels != 0.0 { tab.finger_move(target, x + pixels, y) }
-    tab.finger_up()
-  }
 }
 
 test "a short nap that touches the chosen sleep is dragged by its middle" {
@@ -48,13 +24,13 @@ test "a short nap that touches the chosen sleep is dragged by its middle" {
   tab = open_for(pointer, sample_with(nap))
   tab.click("Tuesday’s sleep")
   two_hours = tab.bounding_box("Wednesday’s nap").width * 4.0
-  press_middle(tab, pointer, "Wednesday’s nap", pixels: two_hours)
+  stroke(tab, pointer, "Wednesday’s nap", path: [(two_hours, 0.0)])
   expect drawn_span(tab, "Wednesday’s nap") == Span(at(:wednesday, 8), 30)
   expect drawn_span(tab, "Tuesday’s sleep") == Span(at(:tuesday, 21, minutes: 30), 510)
 }
 
 fn expect_press_chooses(tab: BrowserTab, pointer: Pointer, block: Str) {
-  press_middle(tab, pointer, css(block))
+  stroke(tab, pointer, css(block))
   expect tab.count(css("{block}:is(.chosen *)")) == 1 and tab.is_focused(css(block))
 }
 
@@ -62,7 +38,7 @@ fn expect_ends_within_reach(tab: BrowserTab, pointer: Pointer) {
   for end in [css(".chosen .start"), css(".chosen .finish")] {
     box = tab.bounding_box(end)
     expect box.width >= 14.0 and box.height >= 24.0
-    press_middle(tab, pointer, end)
+    stroke(tab, pointer, end)
     expect tab.is_focused(end)
   }
 }
@@ -116,7 +92,7 @@ test "the same holds on the shortest and the longest swing" {
 }
 
 // The middle of the bar that's drawn for one end of a sleep, in pixels from the corner of #week.
-fn bar_of(tab: BrowserTab, handle: Str) -> (F64, F64) {
+fn bar_of(tab: BrowserTab, handle: Str) -> Offset {
   (week, box) = (tab.bounding_box(css("#week")), tab.bounding_box(css(handle)))
   is_at_left =
     tab.count(css("{handle}:is(.start:is(.inside, .below), .finish:not(.inside, .below))")) == 1
@@ -125,8 +101,7 @@ fn bar_of(tab: BrowserTab, handle: Str) -> (F64, F64) {
 }
 
 fn drag_bar(tab: BrowserTab, handle: Str, pixels: F64) {
-  (x, y) = bar_of(tab, handle)
-  stroke_from(tab, css("#week"), x, y, [(pixels, 0.0)])
+  stroke(tab, :finger, css("#week"), from: bar_of(tab, handle), path: [(pixels, 0.0)])
 }
 
 test "each bar between a sleep and a nap drags its own end, though the other is chosen" {
@@ -143,17 +118,6 @@ test "each bar between a sleep and a nap drags its own end, though the other is 
   tab.tap(css("#sleep-6"))
   drag_bar(tab, ".sleep:has(#sleep-2) .finish", -18.0)
   expect sleeps(tab)[2] == "Tue 21:30 to Wed 05:00" and sleeps(tab)[6] == "Wed {from} to Wed 09:00"
-}
-
-fn press_at(tab: BrowserTab, pointer: Pointer, x: F64, y: F64) {
-  if pointer == :mouse {
-    tab.point_at(css("#week"), x, y)
-    tab.pointer_down()
-    tab.pointer_up()
-  } else {
-    tab.finger_down(css("#week"), x, y)
-    tab.finger_up()
-  }
 }
 
 const morning = at(:wednesday, 6)
@@ -188,8 +152,7 @@ test "in a row of sleeps, no two bars overlap, and each takes its own end whatev
   for chosen in 0..row.size {
     for handle in handles {
       tab.focus(css("#sleep-{chosen}"))
-      (x, y) = bar_of(tab, handle)
-      press_at(tab, pointer, x, y)
+      stroke(tab, pointer, css("#week"), from: bar_of(tab, handle))
       expect tab.is_focused(css(handle))
     }
   }
@@ -200,7 +163,7 @@ test "a finger can take the chosen sleep's ends from 24 pixels away" {
   tab.tap("Thursday’s sleep")
   for (end, pixels) in [("start", -18.0), ("finish", 18.0)] {
     (x, y) = bar_of(tab, ".chosen .{end}")
-    press_at(tab, :finger, x + pixels, y)
+    stroke(tab, :finger, css("#week"), from: (x + pixels, y))
     expect tab.is_focused(css(".chosen .{end}")) and tab.is_disabled("Undo")
   }
 }

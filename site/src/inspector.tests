@@ -3,12 +3,14 @@ import json
 import random
 import test_tabs { BrowserTab, css, open_blank_tab, open_tab, wait }
 import ./copies { with_copy }
-import ./helpers {
-  drag_by, drawn_span, heading, open_planner, pull, readout, show_plan, sleeps, time_of,
-}
 import ./ideas { Idea }
+import ./page_helpers {
+  drawn_span, drive_card, heading, open_phone_planner, open_planner, readout, show_plan, sleeps,
+  time_of,
+}
 import ./plan { Plan }
 import ./plan_helpers { longest, plan_with, random_plan, random_roster, sample_with }
+import ./pointer_helpers { begin_drag, drag_by, stroke }
 import ./samples { sample, sample_for }
 import ./week { Span, at, hour, on_day }
 
@@ -26,21 +28,13 @@ fn is_chosen_in_view(tab: BrowserTab) -> Bool {
 
 fn note(tab: BrowserTab) -> Text { tab.texts(css("#copy-note")).join("") }
 
-fn drive_card(awake: Str, in_24_hours: Str, in_48_hours: Str) -> List<Text> {
-  [
-    "Awake {awake} by the end",
-    "Slept {in_24_hours} in the last 24 hours",
-    "Slept {in_48_hours} in the last 48 hours",
-  ]
-}
-
 test "a copy replaces the next day's sleep, is saved, reaches another tab, and can be undone" {
   set_time_limit(120s)
   tab = open_planner()
   other = open_tab("/")
   tab.scroll_by(css("#timeline"), 400.0, 0.0)
-  drag_by(tab, "Start of Thursday’s sleep", -30)
-  drag_by(tab, "End of Thursday’s sleep", 90)
+  drag_by(tab, :mouse, "Start of Thursday’s sleep", -30)
+  drag_by(tab, :mouse, "End of Thursday’s sleep", 90)
   before = sleeps(tab)
   expect before[3..5] == ["Thu 07:00 to Thu 14:30", "Fri 07:30 to Fri 13:00"]
 
@@ -48,7 +42,7 @@ test "a copy replaces the next day's sleep, is saved, reaches another tab, and c
   expect chosen_times(tab) == "Fri 07:00 to Fri 14:30" and tab.is_focused(button)
   after = before[..4] + [before[5], "Fri 07:00 to Fri 14:30"]
   expect sleeps(tab) == after
-  expect readout(tab, "drive-home")[1..] == drive_card("21 h", "3 h", "10 h 30 min")
+  expect readout(tab, "drive-home") == drive_card("Sat 10:30–11:30", "21 h", "3 h", "10 h 30 min")
 
   tab.click("Undo")
   expect sleeps(tab) == before and sleeps(other) == before
@@ -56,7 +50,8 @@ test "a copy replaces the next day's sleep, is saved, reaches another tab, and c
   tab.reload()
   for showing in [tab, other] {
     expect sleeps(showing) == after
-    expect readout(showing, "drive-home")[1..] == drive_card("21 h", "3 h", "10 h 30 min")
+    expect readout(showing, "drive-home")
+      == drive_card("Sat 10:30–11:30", "21 h", "3 h", "10 h 30 min")
   }
 }
 
@@ -74,7 +69,7 @@ test "the keys carry a nap on for two days, and each copy is a nap of its own" {
   tab.press("space")
   expect sleeps(tab) == own_sample + naps and tab.is_focused(button)
   expect readout(tab, "week-low")[..2] == ["Thu 05:02–06:02", "Curve at 26, 6 above the sample"]
-  expect readout(tab, "drive-home")[1..] == drive_card("20 h", "3 h", "10 h")
+  expect readout(tab, "drive-home") == drive_card("Sat 10:30–11:30", "20 h", "3 h", "10 h")
 
   tab.press("ctrl+z")
   expect sleeps(tab) == own_sample + naps[..2]
@@ -132,11 +127,7 @@ test "a copy that's already there is only chosen and shown, and only a sleep can
 
 test "on a phone, five taps in one place carry a sleep through seven nights" {
   set_time_limit(240s)
-  tab = open_blank_tab()
-  tab.add_touch_screen()
-  tab.resize(340, 700)
-  tab.visit("/")
-  tab.tap("Combine the curves")
+  tab = open_phone_planner(width: 340, height: 700)
   for setting in ["Day shifts", "Night shifts"] { tab.type(setting, "7") }
 
   tab.tap("Tuesday’s sleep, day 9")
@@ -152,7 +143,8 @@ test "on a phone, five taps in one place carry a sleep through seven nights" {
 
   saved = json.decode<Plan>(tab.stored(:local, "plan") else panic("nothing is saved"))
   expect saved.is_same_as(Idea.longer_days.applied_to(sample_for(longest)))
-  expect readout(tab, "drive-home")[1..] == drive_card("20 h 30 min", "3 h 30 min", "11 h")
+  expect readout(tab, "drive-home")
+    == drive_card("Mon, day 15, 10:30–11:30", "20 h 30 min", "3 h 30 min", "11 h")
 }
 
 test "a copy that has no room isn't made, and the button says why and keeps the focus" {
@@ -172,9 +164,7 @@ test "a copy that has no room isn't made, and the button says why and keeps the 
     tab.click(name)
     chosen = chosen_times(tab)
     tab.press_in(button, "enter")
-    tab.point_at(button, 20.0, 10.0)
-    tab.pointer_down()
-    tab.pointer_up()
+    stroke(tab, :mouse, button)
     expect note(tab) == reason and chosen_times(tab) == chosen and tab.is_focused(button)
     expect sleeps(tab) == before and time_of(tab, "Flight home") == "Sat 08:00"
     expect tab.is_disabled("Undo")
@@ -226,7 +216,7 @@ test "a copy that's already there leaves Redo and the notice of lost sleep alone
 test "a copy in the middle of a drag abandons it, and takes the sleep as it was" {
   tab = open_planner()
   before = sleeps(tab)
-  pull(tab, "Monday’s sleep", hour)
+  begin_drag(tab, :mouse, "Monday’s sleep", hour)
   expect chosen_times(tab) == "Mon 22:30 to Tue 05:30"
   tab.press_in(button, "enter")
   tab.pointer_up()

@@ -3,8 +3,8 @@
 import random
 import test_tabs { BrowserTab, css }
 import ./handles { Place }
-import ./helpers { open_planner, show_plan }
 import ./ideas { Idea }
+import ./page_helpers { open_planner, show_plan }
 import ./plan { Plan }
 import ./plan_helpers { always_in_bed, four_and_four, plan_with, random_plan, shortest, sleepless }
 import ./roster { Roster, original }

@@ -1,5 +1,5 @@
 import test_tabs { css }
-import ./helpers { open_planner, show_plan }
+import ./page_helpers { open_planner, show_plan }
 import ./plan_helpers { plan_with }
 import ./week { Span, at }
 

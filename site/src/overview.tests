@@ -1,5 +1,6 @@
 import test_tabs { css }
-import ./helpers { drawn_span, open_planner }
+import ./page_helpers { drawn_span, open_planner }
+import ./pointer_helpers { stroke }
 
 with test_tabs
 
@@ -7,11 +8,7 @@ test "dragging the overview scrolls the timeline, and a signpost leads back to t
   tab = open_planner()
   tab.resize(1280, 800)
   (overview, timeline) = (css("#overview"), css("#timeline"))
-  width = tab.bounding_box(overview).width
-  tab.point_at(overview, width / 2.0, 10.0)
-  tab.pointer_down()
-  tab.point_at(overview, width - 1.0, 10.0)
-  tab.pointer_up()
+  stroke(tab, :mouse, overview, path: [(tab.bounding_box(overview).width / 2.0 - 1.0, 0.0)])
   expect drawn_span(tab, timeline).covers(drawn_span(tab, "Saturday’s sleep"))
 
   signpost = "Lowest waking hour: Thu 04:48"

@@ -1,7 +1,8 @@
 // The figures expected here came from a separate floating-point version of the model.
 import test_tabs { BrowserTab, css, open_tab, wait }
-import ./helpers { drawn_level, drawn_span, open_planner, readout }
 import ./ideas { Idea }
+import ./page_helpers { drawn_level, drawn_span, open_planner, readout }
+import ./pointer_helpers { stroke }
 import ./roster { original }
 import ./week { Span, at }
 
@@ -34,9 +35,7 @@ test "the timeline opens on the first night, with its lowest hour marked" {
 
 test "pressing the overview scrolls the timeline there" {
   tab = open_planner()
-  tab.point_at(css("#overview"), 5.0, 10.0)
-  tab.pointer_down()
-  tab.pointer_up()
+  stroke(tab, :mouse, css("#overview"), from: (5.0, 10.0))
   tab.point_at(css("#overview"), 800.0, 10.0)
   expect drawn_span(tab, css("#timeline")).from == 0
 }

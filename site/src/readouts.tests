@@ -1,24 +1,15 @@
 import random
 import test_tabs { css }
-import ./helpers { drag_by, open_planner, pull, readout, show_plan }
 import ./ideas { Idea }
+import ./page_helpers { drive_card, open_planner, readout, show_plan }
 import ./plan { Plan }
 import ./plan_helpers { longest, plan_with, random_plan, random_roster, sample_with }
+import ./pointer_helpers { begin_drag, drag_by }
 import ./roster { original }
 import ./samples { sample }
 import ./week { Span, at, hour }
 
 with test_tabs
-
-// A tab reads a no-break space as a plain one.
-fn drive_card(times: Str, awake: Str, in_24_hours: Str, in_48_hours: Str) -> List<Text> {
-  [
-    times,
-    "Awake {awake} by the end",
-    "Slept {in_24_hours} in the last 24 hours",
-    "Slept {in_48_hours} in the last 48 hours",
-  ].map(line => line.replace("\u{a0}", " "))
-}
 
 test "the sample's drive counts only the part of a sleep that's in its 24 or 48 hours" {
   tab = open_planner()
@@ -47,13 +38,13 @@ test "the shortest nap resets the hours awake, and adds only itself to the sleep
 test "the latest flight's drive ends with the week" {
   tab = open_planner()
   show_plan(tab, plan_with(sample.sleeps, flight: at(:sunday, 14)))
-  drag_by(tab, "Flight home", hour)
+  drag_by(tab, :mouse, "Flight home", hour)
   expect readout(tab, "drive-home") == drive_card("Sun 17:00–18:00", "11 h", "11 h", "11 h")
 }
 
 test "the drive's figures follow a drag before it's let go" {
   tab = open_planner()
-  pull(tab, "Flight home", hour)
+  begin_drag(tab, :mouse, "Flight home", hour)
   expect readout(tab, "drive-home") == drive_card("Sat 11:30–12:30", "23 h 30 min", "30 min", "6 h")
 }
 

@@ -1,7 +1,8 @@
 // The page on rosters other than the original.
 import test_tabs { css }
-import ./helpers { drag_by, drawn_span, open_planner, readout, show_plan, time_of }
+import ./page_helpers { drawn_span, drive_card, open_planner, readout, show_plan, time_of }
 import ./plan_helpers { longest, shortest }
+import ./pointer_helpers { drag_by }
 import ./samples { sample_for }
 
 with test_tabs
@@ -53,7 +54,7 @@ test "the longest swing is drawn to its end, and can be dragged there" {
   show_plan(tab, sample_for(longest))
   expect tab.count(css(".strip")) == 16 and tab.count(css("#week .pin")) == 7
   expect drawn_span(tab, css(".block.work", text: "Night shift 7")) == Span(on_day(14, 18), 720)
-  drag_by(tab, css("#sleep-14"), 600)
+  drag_by(tab, :mouse, css("#sleep-14"), 600)
   expect drawn_span(tab, css("#sleep-14")) == Span(on_day(16, 6), 660)
   tab.click("Back to the sample")
   expect drawn_span(tab, css("#sleep-14")) == Span(on_day(15, 20), 660)
@@ -66,12 +67,8 @@ test "with a long drive, sleeping before the flight keeps the rest of the night 
   expect drawn_span(tab, css("#sleep-6")) == Span(on_day(6, 7, minutes: 30), 330)
   expect drawn_span(tab, css("#sleep-5")) == Span(on_day(6, 20, minutes: 30), 630)
   expect time_of(tab, "Flight home") == "Sat 15:00"
-  expect readout(tab, "drive-home") == [
-    "Sat 17:30–20:30",
-    "Awake 7 h 30 min by the end",
-    "Slept 5 h 30 min in the last 24 hours",
-    "Slept 11 h in the last 48 hours",
-  ]
+  expect readout(tab, "drive-home")
+    == drive_card("Sat 17:30–20:30", "7 h 30 min", "5 h 30 min", "11 h")
 }
 
 test "longer day sleeps aren't offered with one night shift" {

@@ -1,5 +1,5 @@
 import test_tabs { css, wait }
-import ./helpers { drawn_span, open_planner, show_plan }
+import ./page_helpers { drawn_span, open_planner, show_plan }
 import ./plan_helpers { sample_with }
 import ./week { Span, at }
 

@@ -1,7 +1,10 @@
 // The cases here are the ticket's, and each starts from the original roster and its sample.
 import test_tabs { BrowserTab, css, open_blank_tab, open_tab, wait }
-import ./helpers { drawn_span, open_planner, pull, readout, show_plan, sleeps, time_of }
+import ./page_helpers {
+  drawn_span, drive_card, open_phone_planner, open_planner, readout, show_plan, sleeps, time_of,
+}
 import ./plan_helpers { plan_with }
+import ./pointer_helpers { begin_drag }
 import ./week { Span, at, hour }
 
 with test_tabs
@@ -80,12 +83,8 @@ test "four days and four nights, with an early start, a long bus and a long driv
   ]
   expect readout(tab, "first-night-low") == dip_card("Sat, day 6, 04:15–05:15", "23 h 15 min")
   expect time_of(tab, "Flight home") == "Tue, day 9, 07:15"
-  expect readout(tab, "drive-home") == [
-    "Tue, day 9, 09:45–12:45",
-    "Awake 24 h 30 min by the end",
-    "Slept 0 h in the last 24 hours",
-    "Slept 5 h 30 min in the last 48 hours",
-  ]
+  expect readout(tab, "drive-home")
+    == drive_card("Tue, day 9, 09:45–12:45", "24 h 30 min", "0 h", "5 h 30 min")
 
   tab.click("Nap before the first night")
   expect sleeps(tab) == own_sample + ["Fri, day 5, 12:45 to Fri, day 5, 14:45"]
@@ -104,12 +103,8 @@ test "one day and one night, with the earliest start" {
     == ["Sun 19:00 to Mon 02:00", "Mon 21:30 to Tue 06:00", "Wed 20:00 to Thu 07:00"]
   expect readout(tab, "first-night-low")[..2]
     == ["Wed 04:24–05:24", "Curve at 20, as in the sample"]
-  expect readout(tab, "drive-home") == [
-    "Wed 09:00–09:15",
-    "Awake 27 h 15 min by the end",
-    "Slept 0 h in the last 24 hours",
-    "Slept 8 h 30 min in the last 48 hours",
-  ]
+  expect readout(tab, "drive-home")
+    == drive_card("Wed 09:00–09:15", "27 h 15 min", "0 h", "8 h 30 min")
 }
 
 test "a longer bus takes from an edited plan what only Undo brings back" {
@@ -147,12 +142,8 @@ test "a longer drive brings the last flight forward, into a nap" {
   set(tab, :drive_length, "2 h")
   expect time_of(tab, "Flight home") == "Sun 13:30" and sleeps(tab)[6] == "Sun 13:00 to Sun 13:30"
   expect lost(tab) == "45 min of sleep was lost."
-  expect readout(tab, "drive-home") == [
-    "Sun 16:00–18:00",
-    "Awake 4 h 30 min by the end",
-    "Slept 11 h 30 min in the last 24 hours",
-    "Slept 11 h 30 min in the last 48 hours",
-  ]
+  expect readout(tab, "drive-home")
+    == drive_card("Sun 16:00–18:00", "4 h 30 min", "11 h 30 min", "11 h 30 min")
 
   // The loss is old news once anything else changes, here or in another tab.
   editing = if each(true, false) { tab } else { open_tab("/") }
@@ -190,7 +181,7 @@ test "new shifts bring their first night into view, and a new bus leaves the vie
 test "a setting that changes during a drag abandons it" {
   tab = open_planner()
   tab.press_in("Flight home", "right")
-  pull(tab, "Saturday’s sleep", hour)
+  begin_drag(tab, :mouse, "Saturday’s sleep", hour)
   tab.press_in(each("Night shifts", "Bus, each way"), "up")
   tab.pointer_up()
   expect sleeps(tab).last()?.contains(" 20:00 to ") == true
@@ -207,11 +198,7 @@ fn expect_apart(tab: BrowserTab, selector: Str) {
 
 test "on a small phone, a finger can reach each setting, and no label covers another" {
   set_time_limit(120s)
-  tab = open_blank_tab()
-  tab.add_touch_screen()
-  tab.resize(340, 700)
-  tab.visit("/")
-  tab.tap("Combine the curves")
+  tab = open_phone_planner(width: 340, height: 700)
   set_all(tab, ["7", "7", "07:45", "15 min", "4 h 45 min"])
   for setting in Setting.all { expect tab.bounding_box(setting.label).height >= 32.0 }
 

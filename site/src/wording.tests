@@ -1,7 +1,7 @@
 // The page never declares anyone fit to work or drive.
 import test_tabs { BrowserTab, css, open_tab }
-import ./helpers { open_planner, show_plan }
 import ./ideas { Idea }
+import ./page_helpers { open_planner, show_plan }
 import ./plan_helpers { always_in_bed, four_and_four, longest, shortest, sleepless }
 import ./samples { sample }
 import ./week { Weekday, at }

@@ -1,9 +1,9 @@
 // A length stays on one line at any width, because its spaces are no-break ones.
 import test_tabs { css }
-import ./helpers { open_planner }
+import ./page_helpers { open_planner }
 import ./roster { original }
-import ./week { day, on_day }
 import ./samples
+import ./week { day, on_day }
 
 test "the essay can't break the time awake across two lines" with test_tabs {
   expect open_planner().has_text(css("#guess"), "awake for 23\u{a0}h\u{a0}48\u{a0}min,")

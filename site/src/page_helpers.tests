@@ -1,5 +1,5 @@
+// Opens the page for a test, and reads back what it shows.
 import json
-import random { Rng }
 import test_tabs { BrowserTab, css, open_blank_tab, open_tab, wait }
 import ./plan { Plan }
 import ./week { Span }
@@ -12,62 +12,38 @@ pub fn open_planner() -> BrowserTab {
 }
 
 // An hour of its timeline is 18 pixels.
-pub fn open_phone() -> BrowserTab {
+pub fn open_phone(width: Int = 390, height: Int = 800) -> BrowserTab {
   tab = open_blank_tab()
   tab.add_touch_screen()
-  tab.resize(390, 800)
+  tab.resize(width, height)
   tab.visit("/")
   tab
 }
 
-pub fn open_phone_planner() -> BrowserTab {
-  tab = open_phone()
+pub fn open_phone_planner(width: Int = 390, height: Int = 800) -> BrowserTab {
+  tab = open_phone(width: width, height: height)
   tab.tap("Combine the curves")
   wait(100ms)
   tab
-}
-
-// Lands a finger on a point of a target, takes it through `path`, and lifts it. The path's points
-// are pixels right and down from where it landed.
-pub fn stroke_from(tab: BrowserTab, target: Str, x: F64, y: F64, path: [(F64, F64)]) {
-  // This scrolls the point into view, so that the target is measured before the finger changes it.
-  tab.point_at(target, x, y)
-  landed = tab.bounding_box(target)
-  tab.finger_down(target, x, y)
-  for (right, down) in path {
-    now = tab.bounding_box(target)
-    tab.finger_move(target, x + right + landed.x - now.x, y + down + landed.y - now.y)
-  }
-
-  tab.finger_up()
-}
-
-pub fn stroke(tab: BrowserTab, target: Str, path: [(F64, F64)]) {
-  box = tab.bounding_box(target)
-  stroke_from(tab, target, box.width / 2.0, box.height / 2.0, path)
-}
-
-// A swipe up or down, at a slant, that slips first and curves away sideways at the end.
-pub fn random_swipe(edit rng: Rng) -> List<(F64, F64)> {
-  down = if rng.chance(0.5) { 120.0 } else { -120.0 }
-  right = 100.0 * rng.float() - 50.0
-  [(right / 10.0, 0.0), (right, down), (-2.0 * right, down)]
-}
-
-pub fn expect_swipe_scrolls(tab: BrowserTab, target: Str, path: [(F64, F64)]) {
-  tab.hover(target)
-  before = tab.bounding_box(css("h1")).y
-  stroke(tab, target, path)
-  expect (tab.bounding_box(css("h1")).y - before).abs() > 50.0
 }
 
 pub fn show_plan(tab: BrowserTab, plan: Plan) { tab.store(:local, "plan", json.encode(plan)) }
 
 pub fn readout(tab: BrowserTab, id: Str) -> List<Text> { tab.texts(css("#{id} dd")) }
 
+// The lines that the drive's readout should have. A tab reads a no-break space as a plain one.
+pub fn drive_card(times: Str, awake: Str, in_24_hours: Str, in_48_hours: Str) -> List<Text> {
+  [
+    times,
+    "Awake {awake} by the end",
+    "Slept {in_24_hours} in the last 24 hours",
+    "Slept {in_48_hours} in the last 48 hours",
+  ].map(line => line.replace("\u{a0}", " "))
+}
+
 pub fn heading(tab: BrowserTab) -> Text { tab.texts(css("#inspector h3")).join("") }
 
-fn timeline_end(tab: BrowserTab) -> Int {
+pub fn timeline_end(tab: BrowserTab) -> Int {
   tab.attribute("Flight home", "aria-valuemax")?.to_int() else panic("no end")
 }
 
@@ -78,19 +54,6 @@ pub fn drawn_span(tab: BrowserTab, target: Str) -> Span {
   from = (box.x - track.x) / track.width * F64(end)
   length = box.width / track.width * F64(end)
   Span(from.round().to_int_clamped(0, end), length.round().to_int_clamped(0, end))
-}
-
-// Takes hold of a target and moves it along the timeline, without letting go.
-pub fn pull(tab: BrowserTab, target: Str, minutes: Int) {
-  pixels = F64(minutes) / F64(timeline_end(tab)) * tab.bounding_box(css("#week")).width
-  tab.point_at(target, 6.0, 20.0)
-  tab.pointer_down()
-  tab.point_at(target, 6.0 + pixels, 20.0)
-}
-
-pub fn drag_by(tab: BrowserTab, target: Str, minutes: Int) {
-  pull(tab, target, minutes)
-  tab.pointer_up()
 }
 
 pub fn time_of(tab: BrowserTab, handle: Str) -> Text? { tab.attribute(handle, "aria-valuetext") }
