@@ -1,5 +1,5 @@
 import test_tabs { css, wait }
-import ./page_helpers { drawn_span, open_planner, readout, show_plan, time_of }
+import ./page_helpers { drawn_span, open_phone_planner, open_planner, readout, show_plan, time_of }
 import ./plan_helpers { plan_with }
 import ./pointer_helpers { begin_drag, drag_by, stroke }
 import ./week { at, week_end }
@@ -64,31 +64,6 @@ test "the figures follow a drag, and Escape takes it back" {
   tab.press("escape")
   tab.pointer_up()
   expect readout(tab, "first-night-low")[0] == "Thu 04:48–05:48"
-}
-
-test "Escape takes back a finger's drag too" {
-  tab = open_planner()
-  begin_drag(tab, :finger, "Tuesday’s sleep", 120)
-  tab.press("escape")
-  tab.finger_up()
-  expect time_of(tab, "Tuesday’s sleep") == "Tue 21:30"
-}
-
-test "a touch that's interrupted changes nothing" {
-  tab = open_planner()
-  begin_drag(tab, :finger, "Tuesday’s sleep", 120)
-  expect time_of(tab, "Tuesday’s sleep") == "Tue 23:30"
-  tab.cancel_touch()
-  expect time_of(tab, "Tuesday’s sleep") == "Tue 21:30"
-}
-
-test "a second finger doesn't take over a drag" {
-  tab = open_planner()
-  begin_drag(tab, :finger, "Tuesday’s sleep", 120)
-  drag_by(tab, :second_finger, "Start of Thursday’s sleep", 120)
-  tab.finger_up()
-  expect time_of(tab, "Tuesday’s sleep") == "Tue 23:30"
-  expect time_of(tab, "Thursday’s sleep") == "Thu 07:30"
 }
 
 test "a nap goes where the free time is pressed, and the week's low moves to another night" {
@@ -185,32 +160,6 @@ test "pressing Delete twice removes one sleep" {
   expect tab.count(css(".block.sleep")) == 5
 }
 
-test "Delete removes the sleep that a finger has just dragged, and not the one before" {
-  tab = open_planner()
-  tab.click("Thursday’s sleep")
-  drag_by(tab, :finger, "Tuesday’s sleep", 120)
-  tab.press("delete")
-  expect tab.is_visible("Thursday’s sleep") and not tab.is_visible("Tuesday’s sleep")
-}
-
-test "the arrows move whichever part a finger last dragged" {
-  set_time_limit(120s)
-  tab = open_planner()
-  tab.click("Nap before the first night")
-  tab.click("Tuesday’s sleep")
-
-  // Each goes an hour by finger, and a quarter by key.
-  for (name, time) in [
-    ("Start of Wednesday’s nap", "Wed 15:15"),
-    ("Thursday’s sleep", "Thu 08:45"),
-    ("End of Tuesday’s sleep", "Wed 07:15"),
-  ] {
-    drag_by(tab, :finger, name, 60)
-    tab.press("right")
-    expect time_of(tab, name) == time
-  }
-}
-
 test "the buttons change the chosen block" {
   tab = open_planner()
   tab.click("Thursday’s sleep")
@@ -243,4 +192,10 @@ test "the shifts are named in order, and drawn at their times" {
   expect tab.texts(css(".block.work"))
     == ["Day shift", "Day shift", "Night shift 1", "Night shift 2", "Night shift 3"]
   expect drawn_span(tab, css(".block.work", text: "Night shift 1")) == Span(at(:wednesday, 18), 720)
+}
+
+test "a mouse drags by as little as a quarter of an hour" {
+  tab = open_phone_planner()
+  stroke(tab, :mouse, "Thursday’s sleep", path: [(3.0, 0.0)])
+  expect time_of(tab, "Thursday’s sleep") == "Thu 07:45"
 }

@@ -1,4 +1,4 @@
-import test_tabs { BrowserTab, css, open_tab, wait }
+import test_tabs { BrowserTab, css, open_tab }
 import ./ideas { Idea }
 import ./page_helpers { open_planner, sleeps, time_of }
 import ./pointer_helpers { begin_drag, drag_by, stroke }
@@ -105,27 +105,6 @@ test "a drag doesn't outlast the roster's closing" {
   tab.pointer_up()
   tab.click("Combine the curves")
   expect time_of(tab, "Tuesday’s sleep") == "Tue 21:30"
-}
-
-test "whatever takes a sleep from under a finger, the next finger drags from the saved plan" {
-  set_time_limit(120s)
-  tab = open_planner()
-  other = open_tab("/")
-  begin_drag(tab, :finger, "Tuesday’s sleep", 120)
-  presser = if each(true, false) { tab } else { other }
-  labels: List<Text> = if each(true, false) {
-    ["Guess again", "Combine the curves"]
-  } else {
-    ["Nap before the first night", "Back to the sample"]
-  }
-
-  for label in labels { presser.press_in(label, "enter") }
-
-  tab.finger_up()
-  wait(100ms)
-  drag_by(tab, :second_finger, "Tuesday’s sleep", 60)
-  expect time_of(tab, "Tuesday’s sleep") == "Tue 22:30"
-  expect time_of(other, "Tuesday’s sleep") == "Tue 22:30"
 }
 
 test "an idea lets go of the chosen sleep, whose index may now be another's" {

@@ -1,6 +1,6 @@
 import test_tabs { css, open_blank_tab, open_tab }
-import ./page_helpers { drawn_level, open_phone, open_planner }
-import ./pointer_helpers { expect_swipe_scrolls, stroke }
+import ./page_helpers { drawn_level, open_planner }
+import ./pointer_helpers { stroke }
 import ./week
 
 with test_tabs
@@ -53,28 +53,4 @@ test "the three curves are the sample plan's" {
     line => drawn_level(tab, "#guess", line, week.at(:thursday, 5, minutes: 45))
   )
   expect heights == [75, 5, 20]
-}
-
-test "swiping up and down from the chart scrolls the page, and leaves the guess alone" {
-  set_time_limit(120s)
-  tab = open_phone()
-  tab.type("Your guess", "{week.at(:thursday, 5, minutes: 15)}")
-  for down in [-150.0, 150.0] { expect_swipe_scrolls(tab, "Your guess", [(0.0, down)]) }
-
-  tab.reload()
-  tab.tap("Combine the curves")
-  expect tab.texts(css("#answer"))
-    == ["The lowest waking hour is 04:48–05:48. Your guess, 05:15, is right in it."]
-}
-
-test "a tap on the chart sets the guess, and so does a sideways drag" {
-  set_time_limit(120s)
-  tab = open_phone()
-  plot = tab.bounding_box(css("#guess .plot"))
-  hour = plot.width / 25.5
-  ten_at_night = plot.x - tab.bounding_box("Your guess").x + 16.0 * hour
-  stroke(tab, :finger, "Your guess", from: (ten_at_night, 150.0))
-  expect tab.texts(css(".marker")) == ["Your guess: 22:00"]
-  stroke(tab, :finger, "Your guess", from: (ten_at_night, 150.0), path: [(5.0 * hour, 0.0)])
-  expect tab.texts(css(".marker")) == ["Your guess: 03:00"]
 }

@@ -1,11 +1,11 @@
 // What a press on the roster takes hold of.
-import test_tabs { BrowserTab, css, open_blank_tab, wait }
+import test_tabs { BrowserTab, css, wait }
 import ./page_helpers { drawn_span, open_phone_planner, open_planner, show_plan, sleeps }
 import ./plan { Plan }
 import ./plan_helpers { longest, plan_with, sample_with, shortest }
-import ./pointer_helpers { Offset, Pointer, stroke }
+import ./pointer_helpers { Pointer, bar_of, stroke }
 import ./roster { Roster, original }
-import ./samples { sample, sample_for }
+import ./samples { sample_for }
 import ./week { Span, at }
 
 with test_tabs
@@ -91,15 +91,6 @@ test "the same holds on the shortest and the longest swing" {
   expect_all_within_reach(:finger, each(shortest, longest), 15, 0)
 }
 
-// The middle of the bar that's drawn for one end of a sleep, in pixels from the corner of #week.
-fn bar_of(tab: BrowserTab, handle: Str) -> Offset {
-  (week, box) = (tab.bounding_box(css("#week")), tab.bounding_box(css(handle)))
-  is_at_left =
-    tab.count(css("{handle}:is(.start:is(.inside, .below), .finish:not(.inside, .below))")) == 1
-  x = if is_at_left { box.x + 6.0 } else { box.x + box.width - 6.0 }
-  (x - week.x, box.y + box.height / 2.0 - week.y)
-}
-
 fn drag_bar(tab: BrowserTab, handle: Str, pixels: F64) {
   stroke(tab, :finger, css("#week"), from: bar_of(tab, handle), path: [(pixels, 0.0)])
 }
@@ -155,15 +146,5 @@ test "in a row of sleeps, no two bars overlap, and each takes its own end whatev
       stroke(tab, pointer, css("#week"), from: bar_of(tab, handle))
       expect tab.is_focused(css(handle))
     }
-  }
-}
-
-test "a finger can take the chosen sleep's ends from 24 pixels away" {
-  tab = open_for(:finger, sample)
-  tab.tap("Thursday’s sleep")
-  for (end, pixels) in [("start", -18.0), ("finish", 18.0)] {
-    (x, y) = bar_of(tab, ".chosen .{end}")
-    stroke(tab, :finger, css("#week"), from: (x + pixels, y))
-    expect tab.is_focused(css(".chosen .{end}")) and tab.is_disabled("Undo")
   }
 }

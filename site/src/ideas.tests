@@ -1,8 +1,8 @@
 import ./body
 import ./moves
 import ./plan_helpers { four_and_four, plan_with, shortest }
-import ./roster { original }
-import ./samples { sample, sample_for }
+import ./roster
+import ./samples { sample_for }
 import ./week { at }
 
 test "an idea fits any plan, and keeps the sleeps that aren't in its way" (

@@ -1,7 +1,7 @@
 // The first six cases here are the ticket's. Each starts from the original roster and its sample.
 import json
 import random
-import test_tabs { BrowserTab, css, open_blank_tab, open_tab, wait }
+import test_tabs { BrowserTab, css, open_tab }
 import ./copies { with_copy }
 import ./ideas { Idea }
 import ./page_helpers {

@@ -1,5 +1,5 @@
 // The figures expected here came from a separate floating-point version of the model.
-import test_tabs { BrowserTab, css, open_tab, wait }
+import test_tabs { BrowserTab, css, open_tab }
 import ./ideas { Idea }
 import ./page_helpers { drawn_level, drawn_span, open_planner, readout }
 import ./pointer_helpers { stroke }

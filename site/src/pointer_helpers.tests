@@ -71,9 +71,11 @@ pub fn drag_by(tab: BrowserTab, pointer: Pointer, part: Str, minutes: Int) {
   release(tab, pointer)
 }
 
-pub fn expect_swipe_scrolls(tab: BrowserTab, target: Str, path: [Offset]) {
-  tab.hover(target)
-  before = tab.bounding_box(css("h1")).y
-  stroke(tab, :finger, target, path: path)
-  expect (tab.bounding_box(css("h1")).y - before).abs() > 50.0
+// The middle of the bar that's drawn for one end of a sleep, in pixels from the corner of #week.
+pub fn bar_of(tab: BrowserTab, handle: Str) -> Offset {
+  (week, box) = (tab.bounding_box(css("#week")), tab.bounding_box(css(handle)))
+  is_at_left =
+    tab.count(css("{handle}:is(.start:is(.inside, .below), .finish:not(.inside, .below))")) == 1
+  x = if is_at_left { box.x + 6.0 } else { box.x + box.width - 6.0 }
+  (x - week.x, box.y + box.height / 2.0 - week.y)
 }

@@ -1,4 +1,4 @@
-import test_tabs { css, wait }
+import test_tabs { css }
 import ./page_helpers { drawn_span, open_planner, show_plan }
 import ./plan_helpers { sample_with }
 import ./week { Span, at }

@@ -1,5 +1,5 @@
 // The cases here are the ticket's, and each starts from the original roster and its sample.
-import test_tabs { BrowserTab, css, open_blank_tab, open_tab, wait }
+import test_tabs { BrowserTab, css, open_tab, wait }
 import ./page_helpers {
   drawn_span, drive_card, open_phone_planner, open_planner, readout, show_plan, sleeps, time_of,
 }
