@@ -41,7 +41,7 @@ test "a sleep of over a day isn't replaced by its own copy" {
   expect with_copy(long, 0) is none
 }
 
-// This goes by the ticket's words, a minute at a time.
+// This is a plain model of the rule, which looks at a minute at a time.
 test "on drawn rosters and plans, a copy is made just where work and travel leave room" {
   var rng = random.new(17), made = 0, refused = 0
   for _ in 0..40 {

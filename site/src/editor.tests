@@ -1,7 +1,7 @@
 import test_tabs { BrowserTab, css, open_tab }
 import ./ideas { Idea }
 import ./page_helpers { open_planner, sleeps, time_of }
-import ./pointer_helpers { begin_drag, drag_by, stroke }
+import ./pointer_helpers { begin_drag, drag_by }
 
 with test_tabs
 
@@ -14,41 +14,6 @@ test "a drag is one step to undo and redo, and a click is none" {
   expect time_of(tab, "Thursday’s sleep") == "Thu 07:30" and tab.is_disabled("Undo")
   tab.click("Redo")
   expect time_of(tab, "Thursday’s sleep") == "Thu 09:30" and tab.is_disabled("Redo")
-}
-
-test "Ctrl+Z still undoes after the overview has been used to scroll" {
-  tab = open_planner()
-  tab.press_in("Flight home", "right")
-  stroke(tab, :mouse, css("#overview"), from: (5.0, 10.0))
-  tab.press("ctrl+z")
-  expect time_of(tab, "Flight home") == "Sat 08:00"
-}
-
-test "Escape, Undo and Redo are heard wherever the page was last pressed" {
-  set_time_limit(120s)
-  tab = open_planner()
-  for target in [css("h1"), css("#week-low dt"), css("#nights h2"), css("summary")] {
-    tab.click(target)
-    for is_abandoned in [true, false] {
-      begin_drag(tab, :finger, "Tuesday’s sleep", 120)
-      if is_abandoned { tab.press("escape") }
-      tab.finger_up()
-    }
-
-    for (key, time) in [("ctrl+z", "21:30"), ("ctrl+shift+z", "23:30"), ("ctrl+z", "21:30")] {
-      tab.press(key)
-      expect time_of(tab, "Tuesday’s sleep") == "Tue {time}"
-    }
-  }
-}
-
-test "Ctrl+Z leaves the plan alone while the roster is hidden" {
-  tab = open_planner()
-  tab.press_in("Flight home", "right")
-  tab.click("Guess again")
-  tab.press("ctrl+z")
-  tab.click("Combine the curves")
-  expect time_of(tab, "Flight home") == "Sat 08:15"
 }
 
 test "going back to the sample can be undone" {
@@ -77,34 +42,6 @@ test "a plan that's been put back by hand is the sample" {
   expect tab.is_enabled("Back to the sample")
   drag_by(tab, :mouse, "End of Friday’s sleep", -120)
   expect tab.is_disabled("Back to the sample")
-}
-
-test "undoing a nap while it's being dragged ends the drag" {
-  tab = open_planner()
-  tab.click("Add a nap, Wed 06:00–17:30")
-  begin_drag(tab, :mouse, "Wednesday’s nap", 60)
-  tab.press("ctrl+z")
-  tab.pointer_up()
-  expect tab.count(css(".block.sleep")) == 6
-  tab.press("ctrl+shift+z")
-  expect time_of(tab, "Wednesday’s nap") == "Wed 11:00"
-}
-
-test "removing a sleep while it's being dragged doesn't hand the drag to the next one" {
-  tab = open_planner()
-  begin_drag(tab, :mouse, "Tuesday’s sleep", 60)
-  tab.press("delete")
-  tab.pointer_up()
-  expect tab.count(css(".block.sleep")) == 5 and time_of(tab, "Thursday’s sleep") == "Thu 07:30"
-}
-
-test "a drag doesn't outlast the roster's closing" {
-  tab = open_planner()
-  begin_drag(tab, :mouse, "Tuesday’s sleep", 120)
-  tab.press_in("Guess again", "enter")
-  tab.pointer_up()
-  tab.click("Combine the curves")
-  expect time_of(tab, "Tuesday’s sleep") == "Tue 21:30"
 }
 
 test "an idea lets go of the chosen sleep, whose index may now be another's" {

@@ -6,7 +6,7 @@ import ./plan_helpers { longest, plan_with, sample_with, shortest }
 import ./pointer_helpers { Pointer, bar_of, stroke }
 import ./roster { Roster, original }
 import ./samples { sample_for }
-import ./week { Span, at }
+import ./week { Span, at, week_end }
 
 with test_tabs
 
@@ -145,6 +145,24 @@ test "in a row of sleeps, no two bars overlap, and each takes its own end whatev
       tab.focus(css("#sleep-{chosen}"))
       stroke(tab, pointer, css("#week"), from: bar_of(tab, handle))
       expect tab.is_focused(css(handle))
+    }
+  }
+}
+
+test "a pointer can reach every part of the chosen sleep, whatever it rests against" {
+  set_time_limit(120s)
+  tab = open_planner()
+
+  // These touch the week's start, a bus, each other, the trip and the week's end.
+  starts = [0, at(:monday, 5, minutes: 15), 300, 315, at(:saturday, 7, minutes: 45), week_end - 15]
+  naps = starts.map(from => Span(from, 15))
+  show_plan(tab, plan_with(naps, flight: at(:saturday, 8)))
+  for index in 0..naps.size {
+    tab.focus(css("#sleep-{index}"))
+    for part in ["start", "body", "finish"] {
+      target = css(".chosen .{part}")
+      stroke(tab, :mouse, target)
+      expect tab.is_focused(target)
     }
   }
 }

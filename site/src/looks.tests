@@ -7,7 +7,7 @@ import ./ideas { Idea }
 import ./page_helpers { open_planner, show_plan }
 import ./plan { Plan }
 import ./plan_helpers { always_in_bed, four_and_four, plan_with, random_plan, shortest, sleepless }
-import ./roster { Roster, original }
+import ./roster { Roster }
 import ./runs { runs_in }
 import ./samples { sample }
 import ./week { Span, at, day }

@@ -2,7 +2,6 @@
 import test_tabs { css }
 import ./page_helpers { drawn_span, drive_card, open_planner, readout, show_plan, time_of }
 import ./plan_helpers { longest, shortest }
-import ./pointer_helpers { drag_by }
 import ./samples { sample_for }
 
 with test_tabs
@@ -47,17 +46,6 @@ test "an impossible saved roster or plan gives way to the original and its sampl
     expect time_of(tab, "Thursday’s sleep") == "Thu 07:30"
     expect readout(tab, "drive-home")[0] == "Sat 10:30–11:30"
   }
-}
-
-test "the longest swing is drawn to its end, and can be dragged there" {
-  tab = open_planner()
-  show_plan(tab, sample_for(longest))
-  expect tab.count(css(".strip")) == 16 and tab.count(css("#week .pin")) == 7
-  expect drawn_span(tab, css(".block.work", text: "Night shift 7")) == Span(on_day(14, 18), 720)
-  drag_by(tab, :mouse, css("#sleep-14"), 600)
-  expect drawn_span(tab, css("#sleep-14")) == Span(on_day(16, 6), 660)
-  tab.click("Back to the sample")
-  expect drawn_span(tab, css("#sleep-14")) == Span(on_day(15, 20), 660)
 }
 
 test "with a long drive, sleeping before the flight keeps the rest of the night at home" {

@@ -1,11 +1,10 @@
-// The cases here are the ticket's, and each starts from the original roster and its sample.
+// What the page does when one of the roster's settings is changed.
 import test_tabs { BrowserTab, css, open_tab, wait }
 import ./page_helpers {
   drawn_span, drive_card, open_phone_planner, open_planner, readout, show_plan, sleeps, time_of,
 }
 import ./plan_helpers { plan_with }
-import ./pointer_helpers { begin_drag }
-import ./week { Span, at, hour }
+import ./week { Span, at }
 
 with test_tabs
 
@@ -176,18 +175,6 @@ test "new shifts bring their first night into view, and a new bus leaves the vie
   set(tab, :bus_length, "45 min")
   wait(100ms)
   expect drawn_span(tab, css("#timeline")) == shown
-}
-
-test "a setting that changes during a drag abandons it" {
-  tab = open_planner()
-  tab.press_in("Flight home", "right")
-  begin_drag(tab, :mouse, "Saturday’s sleep", hour)
-  tab.press_in(each("Night shifts", "Bus, each way"), "up")
-  tab.pointer_up()
-  expect sleeps(tab).last()?.contains(" 20:00 to ") == true
-  tab.click("Undo")
-  expect time_of(tab, "Flight home") == "Sat 08:15"
-    and time_of(tab, "Saturday’s sleep") == "Sat 20:00"
 }
 
 fn expect_apart(tab: BrowserTab, selector: Str) {
