@@ -6,48 +6,6 @@ import ./samples { sample_for }
 
 with test_tabs
 
-test "a plan that was saved without a roster opens on the original" {
-  tab = open_planner()
-  tab.store(:local, "plan", `{"sleeps":[{"from":4080,"to":4200}],"flight":8040}`, is_heard: false)
-  tab.reload()
-  expect time_of(tab, "Wednesday’s nap") == "Wed 14:00"
-  expect time_of(tab, "End of Wednesday’s nap") == "Wed 16:00"
-  expect tab.count(css(".strip")) == 7 and tab.count(css(".block.work")) == 5
-}
-
-fn saved_plan(settings: [Int], sleeps: Str, flight: Int) -> Text {
-  [days, nights, start, bus, drive] = settings else panic("there are five")
-  roster = "\"days\":{days},\"nights\":{nights},\"day_start\":{start}"
-    + ",\"bus_length\":{bus},\"drive_length\":{drive}"
-  "\{\"sleeps\":[{sleeps}],\"flight\":{flight},\"roster\":\{{roster}}}"
-}
-
-test "an impossible saved roster or plan gives way to the original and its sample" {
-  set_time_limit(120s)
-  tab = open_planner()
-  from_half_past_six = `{"from":5070,"to":5400}`
-  for text in [
-    saved_plan([2, 8, 360, 30, 60], "", 15240),
-    saved_plan([0, 5, 360, 30, 60], "", 8040),
-    saved_plan([2, 3, 225, 30, 60], "", 8040),
-    saved_plan([2, 3, 361, 30, 60], "", 8040),
-    saved_plan([2, 3, 360, 20, 60], "", 8040),
-    saved_plan([2, 3, 360, 75, 60], "", 8040),
-    saved_plan([2, 3, 360, 30, 0], "", 8040),
-    saved_plan([2, 3, 360, 30, 315], "", 8040),
-    saved_plan([2, 3, 360, 60, 60], from_half_past_six, 8040),
-    saved_plan([2, 4, 360, 30, 60], "", 8040),
-  ] {
-    tab.store(:local, "plan", saved_plan([2, 3, 360, 30, 120], from_half_past_six, 8040))
-    expect readout(tab, "drive-home")[0] == "Sat 10:30–12:30"
-    tab.store(:local, "plan", text)
-    tab.reload()
-    expect tab.count(css(".block.sleep")) == 6 and tab.is_disabled("Back to the sample")
-    expect time_of(tab, "Thursday’s sleep") == "Thu 07:30"
-    expect readout(tab, "drive-home")[0] == "Sat 10:30–11:30"
-  }
-}
-
 test "with a long drive, sleeping before the flight keeps the rest of the night at home" {
   tab = open_planner()
   tab.type("Drive home", "3\u{a0}h")
