@@ -4,6 +4,13 @@ import ./pointer_helpers { stroke }
 
 with test_tabs
 
+test "pressing the overview scrolls the timeline there" {
+  tab = open_planner()
+  stroke(tab, :mouse, css("#overview"), from: (5.0, 10.0))
+  tab.point_at(css("#overview"), 800.0, 10.0)
+  expect drawn_span(tab, css("#timeline")).from == 0
+}
+
 test "dragging the overview scrolls the timeline, and a signpost leads back to the lowest hour" {
   tab = open_planner()
   tab.resize(1280, 800)

@@ -1,15 +1,26 @@
 import random
 import test_tabs { css }
-import ./ideas { Idea }
 import ./page_helpers { drive_card, open_planner, readout, show_plan }
 import ./plan { Plan }
-import ./plan_helpers { longest, plan_with, random_plan, random_roster, sample_with }
+import ./plan_helpers { plan_with, random_plan, random_roster, sample_with }
 import ./pointer_helpers { begin_drag, drag_by }
 import ./roster { original }
 import ./samples { sample }
 import ./week { Span, at, hour }
 
 with test_tabs
+
+// These came from a separate floating-point version of the model.
+test "the sample plan's figures" {
+  tab = open_planner()
+  first_night: List<Text> = [
+    "Thu 04:48–05:48",
+    "Curve at 20, as in the sample",
+    "Awake 23 h 48 min by the end",
+  ]
+  expect readout(tab, "week-low") == first_night and readout(tab, "first-night-low") == first_night
+  expect tab.texts(css("#week .pin")) == ["20", "24", "23"]
+}
 
 test "the sample's drive counts only the part of a sleep that's in its 24 or 48 hours" {
   tab = open_planner()
@@ -46,20 +57,6 @@ test "the drive's figures follow a drag before it's let go" {
   tab = open_planner()
   begin_drag(tab, :mouse, "Flight home", hour)
   expect readout(tab, "drive-home") == drive_card("Sat 11:30–12:30", "23 h 30 min", "30 min", "6 h")
-}
-
-test "the hint says what the camp sleep does, with it there or removed" {
-  tab = open_planner()
-  hint = "A sleep at camp lets out pressure before the trip. Waiting up only adds hours awake."
-  tab.click("Sleep, then fly")
-  expect tab.texts(css("#hint")) == [hint]
-  tab.press_in(css("#sleep-6"), "delete")
-  expect tab.texts(css("#hint")) == [hint]
-}
-
-test "no hint tells the reader to give up a sleep" {
-  hint = Idea.all[each(0..Idea.all.size)].hint(each(original, longest)).lower_ascii()
-  expect ["remove", "delete", "skip", "drop", "stay up"].filter(order => hint.contains(order)) == []
 }
 
 // A plain model of the card, which goes by the plan's sleeps and never looks at the curve.

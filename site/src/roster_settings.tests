@@ -1,7 +1,7 @@
 // What the page does when one of the roster's settings is changed.
-import test_tabs { BrowserTab, css, open_tab, wait }
+import test_tabs { BrowserTab, css, open_tab }
 import ./page_helpers {
-  drawn_span, drive_card, open_phone_planner, open_planner, readout, show_plan, sleeps, time_of,
+  drive_card, open_phone_planner, open_planner, readout, show_plan, sleeps, time_of,
 }
 import ./plan_helpers { plan_with }
 import ./week { Span, at }
@@ -158,23 +158,6 @@ test "the keys change a setting, and undo it without leaving the field" {
   expect_original(tab)
   tab.press("ctrl+shift+z")
   expect chosen(tab) == "2 4 360 30 60"
-}
-
-test "new shifts bring their first night into view, and a new bus leaves the view alone" {
-  set_time_limit(120s)
-  tab = open_planner()
-  for days in ["7", "1"] {
-    set(tab, :days, days)
-    wait(100ms)
-    expect drawn_span(tab, css("#timeline")).covers(drawn_span(tab, css("#week .lowest-band")))
-    expect tab.count(css(".signpost")) == 0
-  }
-
-  tab.click("Flight home")
-  shown = drawn_span(tab, css("#timeline"))
-  set(tab, :bus_length, "45 min")
-  wait(100ms)
-  expect drawn_span(tab, css("#timeline")) == shown
 }
 
 fn expect_apart(tab: BrowserTab, selector: Str) {

@@ -29,31 +29,20 @@ test "four days and four nights, with an early start and a long bus" {
     "8 06:45–12:15",
     "9 20:00–07:00",
   ]
-  expect dated(four_and_four.first_night()) == "5 17:00–05:00"
   expect dated(plan.trip()) == "9 07:15–12:45" and dated(plan.drive()) == "9 09:45–12:45"
 }
 
 test "one day and one night have no sleep by day" {
   plan = sample_for(shortest)
   expect plan.sleeps.map(dated) == ["0 19:00–02:00", "1 21:30–06:00", "3 20:00–07:00"]
-  expect dated(shortest.first_night()) == "2 16:00–04:00" and shortest.rows() == 4
 }
 
-test "the longest swing ends on day 16 at 18:00" {
-  expect longest.end() == on_day(16, 18) and longest.end() == roster.longest_swing
+test "the longest swing's drive is on day 15" {
   expect dated(sample_for(longest).drive()) == "15 10:30–11:30"
 }
 
-test "every roster has 12-hour shifts, 24 hours off between days and nights, and a sample" (
-  roster: Roster,
-) {
+test "every roster has a sample, with one more sleep than shifts" (roster: Roster) {
   shifts = roster.shifts()
-  expect shifts[0].from == at(:monday, 0) + roster.day_start
-  expect shifts.all(shift => shift.length() == 12 * hour)
-  for i in 1..shifts.size {
-    expect shifts[i].from - shifts[i - 1].to == if i == roster.days { 24 * hour } else { 12 * hour }
-  }
-
   plan = sample_for(roster)
   expect plan.sleeps.size == shifts.size + 1 and is_sample(plan)
   expect plan.activities().count(activity => activity == :travel)

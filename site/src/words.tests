@@ -1,8 +1,9 @@
-// A length stays on one line at any width, because its spaces are no-break ones.
+// How lengths and days are written. A length stays on one line, since its spaces are no-break ones.
 import test_tabs { css }
-import ./page_helpers { open_planner }
+import ./page_helpers { open_planner, show_plan, time_of }
+import ./plan_helpers { longest }
 import ./roster { original }
-import ./samples
+import ./samples { sample_for }
 import ./week { day, on_day }
 
 test "the essay can't break the time awake across two lines" with test_tabs {
@@ -60,4 +61,20 @@ test "no two rows of a roster read alike" (roster: Roster) {
 
   names = samples.sample_for(roster).sleeps.map(sleep => sleep_name(roster, sleep))
   expect Set.of(names).size == names.size
+}
+
+test "in a long swing, each day shows and speaks its number" with test_tabs {
+  tab = open_planner()
+  expect not tab.screen().contains(", day ") and tab.count(css("#overview small")) == 0
+  show_plan(tab, sample_for(longest))
+  expect time_of(tab, "End of Tuesday’s sleep, day 9") == "Tue, day 9, 13:00"
+  expect tab.is_visible("Add a nap, Tue, day 16, 07:00–18:00")
+  expect tab.texts(css("#week .axis b"))[30..] == ["Tue 16", "Tue 16"]
+  expect tab.texts(css("#overview .day"))[7] == "Mon 8"
+  expect tab.texts(css(".stack-of-nights > span"))[8] == "Mon 8"
+  expect tab.texts(css("#nights tbody tr"))[8]
+    == "Monday, day 8 Tue, day 9, 04:48–05:48 20 5 h 30 min 12 h 1 h 5 h 30 min"
+  tab.click("Monday’s sleep, day 1")
+  expect tab.texts(css("#inspector h3")) == ["Monday’s sleep, day 1, 7 h"]
+  expect tab.is_visible("Lowest waking hour: Tue, day 9, 04:48")
 }
