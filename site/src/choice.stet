@@ -6,11 +6,7 @@ import ./moves { Grip }
 pub var lasting: Grip? = none
 
 // A finger makes no lasting choice until it lifts, since the browser may yet take it for a scroll.
-pub live current: Grip? = if drag.current is some(held) and held.gesture.is_finger_drag() {
-  held.grip
-} else {
-  @lasting
-}
+pub live current = if drag.is_by_finger { drag.current?.grip } else { @lasting }
 
 pub fn choose(grip: Grip) { @lasting = grip }
 

@@ -3,22 +3,38 @@ import ./gesture { Gesture }
 import ./moves { Grip }
 
 // `minutes` is how far the pointer has gone from `start`, the minute where it took hold.
-pub data Drag { grip: Grip, gesture: Gesture, start: Int, minutes: Int = 0 }
+pub data Drag { grip: Grip, start: Int, minutes: Int = 0 }
 
+// All the roster's handles share these, so only one is held at a time.
+var gesture = Gesture()
 pub var current: Drag? = none
 
-pub fn is_made_by(event: PointerEvent) -> Bool { @current?.gesture.pointer == event.id }
+pub live is_by_finger = @gesture.is_finger_drag()
 
-// `minute` is the one that's under the pointer.
+pub fn is_made_by(event: PointerEvent) -> Bool { @gesture.is_made_by(event) }
+
+// In these two, `minute` is the one that's under the pointer.
 pub fn start(grip: Grip, event: PointerEvent, minute: Int) {
-  @current = Drag { grip, gesture: Gesture(event), start: minute }
+  @gesture.start(event)
+  @current = Drag { grip, start: minute }
 }
 
 pub fn follow(event: PointerEvent, minute: Int) {
-  var held = @current else return
-  held.gesture.follow(event)
-  if held.gesture.kind == :drag { held.minutes = moves.snap(minute - held.start) }
-  if @current != held { @current = held }
+  if not @gesture.follow(event) { return }
+  held = @current else return
+  minutes = moves.snap(minute - held.start)
+
+  // The curves are worked out again at each change, so this waits for a whole step.
+  if minutes != held.minutes { @current = Drag { ..held, minutes } }
 }
 
-pub fn cancel() { @current = none }
+// Returns the part that was tapped or dragged, and none after a scroll.
+pub fn finish(event: PointerEvent) -> Grip? {
+  grip = @current.take()?.grip
+  if @gesture.finish(event) { grip } else { none }
+}
+
+pub fn cancel() {
+  @gesture.cancel()
+  @current = none
+}

@@ -1,8 +1,8 @@
 // Each thing that the reader can do to the plan.
 import ./choice
 import ./copies { Obstacle }
-import ./drag { Drag }
-import ./gesture { Gesture }
+import ./drag
+import ./gesture { is_finger }
 import ./hint
 import ./history
 import ./ideas { Idea }
@@ -70,7 +70,7 @@ pub fn change_setting(setting: Setting, value: Int) {
 pub fn start_drag(grip: Grip, event: PointerEvent) {
   if drag.current is not none and not drag.is_made_by(event) { return }
   drag.start(grip, event, viewport.minute_at(event.client_x))
-  if not Gesture(event).is_finger { choice.choose(grip) }
+  if not is_finger(event) { choice.choose(grip) }
 }
 
 pub fn continue_drag(event: PointerEvent) {
@@ -79,12 +79,13 @@ pub fn continue_drag(event: PointerEvent) {
 
 // Returns true if a finger has just chosen the part that it held.
 pub fn finish_drag(event: PointerEvent) -> Bool {
+  if not drag.is_made_by(event) { return false }
   continue_drag(event)
-  Drag { grip, gesture, .. } = copy drag.current else return false
-  if gesture.pointer != event.id or record_step(shown.plan) == :dropped { return false }
-  is_chosen = gesture.is_finger and gesture.kind != :scroll
-  if is_chosen { choice.choose(grip) }
-  is_chosen
+  previewed = copy shown.plan
+  grip = drag.finish(event) else return false
+  if record_step(previewed) == :dropped or not is_finger(event) { return false }
+  choice.choose(grip)
+  true
 }
 
 pub fn nudge(grip: Grip, direction: Direction) {

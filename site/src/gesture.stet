@@ -9,39 +9,56 @@ const rounding = 0.001
 // In pixels. Any less could be the layout's own rounding.
 const least_scroll = 0.5
 
-pub type Kind = tap | drag | scroll
+type Kind = tap | drag | scroll
 
-// What one pointer has done since it went down. A mouse is steady, so it drags from the start. A
-// pen slips and scrolls as a finger does, and counts as one.
-pub type Gesture {
-  pub readonly pointer: Int,
-  pub readonly is_finger: Bool,
-  pub readonly kind: Kind,
-  landing: PointerEvent,
+// What one pointer has done since it went down.
+type Press { landing: PointerEvent, kind: Kind }
+
+// The press that's under way on a control, if any. A control keeps one of these, and calls `start`,
+// `follow`, `finish` and `cancel` for pointerdown, pointermove, pointerup and pointercancel.
+pub type Gesture { press: Press? }
+
+pub fn Gesture.new() -> Gesture { Gesture { press: none } }
+
+// A pen slips and scrolls as a finger does, and counts as one.
+pub fn is_finger(event: PointerEvent) -> Bool { event.touch or event.pen }
+
+// A mouse is steady, so it drags from the start.
+pub fn Gesture.start(edit self, landing: PointerEvent) {
+  @press = Press { landing, kind: if is_finger(landing) { :tap } else { :drag } }
 }
 
-pub fn Gesture.new(landing: PointerEvent) -> Gesture {
-  is_finger = landing.touch or landing.pen
-  Gesture { pointer: landing.id, is_finger, kind: if is_finger { :tap } else { :drag }, landing }
-}
-
-// Once a finger has gone too far for a tap, it stays a drag or a scroll even if it comes back.
-pub fn Gesture.follow(edit self, event: PointerEvent) {
-  if event.id != @pointer or @kind != :tap { return }
-  if has_target_moved(@landing, event) {
-    @kind = :scroll
-    return
+// Returns whether it's now a drag. Once a finger has gone too far for a tap, it stays a drag or a
+// scroll even if it comes back.
+pub fn Gesture.follow(edit self, event: PointerEvent) -> ignorable Bool {
+  edit press = @press else return false
+  if press.kind == :tap and press.landing.id == event.id {
+    press.kind = kind_of_move(press.landing, event)
   }
 
-  (right, down) = (event.client_x - @landing.client_x, event.client_y - @landing.client_y)
-  if right.hypot(down) + rounding < tap_radius { return }
-  @kind = if right.abs() > down.abs() { :drag } else { :scroll }
+  press.kind == :drag
 }
 
-// The browser has taken the pointer over.
-pub fn Gesture.cancel(edit self) { @kind = :scroll }
+// Returns whether the control should act on it, as it should on a tap or a drag.
+pub fn Gesture.finish(edit self, event: PointerEvent) -> Bool {
+  @follow(event)
+  @press.take()?.kind is some(:tap | :drag)
+}
 
-pub fn Gesture.is_finger_drag(self) -> Bool { @is_finger and @kind == :drag }
+pub fn Gesture.cancel(edit self) { @press = none }
+
+pub fn Gesture.is_made_by(self, event: PointerEvent) -> Bool { @press?.landing.id == event.id }
+
+pub fn Gesture.is_finger_drag(self) -> Bool {
+  @press is some(press) and press.kind == :drag and is_finger(press.landing)
+}
+
+fn kind_of_move(landing: PointerEvent, now: PointerEvent) -> Kind {
+  if has_target_moved(landing, now) { return :scroll }
+  (right, down) = (now.client_x - landing.client_x, now.client_y - landing.client_y)
+  if right.hypot(down) + rounding < tap_radius { return :tap }
+  if right.abs() > down.abs() { :drag } else { :scroll }
+}
 
 // A finger that lands on a coasting page only means to stop it, and the page slides on a little
 // under it. An event's x and y are from its element's corner, so they tell where that corner is.

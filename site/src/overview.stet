@@ -7,7 +7,7 @@ import ./week { on_day, weekday_of }
 import ./words
 
 pub view Overview() {
-  var held: Gesture? = none
+  var gesture = Gesture()
   live alertness = line_points(shown.timeline, minute => shown.outlook.alertness[minute])
 
   fn scroll_to(event: PointerEvent) {
@@ -15,26 +15,17 @@ pub view Overview() {
     viewport.center_on((event.x / event.width * F64(end)).to_int_clamped(0, end))
   }
 
-  fn follow(event: PointerEvent) {
-    edit gesture = @held else return
-    gesture.follow(event)
-    if gesture.kind == :drag { scroll_to(event) }
-  }
-
   <div
     id="overview"
     aria-hidden="true"
     on.pointerdown={
       if event.button != 0 { return }
-      @held = Gesture(event)
-      follow(event)
+      @gesture.start(event)
+      if @gesture.follow(event) { scroll_to(event) }
     }
-    on.pointermove={follow(event)}
-    on.pointerup={
-      follow(event)
-      if @held.take()?.kind == :tap { scroll_to(event) }
-    }
-    on.pointercancel={@held = none}
+    on.pointermove={if @gesture.follow(event) { scroll_to(event) }}
+    on.pointerup={if @gesture.finish(event) { scroll_to(event) }}
+    on.pointercancel={@gesture.cancel()}
   >
     <div class="plot">
       <Plot span={shown.timeline} label="The whole {words.period(shown.roster)}">
