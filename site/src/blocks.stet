@@ -5,7 +5,7 @@ import ./chart { Over }
 import ./choice
 import ./drag
 import ./editor
-import ./handles { bedtime_place, waking_place }
+import ./handles { place_for, widest_handle }
 import ./moves { Grip, position }
 import ./numbering
 import ./roster { flight_length }
@@ -22,7 +22,7 @@ pub view Blocks() {
   // If the roster closed during a drag, nothing was left to hear the pointer let go.
   task end_old_drag { drag.cancel() }
 
-  <div class="blocks">
+  <div class="blocks" style.--widest-handle="{widest_handle}px">
     for shift in shown.roster.shifts() key shift.from {
       <Over span={shown.timeline} part={shift} class="block work">
         if shown.roster.night_shifts().find(shift) is some(index) {
@@ -71,7 +71,7 @@ view SleepBlock(index: Int, sleep: Span) {
     <Handle
       grip={:bedtime(index)}
       label="Start of {@name}"
-      class="edge start {bedtime_place(shown.plan, sleep).name}"
+      class="edge start {place_for(shown.plan, sleep, :bedtime).name}"
     />
     <Handle grip={:sleep(index)} label={@name} id="sleep-{index}" class="body">
       <Icon name={icons.moon}/>
@@ -80,7 +80,7 @@ view SleepBlock(index: Int, sleep: Span) {
     <Handle
       grip={:waking(index)}
       label="End of {@name}"
-      class="edge finish {waking_place(shown.plan, sleep).name}"
+      class="edge finish {place_for(shown.plan, sleep, :waking).name}"
     />
   </Over>
 }

@@ -74,8 +74,8 @@ pub fn drag_by(tab: BrowserTab, pointer: Pointer, part: Str, minutes: Int) {
 // The middle of the bar that's drawn for one end of a sleep, in pixels from the corner of #week.
 pub fn bar_of(tab: BrowserTab, handle: Str) -> Offset {
   (week, box) = (tab.bounding_box(css("#week")), tab.bounding_box(css(handle)))
-  is_at_left =
-    tab.count(css("{handle}:is(.start:is(.inside, .below), .finish:not(.inside, .below))")) == 1
+  turned = ":is(.inside, .one_row_down)"
+  is_at_left = tab.count(css("{handle}:is(.start{turned}, .finish:not({turned}))")) == 1
   x = if is_at_left { box.x + 6.0 } else { box.x + box.width - 6.0 }
   (x - week.x, box.y + box.height / 2.0 - week.y)
 }

@@ -2,6 +2,7 @@
 import icons { Icon }
 import ./blocks { Blocks }
 import ./chart { Axis, Curve, LowestBand, Pin, Plot, line_points }
+import ./handles { narrowest_hour }
 import ./ideas { Idea }
 import ./shown
 import ./viewport
@@ -24,7 +25,7 @@ pub view Timeline() {
     }
   }
 
-  <div class="frame">
+  <div class="frame" style.--narrowest-hour="{narrowest_hour}px">
     <div
       id="timeline"
       role="group"
