@@ -12,8 +12,8 @@ import ./roster { flight_length }
 import ./roster_keys
 import ./runs { runs_in }
 import ./shown
+import ./swing_time { Span }
 import ./viewport
-import ./week { Span }
 import ./words
 
 pub view Blocks() {

@@ -2,7 +2,7 @@
 // proved exactly.
 import ./plan { Activity }
 import ./roster { longest_swing }
-import ./week { day, hour, time_of_day }
+import ./swing_time { day, hour, time_of_day }
 
 // Each curve runs from 0 to 100 points, and is kept in ten-thousandths of a point.
 pub const point = 10_000

@@ -1,5 +1,5 @@
+import ./original_week { at }
 import ./samples { sample }
-import ./week { at }
 
 fn in_points(level: Int) -> F64 { F64(level) / F64(point) }
 

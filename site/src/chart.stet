@@ -5,7 +5,7 @@ import ./outlook { Reading }
 import ./plan { Activity }
 import ./roster { Roster }
 import ./runs { runs_in }
-import ./week { Span, hour, time_of_day }
+import ./swing_time { Span, hour, time_of_day }
 import ./words
 
 const plot_height = 1000

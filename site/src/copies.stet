@@ -1,7 +1,7 @@
 // What copying a sleep to the next day does to a plan.
 import ./plan { Plan }
 import ./roster { Roster }
-import ./week { Span, day }
+import ./swing_time { Span, day }
 
 // What a copy can't replace. A duty is a shift with its two buses.
 pub table Obstacle | reason: Str {

@@ -1,8 +1,9 @@
 import random
+import ./original_week { at }
 import ./plan_helpers { plan_with, random_plan, random_roster }
 import ./roster { original }
 import ./samples { sample }
-import ./week { at, hour }
+import ./swing_time { hour }
 
 test "a copy replaces each sleep that it overlaps, whole, and keeps those that it touches" {
   source = Span(at(:thursday, 8), 6 * hour)

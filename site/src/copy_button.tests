@@ -4,6 +4,7 @@ import random
 import test_tabs { BrowserTab, css, open_tab }
 import ./copies { with_copy }
 import ./ideas { Idea }
+import ./original_week { at }
 import ./page_helpers {
   drawn_span, drive_card, open_phone_planner, open_planner, readout, show_plan, sleeps, time_of,
 }
@@ -11,7 +12,7 @@ import ./plan { Plan }
 import ./plan_helpers { longest, plan_with, random_plan, random_roster, sample_with }
 import ./pointer_helpers { begin_drag, drag_by, stroke }
 import ./samples { sample, sample_for }
-import ./week { Span, at, hour, on_day }
+import ./swing_time { Span, hour, on_day }
 
 with test_tabs
 
@@ -67,7 +68,7 @@ test "the keys carry a nap on for two days, and each copy is a nap of its own" {
   tab.press("enter")
   tab.press("space")
   expect sleeps(tab) == own_sample + naps and tab.is_focused(button)
-  expect readout(tab, "week-low")[..2] == ["Thu 05:02–06:02", "Curve at 26, 6 above the sample"]
+  expect readout(tab, "swing-low")[..2] == ["Thu 05:02–06:02", "Curve at 26, 6 above the sample"]
   expect readout(tab, "drive-home") == drive_card("Sat 10:30–11:30", "20 h", "3 h", "10 h")
 
   tab.press("ctrl+z")

@@ -1,7 +1,7 @@
 // Finds the lowest waking stretch of a curve: the unbroken hour awake with the lowest average.
 import ./body { Level }
 import ./plan { Activity }
-import ./week { Span, hour }
+import ./swing_time { Span, hour }
 
 pub const stretch_length = hour
 

@@ -1,8 +1,9 @@
 // Dragging with the mouse, and what ends a drag early. A finger's drags are in finger.tests.
 import test_tabs { css }
+import ./original_week { at }
 import ./page_helpers { drawn_span, open_phone_planner, open_planner, readout, sleeps, time_of }
 import ./pointer_helpers { begin_drag, drag_by, stroke }
-import ./week { Span, at, hour }
+import ./swing_time { Span, hour }
 
 with test_tabs
 

@@ -16,8 +16,8 @@ import ./samples { is_sample, sample_for }
 import ./saved_plan
 import ./settings { Setting }
 import ./shown
+import ./swing_time { Span }
 import ./viewport
-import ./week { Span }
 
 // An edit is dropped if another tab has saved a plan that this one hadn't seen.
 type Outcome = saved | unchanged | dropped

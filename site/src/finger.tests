@@ -1,11 +1,11 @@
 // What a finger does on a touch screen: taps, drags, and swipes that scroll the page.
 import random { Rng }
 import test_tabs { BrowserTab, css, open_tab, wait }
+import ./original_week { at, week_end }
 import ./page_helpers {
   drawn_span, heading, open_phone, open_phone_planner, open_planner, sleeps, time_of,
 }
 import ./pointer_helpers { Offset, bar_of, begin_drag, drag_by, hold, stroke }
-import ./week { at, week_end }
 
 with test_tabs
 
@@ -83,9 +83,9 @@ test "a tap that slips off a handle onto free time adds no nap" {
   tab = open_phone_planner()
   center(tab, "Start of Tuesday’s sleep")
   tab.tap("Tuesday’s sleep")
-  (week, sleep) = (tab.bounding_box(css("#week")), tab.bounding_box("Tuesday’s sleep"))
-  on_handle = (sleep.x - week.x - 17.0, sleep.y - week.y + 24.0)
-  stroke(tab, :finger, css("#week"), from: on_handle, path: [(-14.0, 0.0)])
+  (swing, sleep) = (tab.bounding_box(css("#swing")), tab.bounding_box("Tuesday’s sleep"))
+  on_handle = (sleep.x - swing.x - 17.0, sleep.y - swing.y + 24.0)
+  stroke(tab, :finger, css("#swing"), from: on_handle, path: [(-14.0, 0.0)])
   expect heading(tab) == "Tuesday’s sleep, 8 h 30 min" and tab.is_disabled("Undo")
 }
 
@@ -94,7 +94,7 @@ test "a finger can take the chosen sleep's ends from 24 pixels away" {
   tab.tap("Thursday’s sleep")
   for (end, pixels) in [("start", -18.0), ("finish", 18.0)] {
     (x, y) = bar_of(tab, ".chosen .{end}")
-    stroke(tab, :finger, css("#week"), from: (x + pixels, y))
+    stroke(tab, :finger, css("#swing"), from: (x + pixels, y))
     expect tab.is_focused(css(".chosen .{end}")) and tab.is_disabled("Undo")
   }
 }

@@ -1,6 +1,7 @@
 // The reader's guess at the lowest point of the changeover, and how it's judged.
 import json { Json }
-import ./week { Span, at }
+import ./original_week { at }
+import ./swing_time { Span }
 import ./words
 
 // The sample plan is awake for all of this.

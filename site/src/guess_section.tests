@@ -1,13 +1,13 @@
 import test_tabs { css, open_blank_tab, open_tab }
+import ./original_week { at }
 import ./page_helpers { drawn_level, open_planner }
 import ./pointer_helpers { stroke }
-import ./week
 
 with test_tabs
 
 test "the combined curve is held back until the reader has guessed" {
   tab = open_tab("/")
-  tab.type("Your guess", "{week.at(:thursday, 3)}")
+  tab.type("Your guess", "{at(:thursday, 3)}")
   expect tab.texts(css(".marker")) == ["Your guess: 03:00"]
   expect tab.count(css("#guess polyline.line-alertness")) == 0
 
@@ -23,7 +23,7 @@ test "the answer outlasts a reload, and the reader can guess again" {
   tab.reload()
   tab.click("Guess again")
   expect tab.is_focused("Your guess")
-  tab.type("Your guess", "{week.at(:thursday, 5)}")
+  tab.type("Your guess", "{at(:thursday, 5)}")
   tab.click("Combine the curves")
   expect tab.has_text(css("#answer"), "Your guess, 05:00, is right in it.")
 }
@@ -50,7 +50,7 @@ test "the marker follows a pointer anywhere on the plot" {
 test "the three curves are the sample plan's" {
   tab = open_planner()
   heights = ["pressure", "rhythm", "alertness"].map(
-    line => drawn_level(tab, "#guess", line, week.at(:thursday, 5, minutes: 45))
+    line => drawn_level(tab, "#guess", line, at(:thursday, 5, minutes: 45))
   )
   expect heights == [75, 5, 20]
 }

@@ -2,7 +2,7 @@
 // and its bar covers no other bar.
 import ./moves { step }
 import ./plan { Plan }
-import ./week { Span, hour }
+import ./swing_time { Span, hour }
 
 // These are in pixels, and are what a finger meets on a phone. The style sheets are given them as
 // --widest-handle and --narrowest-hour.

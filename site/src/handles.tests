@@ -1,12 +1,13 @@
 // What a press on the roster takes hold of.
 import test_tabs { BrowserTab, css, wait }
+import ./original_week { at, week_end }
 import ./page_helpers { drawn_span, open_phone_planner, open_planner, show_plan, sleeps }
 import ./plan { Plan }
 import ./plan_helpers { longest, plan_with, sample_with, shortest }
 import ./pointer_helpers { Pointer, bar_of, stroke }
 import ./roster { Roster, original }
 import ./samples { sample_for }
-import ./week { Span, at, week_end }
+import ./swing_time { Span }
 
 with test_tabs
 
@@ -92,7 +93,7 @@ test "the same holds on the shortest and the longest swing" {
 }
 
 fn drag_bar(tab: BrowserTab, handle: Str, pixels: F64) {
-  stroke(tab, :finger, css("#week"), from: bar_of(tab, handle), path: [(pixels, 0.0)])
+  stroke(tab, :finger, css("#swing"), from: bar_of(tab, handle), path: [(pixels, 0.0)])
 }
 
 test "each bar between a sleep and a nap drags its own end, though the other is chosen" {
@@ -143,7 +144,7 @@ test "in a row of sleeps, no two bars overlap, and each takes its own end whatev
   for chosen in 0..row.size {
     for handle in handles {
       tab.focus(css("#sleep-{chosen}"))
-      stroke(tab, pointer, css("#week"), from: bar_of(tab, handle))
+      stroke(tab, pointer, css("#swing"), from: bar_of(tab, handle))
       expect tab.is_focused(css(handle))
     }
   }

@@ -4,7 +4,7 @@ import test_tabs { css }
 import ./page_helpers { drawn_span, drive_card, open_planner, readout, show_plan, time_of }
 import ./plan_helpers { shortest }
 import ./samples { sample_for }
-import ./week { Span, on_day }
+import ./swing_time { Span, on_day }
 
 with test_tabs
 
@@ -12,15 +12,15 @@ test "ideas add up, and are undone one at a time" {
   tab = open_planner()
   tab.click("Sleep longer by day")
   tab.click("Nap before the first night")
-  expect tab.texts(css("#week .pin")) == ["28", "30", "29"]
+  expect tab.texts(css("#swing .pin")) == ["28", "30", "29"]
   tab.click("Undo")
-  expect tab.texts(css("#week .pin")) == ["20", "29", "28"]
+  expect tab.texts(css("#swing .pin")) == ["20", "29", "28"]
 }
 
 test "sleeping before a later flight leaves the first night alone, and brings the trip into view" {
   tab = open_planner()
   tab.click("Sleep, then fly")
-  expect readout(tab, "week-low")[0] == "Thu 04:48–05:48"
+  expect readout(tab, "swing-low")[0] == "Thu 04:48–05:48"
   expect drawn_span(tab, css("#timeline")).covers(drawn_span(tab, "Flight home"))
 }
 

@@ -2,7 +2,7 @@
 import ./plan { Plan, shortest_sleep }
 import ./roster { Roster, original }
 import ./samples { day_sleep }
-import ./week { Span, hour, on_day }
+import ./swing_time { Span, hour, on_day }
 
 pub table Idea | label: Str {
   nap          | "Nap before the first night"

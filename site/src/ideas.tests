@@ -1,9 +1,9 @@
 import ./body
 import ./moves
+import ./original_week { at }
 import ./plan_helpers { four_and_four, plan_with, shortest }
 import ./roster
 import ./samples { sample_for }
-import ./week { at }
 
 test "an idea fits any plan, and keeps the sleeps that aren't in its way" (
   roster: Roster,

@@ -28,7 +28,7 @@ test "the last sleep of all can be removed" {
     tab.click("Remove")
   }
 
-  expect readout(tab, "week-low")[1] == "Curve at 0, 20 below the sample"
+  expect readout(tab, "swing-low")[1] == "Curve at 0, 20 below the sample"
 }
 
 test "a sleep of three hours or less is a nap" {

@@ -4,13 +4,14 @@ import random
 import test_tabs { BrowserTab, css }
 import ./handles { Place }
 import ./ideas { Idea }
+import ./original_week { at }
 import ./page_helpers { open_planner, show_plan }
 import ./plan { Plan }
 import ./plan_helpers { always_in_bed, four_and_four, plan_with, random_plan, shortest, sleepless }
 import ./roster { Roster }
 import ./runs { runs_in }
 import ./samples { sample }
-import ./week { Span, at, day }
+import ./swing_time { Span, day }
 
 with test_tabs
 

@@ -1,7 +1,7 @@
 // What dragging, nudging, adding and removing do to a plan.
 import ./plan { Plan, free_time_overlaps_nothing }
 import ./roster { longest_swing }
-import ./week { Span }
+import ./swing_time { Span }
 
 // Everything moves in quarters of an hour.
 pub const step = 15

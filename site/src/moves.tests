@@ -1,5 +1,6 @@
+import ./original_week { at }
 import ./samples { sample }
-import ./week { at, hour }
+import ./swing_time { hour }
 
 const wednesday_off = Span { from: at(:wednesday, 6), to: at(:wednesday, 17, minutes: 30) }
 

@@ -1,7 +1,7 @@
 // The swing cut into days that run from 18:00 to 18:00, so that each holds one whole night.
 import ./outlook { Outlook, Reading }
 import ./plan { Activity }
-import ./week { Span, day }
+import ./swing_time { Span, day }
 
 // How many minutes go to each activity.
 pub data Tally { sleep: Int = 0, work: Int = 0, travel: Int = 0, free: Int = 0 }

@@ -1,7 +1,8 @@
 import test_tabs { css }
+import ./original_week { at }
 import ./page_helpers { open_planner, show_plan }
 import ./plan_helpers { plan_with }
-import ./week { Span, at }
+import ./swing_time { Span }
 
 with test_tabs
 

@@ -2,7 +2,7 @@
 import ./body { Body, Level, follow, is_time_since_sleep }
 import ./dip { is_waking_stretch, lowest_stretch, stretch_length, stretch_total }
 import ./plan { Activity, Plan }
-import ./week { Span, day, hour }
+import ./swing_time { Span, day, hour }
 
 // There's an activity for each minute. The body and its alertness are also given as the swing ends.
 pub type Outlook {

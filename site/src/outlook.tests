@@ -1,7 +1,7 @@
+import ./original_week { at, week_end }
 import ./plan_helpers { plan_with, sample_with, sleepless }
 import ./roster { original }
 import ./samples { sample }
-import ./week { at, week_end }
 
 test "the sample week is lowest late in the first night, after the clock's own low" {
   lowest = Outlook(sample).lowest()

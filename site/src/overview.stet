@@ -2,8 +2,8 @@
 import ./chart { Curve, Lane, LowestBand, Over, Plot, line_points, percent_along }
 import ./gesture { Gesture }
 import ./shown
+import ./swing_time { on_day, weekday_of }
 import ./viewport
-import ./week { on_day, weekday_of }
 import ./words
 
 pub view Overview() {

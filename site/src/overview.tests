@@ -21,6 +21,6 @@ test "dragging the overview scrolls the timeline, and a signpost leads back to t
   signpost = "Lowest waking hour: Thu 04:48"
   expect tab.bounding_box(signpost).x == tab.bounding_box(timeline).x
   tab.click(signpost)
-  expect drawn_span(tab, timeline).covers(drawn_span(tab, css("#week .lowest-band")))
+  expect drawn_span(tab, timeline).covers(drawn_span(tab, css("#swing .lowest-band")))
   expect tab.count(css(".signpost")) == 0
 }

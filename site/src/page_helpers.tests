@@ -2,7 +2,7 @@
 import json
 import test_tabs { BrowserTab, css, open_blank_tab, open_tab, wait }
 import ./plan { Plan }
-import ./week { Span }
+import ./swing_time { Span }
 
 pub fn open_planner() -> BrowserTab {
   tab = open_tab("/")
@@ -49,7 +49,7 @@ pub fn timeline_end(tab: BrowserTab) -> Int {
 
 // The minutes that an element covers, going by where it's drawn on the timeline.
 pub fn drawn_span(tab: BrowserTab, target: Str) -> Span {
-  (track, box) = (tab.bounding_box(css("#week")), tab.bounding_box(target))
+  (track, box) = (tab.bounding_box(css("#swing")), tab.bounding_box(target))
   end = timeline_end(tab)
   from = (box.x - track.x) / track.width * F64(end)
   length = box.width / track.width * F64(end)

@@ -1,7 +1,7 @@
 // The part of the swing that the reader decides, and the rule that nothing in it overlaps.
 import json { Json }
 import ./roster { Roster, flight_length, original }
-import ./week { Span }
+import ./swing_time { Span }
 
 pub const shortest_sleep = 15
 

@@ -1,5 +1,6 @@
+import ./original_week { at, week_end }
 import ./samples { sample }
-import ./week { at, hour, week_end }
+import ./swing_time { hour }
 
 test "each activity starts on its first minute, and ends before the next one's" {
   expect sample.activity_at(at(:thursday, 5, minutes: 59)) == :work

@@ -4,7 +4,7 @@ import ./plan { Plan }
 import ./roster { Roster, original }
 import ./runs { runs_in }
 import ./samples { sample }
-import ./week { Span }
+import ./swing_time { Span }
 
 pub const longest = Roster { ..original, days: 7, nights: 7 }
 pub const shortest = Roster { days: 1, nights: 1, day_start: 240, bus_length: 60, drive_length: 15 }

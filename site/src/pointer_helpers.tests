@@ -62,7 +62,7 @@ pub fn stroke(
 // Holds a part of the roster, and takes it this many minutes along the timeline. The pointer lands
 // near the part's left end, which leaves room on the screen to take even the last part later.
 pub fn begin_drag(tab: BrowserTab, pointer: Pointer, part: Str, minutes: Int) {
-  pixels = F64(minutes) / F64(timeline_end(tab)) * tab.bounding_box(css("#week")).width
+  pixels = F64(minutes) / F64(timeline_end(tab)) * tab.bounding_box(css("#swing")).width
   hold(tab, pointer, part, from: (6.0, 20.0), path: [(pixels, 0.0)])
 }
 
@@ -71,11 +71,11 @@ pub fn drag_by(tab: BrowserTab, pointer: Pointer, part: Str, minutes: Int) {
   release(tab, pointer)
 }
 
-// The middle of the bar that's drawn for one end of a sleep, in pixels from the corner of #week.
+// The middle of the bar that's drawn for one end of a sleep, in pixels from the corner of #swing.
 pub fn bar_of(tab: BrowserTab, handle: Str) -> Offset {
-  (week, box) = (tab.bounding_box(css("#week")), tab.bounding_box(css(handle)))
+  (swing, box) = (tab.bounding_box(css("#swing")), tab.bounding_box(css(handle)))
   turned = ":is(.inside, .one_row_down)"
   is_at_left = tab.count(css("{handle}:is(.start{turned}, .finish:not({turned}))")) == 1
   x = if is_at_left { box.x + 6.0 } else { box.x + box.width - 6.0 }
-  (x - week.x, box.y + box.height / 2.0 - week.y)
+  (x - swing.x, box.y + box.height / 2.0 - swing.y)
 }

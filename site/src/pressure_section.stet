@@ -1,9 +1,10 @@
 // Introduces the first curve.
 import ./body { follow }
 import ./chart { Axis, Curve, Lane, Pin, Plot, line_points }
+import ./original_week { at }
 import ./plan { Activity }
 import ./slider { Slider }
-import ./week { Span, at, hour }
+import ./swing_time { Span, hour }
 import ./words
 
 const sleep_length = 8 * hour

@@ -3,4 +3,4 @@ div { padding: 0.65rem 0.9rem; border-radius: 8px; background: var(--night-raise
 dt, dd { margin: 0; color: var(--night-muted); font-size: 0.875rem; font-weight: 400; }
 b { color: var(--night-text); }
 .when { color: var(--night-text); font: 1.5rem/1.3 var(--serif); }
-#week-low .when, #week-low dt { color: var(--lowest); }
+#swing-low .when, #swing-low dt { color: var(--lowest); }

@@ -6,7 +6,7 @@ import ./words
 pub view Readouts() {
   <dl>
     <Readout
-      id="week-low"
+      id="swing-low"
       title="Lowest waking hour of the {words.period(shown.roster)}"
       now={shown.lowest}
       before={shown.sample_lowest}

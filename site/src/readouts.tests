@@ -1,12 +1,13 @@
 import random
 import test_tabs { css }
+import ./original_week { at }
 import ./page_helpers { drive_card, open_planner, readout, show_plan }
 import ./plan { Plan }
 import ./plan_helpers { plan_with, random_plan, random_roster, sample_with }
 import ./pointer_helpers { begin_drag, drag_by }
 import ./roster { original }
 import ./samples { sample }
-import ./week { Span, at, hour }
+import ./swing_time { Span, hour }
 
 with test_tabs
 
@@ -18,8 +19,8 @@ test "the sample plan's figures" {
     "Curve at 20, as in the sample",
     "Awake 23 h 48 min by the end",
   ]
-  expect readout(tab, "week-low") == first_night and readout(tab, "first-night-low") == first_night
-  expect tab.texts(css("#week .pin")) == ["20", "24", "23"]
+  expect readout(tab, "swing-low") == first_night and readout(tab, "first-night-low") == first_night
+  expect tab.texts(css("#swing .pin")) == ["20", "24", "23"]
 }
 
 test "the sample's drive counts only the part of a sleep that's in its 24 or 48 hours" {

@@ -2,7 +2,7 @@
 import ./plan { Plan, shortest_sleep }
 import ./roster { Roster }
 import ./samples { is_sample, sample_for }
-import ./week { Span }
+import ./swing_time { Span }
 
 // `sleep_lost` is the minutes that travel took from the reader's own plan.
 pub data Refit { plan: Plan, sleep_lost: Int }

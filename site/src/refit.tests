@@ -1,8 +1,9 @@
 import random
+import ./original_week { at }
 import ./plan_helpers { always_in_bed, plan_with, random_plan }
 import ./roster { BusLength, DriveLength, original }
 import ./samples { sample }
-import ./week { at, hour }
+import ./swing_time { hour }
 
 test "a new number of shifts or a new start gives that roster's sample, whatever the plan" {
   roster = each(

@@ -1,9 +1,10 @@
 // Introduces the second curve.
 import ./body { Body, follow, on_arrival }
 import ./chart { Axis, Curve, Lane, LineKey, Pin, Plot, line_points }
+import ./original_week { at }
 import ./plan { Activity }
 import ./slider { Slider }
-import ./week { Span, at, day, hour }
+import ./swing_time { Span, day, hour }
 import ./words
 
 const shown = Span(0, day)

@@ -1,6 +1,6 @@
 // The part of the swing that the mine decides: day shifts, 24 hours off, and then night shifts.
 import json { Json }
-import ./week { Span, day, hour, on_day }
+import ./swing_time { Span, day, hour, on_day }
 
 pub const shift_length = 12 * hour
 

@@ -1,5 +1,5 @@
+import ./original_week { at }
 import ./plan_helpers { four_and_four, longest, shortest }
-import ./week { at }
 
 test "every roster has 12-hour shifts, and 24 hours off between days and nights" (roster: Roster) {
   shifts = roster.shifts()

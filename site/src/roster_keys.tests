@@ -1,9 +1,10 @@
 // The arrows, Delete, Escape and Ctrl+Z. Enter is in copy_button.tests.
 import test_tabs { css, wait }
+import ./original_week { at }
 import ./page_helpers { drawn_span, open_planner, show_plan, time_of }
 import ./plan_helpers { sample_with }
 import ./pointer_helpers { begin_drag, drag_by, stroke }
-import ./week { Span, at }
+import ./swing_time { Span }
 
 with test_tabs
 
@@ -112,7 +113,7 @@ test "Ctrl+Z still undoes after the overview has been used to scroll" {
 test "Escape, Undo and Redo are heard wherever the page was last pressed" {
   set_time_limit(120s)
   tab = open_planner()
-  for target in [css("h1"), css("#week-low dt"), css("#nights h2"), css("summary")] {
+  for target in [css("h1"), css("#swing-low dt"), css("#nights h2"), css("summary")] {
     tab.click(target)
     for is_abandoned in [true, false] {
       begin_drag(tab, :finger, "Tuesday’s sleep", 120)

@@ -1,10 +1,11 @@
 // What the page does when one of the roster's settings is changed.
 import test_tabs { BrowserTab, css, open_tab }
+import ./original_week { at }
 import ./page_helpers {
   drive_card, open_phone_planner, open_planner, readout, show_plan, sleeps, time_of,
 }
 import ./plan_helpers { plan_with }
-import ./week { Span, at }
+import ./swing_time { Span }
 
 with test_tabs
 
@@ -29,7 +30,7 @@ fn dip_card(times: Str, awake: Str) -> List<Text> {
 fn expect_original(tab: BrowserTab) {
   expect chosen(tab) == "2 3 360 30 60" and tab.is_disabled("Original roster")
   expect tab.count(css(".strip")) == 7 and not tab.screen().contains(", day ")
-  expect readout(tab, "week-low") == dip_card("Thu 04:48–05:48", "23 h 48 min")
+  expect readout(tab, "swing-low") == dip_card("Thu 04:48–05:48", "23 h 48 min")
 }
 
 test "only the values in each setting's range can be chosen" {
@@ -45,7 +46,7 @@ test "only the values in each setting's range can be chosen" {
 fn expect_seven_and_seven(tab: BrowserTab) {
   expect chosen(tab) == "7 7 360 30 60" and tab.count(css("#nights tbody tr")) == 16
   dip = dip_card("Tue, day 9, 04:48–05:48", "23 h 48 min")
-  expect readout(tab, "week-low") == dip and readout(tab, "first-night-low") == dip
+  expect readout(tab, "swing-low") == dip and readout(tab, "first-night-low") == dip
   expect readout(tab, "drive-home")[0] == "Mon, day 15, 10:30–11:30"
   expect tab.has_text(css("#nights .finding"), "moved {words.unbroken("4 h 35 min")} later.")
   expect tab.has_text(css("#answer"), "The lowest waking hour is 04:48–05:48.")
@@ -89,8 +90,8 @@ test "four days and four nights, with an early start, a long bus and a long driv
   expect sleeps(tab) == own_sample + ["Fri, day 5, 12:45 to Fri, day 5, 14:45"]
   tab.click("Back to the sample")
   expect sleeps(tab) == own_sample and chosen(tab) == "4 4 300 45 180"
-  expect tab.attribute(css("#week .line-before"), "points")
-    == tab.attribute(css("#week polyline.line-alertness"), "points")
+  expect tab.attribute(css("#swing .line-before"), "points")
+    == tab.attribute(css("#swing polyline.line-alertness"), "points")
 }
 
 test "one day and one night, with the earliest start" {
@@ -178,7 +179,7 @@ test "on a small phone, a finger can reach each setting, and no label covers ano
   }
 
   expect_apart(tab, "#inspector :is(h3, .remove)")
-  for labels in ["#settings label", "#overview .day", "#week .axis span", "#week .axis b"] {
+  for labels in ["#settings label", "#overview .day", "#swing .axis span", "#swing .axis b"] {
     expect_apart(tab, labels)
   }
 

@@ -1,6 +1,6 @@
 // Groups minutes into the blocks that a timeline draws.
 import ./plan { Activity }
-import ./week { Span }
+import ./swing_time { Span }
 
 pub data Run { span: Span, activity: Activity }
 

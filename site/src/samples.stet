@@ -1,7 +1,7 @@
 // The plan that each roster starts with, and is compared with.
 import ./plan { Plan }
 import ./roster { Roster, original }
-import ./week { Span, hour, on_day }
+import ./swing_time { Span, hour, on_day }
 
 // This is the one in the essay.
 pub const sample = sample_for(original)

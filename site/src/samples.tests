@@ -1,8 +1,9 @@
+import ./original_week { at }
 import ./plan_helpers { four_and_four, longest, shortest }
-import ./week { at }
+import ./swing_time { day_number }
 import ./words
 
-fn dated(span: Span) -> Text { "{week.day_number(span.from)} {words.times(span)}" }
+fn dated(span: Span) -> Text { "{day_number(span.from)} {words.times(span)}" }
 
 test "the original roster's sample is the one in the essay" {
   expect sample.sleeps.map(dated) == [

@@ -1,6 +1,6 @@
 // The five settings that make a roster.
 import ./roster { BusLength, DriveLength, Roster, ShiftCount, StartTime, original }
-import ./week { day }
+import ./swing_time { day }
 import ./words
 
 pub table Setting | label: Str {

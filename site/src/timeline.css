@@ -1,7 +1,7 @@
 /* --narrowest-hour comes from handles.stet, which places the sleeps' handles by it. */
 .frame { --plot-height: clamp(12rem, 32vh, 20rem); --hour-width: clamp(var(--narrowest-hour), 2.2vw, 27px); position: relative; }
 #timeline { overflow-x: auto; overscroll-behavior-x: contain; scrollbar-width: none; }
-#week { width: calc(var(--rows) * 24 * var(--hour-width)); padding-top: 1.5rem; overflow: clip; user-select: none; }
+#swing { width: calc(var(--rows) * 24 * var(--hour-width)); padding-top: 1.5rem; overflow: clip; user-select: none; }
 
 .scale {
   position: absolute;

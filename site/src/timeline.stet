@@ -33,7 +33,7 @@ pub view Timeline() {
       tabindex="0"
       on.scroll={viewport.measure()}
     >
-      <div id="week" style.--rows="{shown.roster.rows()}">
+      <div id="swing" style.--rows="{shown.roster.rows()}">
         <Curves/>
         <Blocks/>
         <Axis span={shown.timeline} hours_apart={3} days_of={shown.roster}/>

@@ -1,14 +1,15 @@
 // What the timeline draws, and where it scrolls to.
 // The figures expected here came from a separate floating-point version of the model.
 import test_tabs { css, wait }
+import ./original_week { at }
 import ./page_helpers { drawn_level, drawn_span, open_planner }
-import ./week { Span, at }
+import ./swing_time { Span }
 
 with test_tabs
 
 test "the timeline opens on the first night, with its lowest hour marked" {
   tab = open_planner()
-  band = drawn_span(tab, css("#week .lowest-band"))
+  band = drawn_span(tab, css("#swing .lowest-band"))
   expect band == Span(at(:thursday, 4, minutes: 48), 60)
   expect drawn_span(tab, css("#timeline")).covers(band)
 }
@@ -18,11 +19,11 @@ test "the curves follow the plan, and the dashed one stays with the sample" {
   tab = open_planner()
   tab.click("Nap before the first night")
   dawn = at(:thursday, 6)
-  expect drawn_level(tab, "#week", "pressure", dawn + 15) == 66
-  expect drawn_level(tab, "#week", "rhythm", dawn) == 8
-  expect drawn_level(tab, "#week", "alertness", dawn) == 28
+  expect drawn_level(tab, "#swing", "pressure", dawn + 15) == 66
+  expect drawn_level(tab, "#swing", "rhythm", dawn) == 8
+  expect drawn_level(tab, "#swing", "alertness", dawn) == 28
   expect drawn_level(tab, "#overview", "alertness", dawn) == 28
-  expect drawn_level(tab, "#week", "before", dawn) == 20
+  expect drawn_level(tab, "#swing", "before", dawn) == 20
 }
 
 test "a signpost leads to the lowest hour once it's out of sight" {
@@ -31,7 +32,7 @@ test "a signpost leads to the lowest hour once it's out of sight" {
   tab.click("Nap before the first night")
   expect tab.count(css(".signpost.ahead")) == 1
   tab.click("Lowest waking hour: Sat 06:18")
-  expect drawn_span(tab, css("#timeline")).covers(drawn_span(tab, css("#week .lowest-band")))
+  expect drawn_span(tab, css("#timeline")).covers(drawn_span(tab, css("#swing .lowest-band")))
 
   // The signpost has gone, and the keyboard's place mustn't go back to the top of the essay.
   expect tab.is_focused(css("#planner figure"))
@@ -43,7 +44,7 @@ test "new shifts bring their first night into view, and a new bus leaves the vie
   for days in ["7", "1"] {
     tab.type("Day shifts", days)
     wait(100ms)
-    expect drawn_span(tab, css("#timeline")).covers(drawn_span(tab, css("#week .lowest-band")))
+    expect drawn_span(tab, css("#timeline")).covers(drawn_span(tab, css("#swing .lowest-band")))
     expect tab.count(css(".signpost")) == 0
   }
 

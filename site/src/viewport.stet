@@ -1,13 +1,13 @@
 // Which part of the swing the timeline is scrolled to.
 import page
 import ./shown
-import ./week { Span, day }
+import ./swing_time { Span, day }
 
 pub var visible = Span(0, day)
 
 // The minute of the swing at this distance from the window's left, kept to the part that shows.
 pub fn minute_at(client_x: F64) -> Int {
-  (some(frame), some(track)) = (page.rect("#timeline"), page.rect("#week")) else return 0
+  (some(frame), some(track)) = (page.rect("#timeline"), page.rect("#swing")) else return 0
   x = client_x.clamp(frame.x, frame.x + frame.width) - track.x
   (x / track.width * F64(shown.roster.end())).round().to_int_clamped(0, shown.roster.end())
 }
@@ -18,7 +18,7 @@ pub fn measure() {
 }
 
 pub fn center_on(minute: Int) {
-  (some(frame), some(track)) = (page.rect("#timeline"), page.rect("#week")) else return
+  (some(frame), some(track)) = (page.rect("#timeline"), page.rect("#swing")) else return
   left = F64(minute) / F64(shown.roster.end()) * track.width - frame.width / 2.0
   Window.scroll("timeline", left.round().to_int() else 0, 0)
 }

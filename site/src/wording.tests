@@ -1,10 +1,11 @@
 // The page never declares anyone fit to work or drive.
 import test_tabs { BrowserTab, css, open_tab }
 import ./ideas { Idea }
+import ./original_week { at }
 import ./page_helpers { open_planner, show_plan }
 import ./plan_helpers { always_in_bed, four_and_four, longest, shortest, sleepless }
 import ./samples { sample }
-import ./week { Weekday, at }
+import ./swing_time { Weekday }
 import ./words
 
 // No list can name every way to give a verdict, so this one has all that the page may say instead.
@@ -106,7 +107,7 @@ fn expect_no_verdict(tab: BrowserTab) {
 fn expect_no_all_clear(tab: BrowserTab) {
   expect_no_verdict(tab)
   expect tab.has_text(css("#planner"), "a higher curve is no reason to work or drive")
-  expect tab.count(css("#week .lowest-band")) == 1
+  expect tab.count(css("#swing .lowest-band")) == 1
 
   // A color or an icon beside a figure could be a verdict too, so the figures are plain text.
   expect tab.count(css("#planner dl dd")) == 10

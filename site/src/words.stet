@@ -1,7 +1,7 @@
 // How times and levels are written.
 import ./body { point }
 import ./roster { Roster }
-import ./week { Span, day_number, hour, time_of_day, weekday_of }
+import ./swing_time { Span, day_number, hour, time_of_day, weekday_of }
 
 pub fn clock_face(minutes_since_midnight: Int) -> Text {
   "{(minutes_since_midnight / hour).zero_pad(2)}:{(minutes_since_midnight % hour).zero_pad(2)}"
@@ -83,7 +83,7 @@ expect against_sample(204_000, 196_000) == "as in the sample"
 expect against_sample(206_000, 204_000) == "1 above the sample"
 expect against_sample(100_000, 200_000) == "10 below the sample"
 
-expect day_and_times(roster.original, Span(week.at(:monday, 23, minutes: 5), hour))
+expect day_and_times(roster.original, Span(swing_time.on_day(1, 23, minutes: 5), hour))
   == "Mon 23:05–00:05"
 
 expect [45, 120, 1505].map(duration) == ["45 min", "2 h", "25 h 5 min"].map(unbroken)

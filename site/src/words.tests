@@ -4,7 +4,7 @@ import ./page_helpers { open_planner, show_plan, time_of }
 import ./plan_helpers { longest }
 import ./roster { original }
 import ./samples { sample_for }
-import ./week { day, on_day }
+import ./swing_time { day, on_day }
 
 test "the essay can't break the time awake across two lines" with test_tabs {
   expect open_planner().has_text(css("#guess"), "awake for 23\u{a0}h\u{a0}48\u{a0}min,")
@@ -69,7 +69,7 @@ test "in a long swing, each day shows and speaks its number" with test_tabs {
   show_plan(tab, sample_for(longest))
   expect time_of(tab, "End of Tuesday’s sleep, day 9") == "Tue, day 9, 13:00"
   expect tab.is_visible("Add a nap, Tue, day 16, 07:00–18:00")
-  expect tab.texts(css("#week .axis b"))[30..] == ["Tue 16", "Tue 16"]
+  expect tab.texts(css("#swing .axis b"))[30..] == ["Tue 16", "Tue 16"]
   expect tab.texts(css("#overview .day"))[7] == "Mon 8"
   expect tab.texts(css(".stack-of-nights > span"))[8] == "Mon 8"
   expect tab.texts(css("#nights tbody tr"))[8]

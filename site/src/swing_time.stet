@@ -4,8 +4,6 @@ import json { Json }
 
 pub const hour = 60
 pub const day = 24 * hour
-const nights_in_week = 7
-pub const week_end = nights_in_week * day
 
 const starting_time = 18 * hour
 
@@ -17,12 +15,6 @@ pub table Weekday | short: Str | full: Str {
   thursday        | "Thu"      | "Thursday"
   friday          | "Fri"      | "Friday"
   saturday        | "Sat"      | "Saturday"
-}
-
-// A moment in the first week, which is all of the original roster. It has a Sunday at each end: its
-// evening comes first, and the rest of it last.
-pub fn at(weekday: Weekday, hours: Int, minutes: Int = 0) -> Int {
-  (Int(weekday) * day + hours * hour + minutes - starting_time).floor_mod(week_end)
 }
 
 // The first Monday is day 1, so the timeline begins on day 0.

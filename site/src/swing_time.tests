@@ -1,8 +1,4 @@
-test "the week runs from Sunday evening to Sunday evening" {
-  expect at(:sunday, 18) == 0
-  expect at(:monday, 0) == 360
-  expect at(:sunday, 17, minutes: 59) == 10_079
-}
+import ./original_week { at }
 
 test "a moment gives back its weekday and time" (weekday: Weekday) {
   hours = each(0, 4, 17, 18, 23)
