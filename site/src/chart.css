@@ -4,12 +4,12 @@ svg { display: block; width: 100%; height: 100%; background: var(--night-raised)
 line, polyline { vector-effect: non-scaling-stroke; }
 polyline { fill: none; stroke: currentColor; stroke-width: 3; stroke-linejoin: round; }
 polyline.faint { stroke-width: 1.5; opacity: 0.6; }
-polyline.line-before { stroke-width: 1.5; stroke-dasharray: 4 4; }
+polyline:is(.line-sample, .line-unshifted) { stroke-width: 1.5; stroke-dasharray: 4 4; }
 
 .line-pressure { color: var(--pressure); }
 .line-rhythm { color: var(--rhythm); }
 .line-alertness { color: var(--alertness); }
-.line-before { color: var(--night-muted); }
+.line-sample, .line-unshifted { color: var(--night-muted); }
 
 .pin {
   position: absolute;
@@ -56,5 +56,5 @@ polyline.line-before { stroke-width: 1.5; stroke-dasharray: 4 4; }
 
 .key { display: inline-flex; align-items: center; gap: 0.4rem; font-size: 0.8125rem; }
 .stroke { width: 1.1rem; border-top: 3px solid; }
-.stroke.line-before { border-top: 2px dashed; }
+.stroke:is(.line-sample, .line-unshifted) { border-top: 2px dashed; }
 .swatch { width: 0.8rem; height: 0.8rem; border-radius: 3px; }

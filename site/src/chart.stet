@@ -16,11 +16,13 @@ const minutes_per_point = 15
 const sunset = 18 * hour
 const night_length = 12 * hour
 
+// The last two are dashed, and are what the combined curve and the rhythm are compared with.
 pub table Line | label: Str {
   pressure     | "Sleep pressure"
   rhythm       | "Body rhythm"
   alertness    | "Combined"
-  before       | "Before"
+  sample       | "The sample plan"
+  unshifted    | "On day shifts"
 }
 
 // The points of a line across `span`, as SVG takes them.
@@ -124,8 +126,8 @@ pub view Lane(span: Span, activities: [Activity], has_labels: Bool = true) {
   </div>
 }
 
-pub view LineKey(line: Line, label: Str? = none) {
-  <span class="key"><i class="stroke line-{line.name}"></i>{label else line.label}</span>
+pub view LineKey(line: Line) {
+  <span class="key"><i class="stroke line-{line.name}"></i>{line.label}</span>
 }
 
 pub view ActivityKey(activity: Activity) {

@@ -13,8 +13,8 @@ live guessed = @saved.value.minute
 pub live is_revealed = @saved.value.is_revealed
 
 // The essay keeps the original roster, whichever the reader has chosen below.
-live usual = Outlook(sample)
-live lowest = @usual.lowest()
+live sample_outlook = Outlook(sample)
+live lowest = @sample_outlook.lowest()
 
 pub view GuessSection() {
   <section id="guess">
@@ -54,7 +54,7 @@ view GuessFigure() {
     </header>
     <div>
       <GuessPlot/>
-      <Lane span={long_day} activities={@usual.activities}/>
+      <Lane span={long_day} activities={@sample_outlook.activities}/>
       <Axis span={long_day}/>
     </div>
     if @is_revealed {
@@ -76,8 +76,8 @@ view GuessFigure() {
 }
 
 view GuessPlot() {
-  live pressure = line_points(long_day, minute => @usual.bodies[minute].pressure)
-  live rhythm = line_points(long_day, minute => @usual.bodies[minute].rhythm(minute))
+  live pressure = line_points(long_day, minute => @sample_outlook.bodies[minute].pressure)
+  live rhythm = line_points(long_day, minute => @sample_outlook.bodies[minute].rhythm(minute))
 
   <div class="plot">
     <Plot
@@ -90,7 +90,7 @@ view GuessPlot() {
         <g class="unveiled">
           <Curve
             line={:alertness}
-            points={line_points(long_day, minute => @usual.alertness[minute])}
+            points={line_points(long_day, minute => @sample_outlook.alertness[minute])}
           />
         </g>
       }

@@ -30,7 +30,7 @@ view Planner() {
     <header>
       <div class="keys">
         <LineKey line={:alertness}/>
-        <LineKey line={:before} label="The sample plan"/>
+        <LineKey line={:sample}/>
         <LineKey line={:pressure}/>
         <LineKey line={:rhythm}/>
       </div>

@@ -8,29 +8,29 @@ pub view Readouts() {
     <Readout
       id="swing-low"
       title="Lowest waking hour of the {words.period(shown.roster)}"
-      now={shown.lowest}
-      before={shown.sample_lowest}
+      own={shown.lowest}
+      sample={shown.sample_lowest}
     />
     <Readout
       id="first-night-low"
       title="The first night’s dip"
-      now={shown.outlook.lowest_from(shown.roster.first_night())}
-      before={shown.sample_outlook.lowest_from(shown.roster.first_night())}
+      own={shown.outlook.lowest_from(shown.roster.first_night())}
+      sample={shown.sample_outlook.lowest_from(shown.roster.first_night())}
     />
     <DriveReadout drive={shown.outlook.drive_home()}/>
   </dl>
 }
 
-view Readout(title: Str, now: Reading, before: Reading, ...div) {
+view Readout(title: Str, own: Reading, sample: Reading, ...div) {
   <div ...>
     <dt>{title}</dt>
-    <dd class="when">{words.day_and_times(shown.roster, now.span)}</dd>
+    <dd class="when">{words.day_and_times(shown.roster, own.span)}</dd>
     <dd>
       "Curve at "
-      <b>"{words.points(now.level)}"</b>
-      ", {words.against_sample(now.level, before.level)}"
+      <b>"{words.points(own.level)}"</b>
+      ", {words.against_sample(own.level, sample.level)}"
     </dd>
-    <TimeAwake minutes={now.body.minutes_awake}/>
+    <TimeAwake minutes={own.body.minutes_awake}/>
   </div>
 }
 

@@ -45,12 +45,15 @@ view RhythmFigure() {
   <figure class="panel dark">
     <header>
       <h3>"Body rhythm"</h3>
-      if @days > 0 { <LineKey line={:before} label="On day shifts"/> }
+      if @days > 0 { <LineKey line={:unshifted}/> }
     </header>
     <div>
       <div class="plot">
         <Plot span={shown} label="The body rhythm falls through the night, and rises by day">
-          <Curve line={:before} points={line_points(shown, minute => on_arrival.rhythm(minute))}/>
+          <Curve
+            line={:unshifted}
+            points={line_points(shown, minute => on_arrival.rhythm(minute))}
+          />
           <Curve line={:rhythm} points={line_points(shown, minute => @shifted.rhythm(minute))}/>
         </Plot>
         <Pin span={shown} minute={@low} level={0} line={:rhythm} text={words.time(@low)}/>

@@ -90,7 +90,7 @@ test "four days and four nights, with an early start, a long bus and a long driv
   expect sleeps(tab) == own_sample + ["Fri, day 5, 12:45 to Fri, day 5, 14:45"]
   tab.click("Back to the sample")
   expect sleeps(tab) == own_sample and chosen(tab) == "4 4 300 45 180"
-  expect tab.attribute(css("#swing .line-before"), "points")
+  expect tab.attribute(css("#swing .line-sample"), "points")
     == tab.attribute(css("#swing polyline.line-alertness"), "points")
 }
 

@@ -66,7 +66,7 @@ view Curves() {
   live pressure = line_points(shown.timeline, minute => shown.outlook.bodies[minute].pressure)
   live rhythm = line_points(shown.timeline, minute => shown.outlook.bodies[minute].rhythm(minute))
   live alertness = line_points(shown.timeline, minute => shown.outlook.alertness[minute])
-  live before = line_points(shown.timeline, minute => shown.sample_outlook.alertness[minute])
+  live sample = line_points(shown.timeline, minute => shown.sample_outlook.alertness[minute])
   live dips = shown.roster.night_shifts().map(shift => shown.outlook.lowest_from(shift))
 
   <div class="plot">
@@ -76,7 +76,7 @@ view Curves() {
     >
       <Curve line={:pressure} points={@pressure} is_faint={true}/>
       <Curve line={:rhythm} points={@rhythm} is_faint={true}/>
-      <Curve line={:before} points={@before}/>
+      <Curve line={:sample} points={@sample}/>
       <Curve line={:alertness} points={@alertness}/>
     </Plot>
     <LowestBand span={shown.timeline} lowest={shown.lowest} label="Lowest waking hour"/>

@@ -23,7 +23,7 @@ test "the curves follow the plan, and the dashed one stays with the sample" {
   expect drawn_level(tab, "#swing", "rhythm", dawn) == 8
   expect drawn_level(tab, "#swing", "alertness", dawn) == 28
   expect drawn_level(tab, "#overview", "alertness", dawn) == 28
-  expect drawn_level(tab, "#swing", "before", dawn) == 20
+  expect drawn_level(tab, "#swing", "sample", dawn) == 20
 }
 
 test "a signpost leads to the lowest hour once it's out of sight" {
