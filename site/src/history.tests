@@ -45,24 +45,24 @@ test "a plan that's been put back by hand is the sample" {
   expect tab.is_disabled("Back to the sample")
 }
 
-fn nights(tab: BrowserTab) -> List<Text> { tab.texts(css("#nights tbody tr")) }
+fn table_rows(tab: BrowserTab) -> List<Text> { tab.texts(css("#nights tbody tr")) }
 
 test "every step of Undo shows a change, whichever idea is tried again after whichever other" {
   set_time_limit(120s)
   tab = open_planner()
   repeated = Idea.all[each(0..Idea.all.size)]
-  var seen: List<List<Text>> = [nights(tab)]
+  var seen: List<List<Text>> = [table_rows(tab)]
   for other in Idea.all {
     for idea in [repeated, other] {
       tab.click(idea.label)
-      if seen.last() != nights(tab) { seen.push(nights(tab)) }
+      if seen.last() != table_rows(tab) { seen.push(table_rows(tab)) }
     }
   }
 
   expect seen.size == Idea.all.size + 1
   for earlier in reverse seen[..seen.size - 1] {
     tab.click("Undo")
-    expect nights(tab) == earlier
+    expect table_rows(tab) == earlier
   }
 
   expect tab.is_disabled("Undo")
@@ -84,16 +84,16 @@ test "Undo and Redo bring back each roster together with its plan, exactly" {
     ("Original roster", ""),
   ] {
     if choice == "" { tab.click(target) } else { tab.type(target, choice) }
-    versions.push((tab.stored(:local, "plan"), nights(tab)))
+    versions.push((tab.stored(:local, "plan"), table_rows(tab)))
   }
 
   for earlier in reverse versions[..versions.size - 1] {
     tab.click("Undo")
-    expect (tab.stored(:local, "plan"), nights(tab)) == earlier
+    expect (tab.stored(:local, "plan"), table_rows(tab)) == earlier
   }
 
   for later in versions[1..] {
     tab.click("Redo")
-    expect (tab.stored(:local, "plan"), nights(tab)) == later
+    expect (tab.stored(:local, "plan"), table_rows(tab)) == later
   }
 }

@@ -140,8 +140,8 @@ test "whatever the plan and whatever is chosen, the curve's level decides no col
     expect tab.count(css(".chosen")) == Int(chosen != "")
     expect_same_looks(tab, edit seen, "body", "body")
     expect_true_colors(tab, "#overview", plan, plan.roster.timeline())
-    for night in 0..plan.roster.rows() {
-      expect_true_colors(tab, ":nth-child({night + 1} of .strip)", plan, Span(night * day, day))
+    for row in 0..plan.roster.rows() {
+      expect_true_colors(tab, ":nth-child({row + 1} of .strip)", plan, Span(row * day, day))
     }
   }
 }

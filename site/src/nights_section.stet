@@ -1,15 +1,15 @@
 // The reader's swing with its nights stacked, which shows the dip drifting from one to the next.
 import ./body
 import ./chart { ActivityKey, Axis, Lane, Over, Pin }
-import ./nights { Night, nights_of }
 import ./nights_table { NightsTable }
 import ./plan { Activity }
 import ./roster { original }
+import ./rows { Row, rows_of }
 import ./shown
 import ./words
 
 pub view NightsSection() {
-  live nights = nights_of(shown.outlook)
+  live rows = rows_of(shown.outlook)
 
   <section id="nights">
     <div class="prose">
@@ -34,9 +34,9 @@ pub view NightsSection() {
         </div>
       </header>
       <div class="stack-of-nights">
-        for night in @nights key night.span.from { <NightStrip night={night}/> }
+        for row in @rows key row.span.from { <RowStrip row={row}/> }
         <span></span>
-        <Axis span={@nights[0].span}/>
+        <Axis span={@rows[0].span}/>
       </div>
       <div class="keys">
         <span class="mark"><i class="lowest"></i>"Lowest waking hour in the row"</span>
@@ -46,7 +46,7 @@ pub view NightsSection() {
         "The roster moved by 12\u{a0}h. As the last night shift starts, the body clock "
         "{words.clock_shift(shown.outlook.bodies[shown.roster.last_night().from].clock_lag())}."
       </p>
-      <NightsTable roster={shown.roster} nights={@nights}/>
+      <NightsTable roster={shown.roster} rows={@rows}/>
       <p class="note">
         "Each row runs from 18:00 to 18:00, and every minute in it is counted once. "
         "The times come from a simplified model, and aren’t a forecast for you."
@@ -55,13 +55,13 @@ pub view NightsSection() {
   </section>
 }
 
-view NightStrip(night: Night) {
-  <span aria-hidden="true">{words.day_label(shown.roster, night.span.from)}</span>
+view RowStrip(row: Row) {
+  <span aria-hidden="true">{words.day_label(shown.roster, row.span.from)}</span>
   <div class="strip">
-    <Lane span={night.span} activities={shown.outlook.activities} has_labels={false}/>
-    if night.lowest is some(lowest) {
-      <Over span={night.span} part={lowest.span} class="lowest"/>
+    <Lane span={row.span} activities={shown.outlook.activities} has_labels={false}/>
+    if row.lowest is some(lowest) {
+      <Over span={row.span} part={lowest.span} class="lowest"/>
     }
-    <Pin span={night.span} minute={night.clock_low} level={body.full / 2} line={:rhythm}/>
+    <Pin span={row.span} minute={row.clock_low} level={body.full / 2} line={:rhythm}/>
   </div>
 }

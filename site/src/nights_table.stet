@@ -1,11 +1,12 @@
 import fields
 import extra/data_table
-import ./nights { Night }
 import ./roster { Roster }
+import ./rows { Row }
 import ./words
 
-pub data NightRow {
-  night: Text,
+// The text in one row of the table.
+pub data Cells {
+  night_of: Text,
   lowest: Text,
   curve: Text,
   sleep: Text,
@@ -14,24 +15,24 @@ pub data NightRow {
   free: Text,
 }
 
-pub NightRow is fields.Fields
+pub Cells is fields.Fields
 
-fn row_for(roster: Roster, night: Night) -> NightRow {
-  NightRow {
-    night: words.day_name(roster, night.span.from),
-    lowest: night.lowest.map(lowest => words.day_and_times(roster, lowest.span))
+fn cells_for(roster: Roster, row: Row) -> Cells {
+  Cells {
+    night_of: words.day_name(roster, row.span.from),
+    lowest: row.lowest.map(lowest => words.day_and_times(roster, lowest.span))
       else "No whole hour awake",
-    curve: night.lowest.map(lowest => "{words.points(lowest.level)}") else "–",
-    sleep: words.duration(night.tally.sleep),
-    work: words.duration(night.tally.work),
-    travel: words.duration(night.tally.travel),
-    free: words.duration(night.tally.free),
+    curve: row.lowest.map(lowest => "{words.points(lowest.level)}") else "–",
+    sleep: words.duration(row.tally.sleep),
+    work: words.duration(row.tally.work),
+    travel: words.duration(row.tally.travel),
+    free: words.duration(row.tally.free),
   }
 }
 
-pub view NightsTable(roster: Roster, nights: [Night]) {
+pub view NightsTable(roster: Roster, rows: [Row]) {
   live columns = [
-    data_table.column("night", "Night of", sortable: false),
+    data_table.column("night_of", "Night of", sortable: false),
     data_table.column("lowest", "Lowest waking hour", sortable: false),
     data_table.column("curve", "Curve", sortable: false, numeric: true),
     data_table.column("sleep", "Sleep", sortable: false, numeric: true),
@@ -39,8 +40,8 @@ pub view NightsTable(roster: Roster, nights: [Night]) {
     data_table.column("travel", "Travel", sortable: false, numeric: true),
     data_table.column("free", "Free time", sortable: false, numeric: true),
   ]
-  live rows = nights.map(night => row_for(roster, night))
-  live table = data_table.table(@rows, row => row.night, @columns)
+  live cells = rows.map(row => cells_for(roster, row))
+  live table = data_table.table(@cells, row => row.night_of, @columns)
 
   <data_table.Table
     table={@table}

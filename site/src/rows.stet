@@ -1,4 +1,4 @@
-// The swing cut into days that run from 18:00 to 18:00, so that each holds one whole night.
+// The swing cut into rows that run from 18:00 to 18:00, so that each holds one whole night.
 import ./outlook { Outlook, Reading }
 import ./plan { Activity }
 import ./swing_time { Span, day }
@@ -7,7 +7,7 @@ import ./swing_time { Span, day }
 pub data Tally { sleep: Int = 0, work: Int = 0, travel: Int = 0, free: Int = 0 }
 
 // `lowest` is none if there's no unbroken hour awake. `clock_low` is when the rhythm is lowest.
-pub data Night { span: Span, tally: Tally, lowest: Reading?, clock_low: Int }
+pub data Row { span: Span, tally: Tally, lowest: Reading?, clock_low: Int }
 
 fn tally_of(activities: [Activity]) -> Tally {
   claim result.sleep + result.work + result.travel + result.free == activities.size
@@ -41,27 +41,27 @@ fn clock_low_in(outlook: Outlook, span: Span) -> Int {
 
   minutes = List.filled_by(span.length(), offset => span.from + offset)
   prove every minute in span.from..span.to { minutes[minute - span.from] == minute }
-  minutes.min_by(minute => outlook.bodies[minute].rhythm(minute)) else panic("an empty night")
+  minutes.min_by(minute => outlook.bodies[minute].rhythm(minute)) else panic("an empty row")
 }
 
-// Whether each of a night's figures comes from that night's own minutes.
-spec fn is_true_to_its_span(night: Night, outlook: Outlook) -> Bool {
-  (from, to) = (night.span.from, night.span.to)
+// Whether each of a row's figures comes from that row's own minutes.
+spec fn is_true_to_its_span(row: Row, outlook: Outlook) -> Bool {
+  (from, to) = (row.span.from, row.span.to)
   activities = outlook.activities[from..to]
-  has_own_totals = night.tally.sleep == activities.count(activity => activity == :sleep)
-    and night.tally.work == activities.count(activity => activity == :work)
-    and night.tally.travel == activities.count(activity => activity == :travel)
-    and night.tally.free == activities.count(activity => activity == :free)
-  has_own_lowest_hour = match night.lowest {
+  has_own_totals = row.tally.sleep == activities.count(activity => activity == :sleep)
+    and row.tally.work == activities.count(activity => activity == :work)
+    and row.tally.travel == activities.count(activity => activity == :travel)
+    and row.tally.free == activities.count(activity => activity == :free)
+  has_own_lowest_hour = match row.lowest {
     some(lowest) => outlook.is_lowest_hour(lowest, from, to)
     none => not outlook.has_waking_hour(from, to)
   }
 
-  has_own_totals and has_own_lowest_hour and is_clock_low(night.clock_low, outlook, night.span)
+  has_own_totals and has_own_lowest_hour and is_clock_low(row.clock_low, outlook, row.span)
 }
 
-fn night_of(outlook: Outlook, span: Span) -> Night {
-  Night {
+fn row_of(outlook: Outlook, span: Span) -> Row {
+  Row {
     span,
     tally: tally_of(outlook.activities[span.from..span.to]),
     lowest: outlook.lowest_in(span),
@@ -69,20 +69,20 @@ fn night_of(outlook: Outlook, span: Span) -> Night {
   }
 }
 
-pub fn nights_of(outlook: Outlook) -> List<Night> {
+pub fn rows_of(outlook: Outlook) -> List<Row> {
   claim result.size == outlook.plan.roster.days + outlook.plan.roster.nights + 2
   claim every index in 0..result.size {
-    night = result[index]
-    night.span.from == index * 24 * 60
-      and night.span.to == (index + 1) * 24 * 60
-      and is_true_to_its_span(night, outlook)
+    row = result[index]
+    row.span.from == index * 24 * 60
+      and row.span.to == (index + 1) * 24 * 60
+      and is_true_to_its_span(row, outlook)
   }
 
-  claim every night in result {
-    night.tally.sleep + night.tally.work + night.tally.travel + night.tally.free == 24 * 60
+  claim every row in result {
+    row.tally.sleep + row.tally.work + row.tally.travel + row.tally.free == 24 * 60
   }
 
   claim never panics
 
-  List.filled_by(outlook.plan.roster.rows(), index => night_of(outlook, Span(index * day, day)))
+  List.filled_by(outlook.plan.roster.rows(), index => row_of(outlook, Span(index * day, day)))
 }
