@@ -14,6 +14,7 @@ import ./refit { refit }
 import ./roster { Roster }
 import ./samples { is_sample, sample_for }
 import ./saved_plan
+import ./scenes
 import ./settings { Setting }
 import ./shown
 import ./swing_time { Span }
@@ -57,7 +58,7 @@ pub fn reset_to_sample(roster: Roster) { record_step_and_renumber(sample_for(ros
 pub fn try_idea(idea: Idea) {
   if record_step_and_renumber(idea.applied_to(shown.plan)) == :dropped { return }
   hint.show_for(idea)
-  viewport.show(idea.scene(shown.roster))
+  viewport.show(scenes.for_idea(idea, shown.roster))
 }
 
 pub fn change_setting(setting: Setting, value: Int) {

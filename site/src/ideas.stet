@@ -4,6 +4,19 @@ import ./roster { Roster, original }
 import ./samples { day_sleep }
 import ./swing_time { Span, hour, on_day }
 
+// The nap before the first night.
+const nap_length = 2 * hour
+const nap_to_bus = 90
+
+// Staying up and sleeping in, in the changeover. The bedtime is a time of day.
+const late_bedtime = 1 * hour
+const late_sleep_length = 8 * hour + 30
+
+const longer_day_sleep_length = 7 * hour + 30
+
+// From the end of the sleep at camp until the later flight.
+const waking_to_flight = 2 * hour
+
 pub table Idea | label: Str {
   nap          | "Nap before the first night"
   sleep_in     | "Stay up, then sleep in"
@@ -26,20 +39,10 @@ pub fn Idea.hint(self, roster: Roster) -> Str {
 // With one night shift, there's no sleep by day to lengthen.
 pub fn Idea.suits(self, roster: Roster) -> Bool { self != :longer_days or roster.nights > 1 }
 
-// The part of the swing in which to see the change and its effect.
-pub fn Idea.scene(self, roster: Roster) -> Span {
-  first_night = roster.first_night()
-  match self {
-    :nap | :sleep_in => Span { from: first_night.from - 19 * hour, to: first_night.to + 2 * hour }
-    :longer_days => Span(first_night.to, 34 * hour)
-    :later_flight => Span { from: roster.last_night().from, to: later_trip(roster).to + 150 }
-  }
-}
-
 fn camp_sleep(roster: Roster) -> Span { day_sleep(roster, roster.nights - 1) }
 
-fn later_trip(roster: Roster) -> Span {
-  Span(camp_sleep(roster).to + 2 * hour, roster.trip_length())
+pub fn later_trip(roster: Roster) -> Span {
+  Span(camp_sleep(roster).to + waking_to_flight, roster.trip_length())
 }
 
 fn Idea.sleeps(self, roster: Roster) -> List<Span> {
@@ -57,10 +60,11 @@ fn Idea.sleeps(self, roster: Roster) -> List<Span> {
   }
 
   match self {
-    :nap => [Span(roster.duty(roster.days).from - 90 - 2 * hour, 2 * hour)]
-    :sleep_in => [Span(on_day(roster.days + 1, 1), 8 * hour + 30)]
-    :longer_days =>
-      List.filled_by(roster.nights - 1, night => Span(day_sleep(roster, night).from, 7 * hour + 30))
+    :nap => [Span(roster.duty(roster.days).from - nap_to_bus - nap_length, nap_length)]
+    :sleep_in => [Span(on_day(roster.days + 1, 0) + late_bedtime, late_sleep_length)]
+    :longer_days => List.filled_by(roster.nights - 1, night => {
+      Span(day_sleep(roster, night).from, longer_day_sleep_length)
+    })
     :later_flight => [camp_sleep(roster)]
   }
 }

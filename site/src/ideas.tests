@@ -2,8 +2,8 @@ import ./body
 import ./moves
 import ./original_week { at }
 import ./plan_helpers { four_and_four, plan_with, shortest }
-import ./roster
 import ./samples { sample_for }
+import ./scenes
 
 test "an idea fits any plan, and keeps the sleeps that aren't in its way" (
   roster: Roster,
@@ -64,7 +64,9 @@ test "every idea that's offered changes the sample, inside the scene that it sho
   roster: Roster,
 ) {
   expect samples.is_sample(idea.applied_to(sample_for(roster))) == not idea.suits(roster)
-  if idea.suits(roster) { expect idea.scene(roster).covers(idea.sleeps(roster)[0]) }
+  if idea.suits(roster) {
+    expect scenes.for_idea(idea, roster).covers(idea.sleeps(roster)[0])
+  }
 }
 
 test "sleeping in pulls the clock later on every roster, as its hint says" (roster: Roster) {

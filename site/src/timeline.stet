@@ -3,7 +3,7 @@ import icons { Icon }
 import ./blocks { Blocks }
 import ./chart { Axis, Curve, LowestBand, Pin, Plot, line_points }
 import ./handles { narrowest_hour }
-import ./ideas { Idea }
+import ./scenes
 import ./shown
 import ./viewport
 import ./words
@@ -15,7 +15,7 @@ pub view Timeline() {
     restart on @shifts
 
     _ = await Window.next_frame()
-    viewport.show(Idea.nap.scene(shown.roster))
+    viewport.show(scenes.first_night(shown.roster))
   }
 
   task follow_size {
