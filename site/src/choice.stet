@@ -6,7 +6,7 @@ import ./moves { Grip }
 pub var lasting: Grip? = none
 
 // A finger makes no lasting choice until it lifts, since the browser may yet take it for a scroll.
-pub live current = if drag.is_by_finger { drag.current?.grip } else { @lasting }
+pub live current = if drag.is_finger_dragging { drag.current?.grip } else { @lasting }
 
 pub fn choose(grip: Grip) { @lasting = grip }
 

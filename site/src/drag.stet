@@ -9,23 +9,24 @@ pub data Drag { grip: Grip, start: Int, minutes: Int = 0 }
 var gesture = Gesture()
 pub var current: Drag? = none
 
-pub live is_by_finger = @gesture.is_finger_drag()
+pub live is_finger_dragging = @gesture.is_finger_drag()
 
 pub fn is_made_by(event: PointerEvent) -> Bool { @gesture.is_made_by(event) }
 
-// In these two, `minute` is the one that's under the pointer.
+// Here and in `follow`, `minute` is the one that's under the pointer.
 pub fn start(grip: Grip, event: PointerEvent, minute: Int) {
   @gesture.start(event)
   @current = Drag { grip, start: minute }
 }
 
+// Even a write that changes nothing has every sleep checked for redrawing, so this avoids those.
 pub fn follow(event: PointerEvent, minute: Int) {
-  if not @gesture.follow(event) { return }
+  var followed = @gesture
+  is_drag = followed.follow(event)
+  if followed != @gesture { @gesture = followed }
   held = @current else return
   minutes = moves.snap(minute - held.start)
-
-  // The curves are worked out again at each change, so this waits for a whole step.
-  if minutes != held.minutes { @current = Drag { ..held, minutes } }
+  if is_drag and minutes != held.minutes { @current = Drag { ..held, minutes } }
 }
 
 // Returns the part that was tapped or dragged, and none after a scroll.

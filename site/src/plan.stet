@@ -69,6 +69,8 @@ pub fn Plan.is_same_as(self, other: Plan) -> Bool {
     every minute in 0..@roster.end() { @activity_at(minute) == other.activity_at(minute) }
   }
 
+  // This spares a long plan that nothing has touched from having each sleep looked up.
+  if self == other { return true }
   @roster == other.roster
     and @flight == other.flight
     and @sleeps.all(sleep => other.sleeps.has(sleep))
