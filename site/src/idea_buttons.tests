@@ -8,6 +8,16 @@ import ./swing_time { Span, on_day }
 
 with test_tabs
 
+// This is the example in README.md.
+test "a nap before the first night lifts that night's dip" {
+  tab = open_planner()
+  expect readout(tab, "first-night-low")[..2]
+    == ["Thu 04:48–05:48", "Curve at 20, as in the sample"]
+  tab.click("Nap before the first night")
+  expect readout(tab, "first-night-low")[..2]
+    == ["Thu 05:07–06:07", "Curve at 28, 8 above the sample"]
+}
+
 test "ideas add up, and are undone one at a time" {
   tab = open_planner()
   tab.click("Sleep longer by day")
